@@ -1,0 +1,18 @@
+# Notes
+
+## Open questions about the spec
+- **What is a travel corridor?** SPEC.md names corridors, but its only outputs are the time grid and the range masks. Here a corridor is the part of a wide range that lies outside the core, as in migration studies. So it includes the fringe around a core, and speed plays no part.
+- **Does an impassable cell block a route?** Here it doesn't. The animal is never in one, but a path isn't led around a lake, and time can land on the far side of a fence.
+- **Is time that leaves the grid used or omitted?** Here it's omitted, since pushing it back in would invent a range along the edge.
+- **Does the allowed gap apply across a withheld fix?** Here a fix is withheld if each of its two neighbours is within the gap of it, though they may be further than that from each other. Otherwise a gap of 6 hours would leave a 4-hour collar with no estimate.
+
+## Rules that must always hold
+1. Fixes that are further apart than the allowed gap are never bridged.
+2. An impassable cell gets exactly zero time, and is in no range.
+3. Every cell in a smaller percentage range is in each larger one.
+4. Used and omitted seconds add up to the record's length, and the grid holds exactly the used time.
+5. A range holds at least its percentage of the time, and has no more cells than that takes, apart from ties.
+6. Bad input is refused with a reason. It never stops the mapping job, and never leaves a grid half written.
+
+## Other rules
+- Two fixes that are exactly the allowed gap apart are bridged.
