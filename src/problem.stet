@@ -1,0 +1,13 @@
+// Why a call was refused. A number is the index of the fix that's at fault, counted from 0.
+pub type Problem = bad_time(Int) | bad_position(Int) | bad_accuracy(Int) | out_of_order(Int)
+
+pub Problem is Shown {
+  fn text(self) -> Text {
+    match self {
+      :bad_time(at) => "the time of fix {at} isn't within 1e12 seconds of 0"
+      :bad_position(at) => "the position of fix {at} isn't within 1e9 metres of 0 on each axis"
+      :bad_accuracy(at) => "the accuracy of fix {at} isn't from 0.001 to 1e9 metres"
+      :out_of_order(at) => "fix {at} isn't later than the one before it"
+    }
+  }
+}

@@ -1,0 +1,40 @@
+// One animal's record: its fixes, in order of time.
+
+import ./problem { Problem }
+import ./units { is_coordinate, is_length, max_time }
+
+// A position that a collar reported.
+pub data Fix {
+  // Seconds since any fixed moment, such as Unix time.
+  time: Int,
+  // Metres east, in a map projection such as UTM.
+  x: F64,
+  // Metres north.
+  y: F64,
+  // The standard deviation of the position's error along each axis, in metres.
+  accuracy: F64,
+}
+
+pub spec fn is_valid(fixes: [Fix]) -> Bool {
+  every at in 0..fixes.size {
+    fix = fixes[at]
+    -max_time <= fix.time <= max_time
+      and is_coordinate(fix.x)
+      and is_coordinate(fix.y)
+      and is_length(fix.accuracy)
+      and (at == 0 or fixes[at - 1].time < fix.time)
+  }
+}
+
+// Fails at the first fix that can't be used. Fixes aren't sorted or dropped here, since only the
+// job can tell which of two that disagree is right.
+pub fn check(fixes: [Fix]) fails Problem {
+  claim succeeds == is_valid(fixes)
+
+  for at, fix in fixes {
+    if not -max_time <= fix.time <= max_time { fail :bad_time(at) }
+    if not (is_coordinate(fix.x) and is_coordinate(fix.y)) { fail :bad_position(at) }
+    if not is_length(fix.accuracy) { fail :bad_accuracy(at) }
+    if at > 0 and fix.time <= fixes[at - 1].time { fail :out_of_order(at) }
+  }
+}
