@@ -16,3 +16,5 @@
 
 ## Other rules
 - Two fixes that are exactly the allowed gap apart are bridged.
+- Every fix that can be withheld is, and not just every second one. Its own error counts toward its miss, so the estimate is a little lower than in tools that leave that out.
+- The motion variance is 0 if the fixes' errors explain the misses best.

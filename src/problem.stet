@@ -1,5 +1,11 @@
 // Why a call was refused. A number is the index of the fix that's at fault, counted from 0.
-pub type Problem = bad_time(Int) | bad_position(Int) | bad_accuracy(Int) | out_of_order(Int)
+pub type Problem =
+  | bad_time(Int)
+  | bad_position(Int)
+  | bad_accuracy(Int)
+  | out_of_order(Int)
+  | negative_gap
+  | too_few_fixes
 
 pub Problem is Shown {
   fn text(self) -> Text {
@@ -8,6 +14,8 @@ pub Problem is Shown {
       :bad_position(at) => "the position of fix {at} isn't within 1e9 metres of 0 on each axis"
       :bad_accuracy(at) => "the accuracy of fix {at} isn't from 0.001 to 1e9 metres"
       :out_of_order(at) => "fix {at} isn't later than the one before it"
+      :negative_gap => "the allowed gap is negative"
+      :too_few_fixes => "no fix has a neighbour on each side within the allowed gap"
     }
   }
 }

@@ -38,3 +38,6 @@ pub fn check(fixes: [Fix]) fails Problem {
     if at > 0 and fix.time <= fixes[at - 1].time { fail :out_of_order(at) }
   }
 }
+
+// Whether two fixes in a row are close enough in time to say anything about the path between them.
+pub fn may_bridge(from: Fix, to: Fix, max_gap: Int) -> Bool { to.time - from.time <= max_gap }

@@ -21,3 +21,6 @@ test "an accuracy that's missing isn't taken for a perfect fix" {
   accuracy = each(0.0, -1.0, F64.nan(), F64.infinity())
   expect check([first, Fix { ..second, accuracy }]) fails :bad_accuracy(1)
 }
+
+expect may_bridge(first, second, 100)
+expect not may_bridge(first, second, 99)

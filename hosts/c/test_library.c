@@ -30,7 +30,23 @@ static void test_a_bad_fix_is_named(void) {
   homerange_drop_Text(&message);
 }
 
+static void test_motion_is_estimated(void) {
+  homerange_Fix fixes[] = {
+      {.time = 0, .x = 0, .y = 0, .accuracy = 10},
+      {.time = 200, .x = 100, .y = 50, .accuracy = 10},
+      {.time = 400, .x = 200, .y = 0, .accuracy = 10},
+  };
+  homerange_FixSlice record = {fixes, COUNT(fixes)};
+  homerange_MotionOrProblem motion = homerange_estimate_motion(record, 200);
+  EXPECT(motion.kind == homerange_MotionOrProblem_ok);
+  EXPECT(fabs(motion.ok.variance - 11) < 1e-9 && motion.ok.withheld_fixes == 1);
+
+  motion = homerange_estimate_motion(record, -1);
+  EXPECT(motion.kind == homerange_MotionOrProblem_failed && motion.failed.kind == homerange_Problem_negative_gap);
+}
+
 int main(void) {
   test_a_bad_fix_is_named();
+  test_motion_is_estimated();
   puts("The C tests passed.");
 }

@@ -1,0 +1,100 @@
+// Estimates how erratically an animal moves. Each fix in turn is withheld and predicted from its
+// two neighbours, and the estimate is the motion variance that makes the misses most likely.
+
+import math
+import ./bridge { Bridge }
+import ./problem { Problem }
+import ./track { Fix, may_bridge }
+
+pub data Motion {
+  // The Brownian motion variance along each axis, in square metres per second.
+  variance: F64,
+  // How many fixes the estimate rests on.
+  withheld_fixes: Int,
+}
+
+// The prediction of one withheld fix. Under a motion variance v, the model expects a squared miss
+// of `wandering * v + fix_error` along each axis.
+type Prediction { squared_miss: F64, wandering: F64, fix_error: F64 }
+
+// The fixes have to have been checked.
+pub fn estimate(fixes: [Fix], max_gap: Int) -> Motion fails Problem {
+  var predictions = List<Prediction>()
+  for at in 1..fixes.size - 1 {
+    (before, withheld, after) = (fixes[at - 1], fixes[at], fixes[at + 1])
+    if may_bridge(before, withheld, max_gap) and may_bridge(withheld, after, max_gap) {
+      predictions.push(predict(Bridge { from: before, to: after }, withheld))
+    }
+  }
+
+  if predictions.is_empty() { fail :too_few_fixes }
+  Motion { variance: likeliest_variance(predictions), withheld_fixes: predictions.size }
+}
+
+fn predict(bridge: Bridge, withheld: Fix) -> Prediction {
+  fraction = F64(withheld.time - bridge.from.time) / F64(bridge.seconds())
+  (x, y) = bridge.center(fraction)
+  Prediction {
+    squared_miss: ((withheld.x - x).powi(2) + (withheld.y - y).powi(2)) / 2.0,
+    wandering: bridge.wandering(fraction),
+    // The withheld fix has an error too, which would otherwise be taken for movement.
+    fix_error: bridge.fix_error(fraction) + withheld.accuracy.powi(2),
+  }
+}
+
+fn Prediction.expected(self, variance: F64) -> F64 { @wandering * variance + @fix_error }
+
+// The negative log likelihood, apart from a constant.
+fn misfit(predictions: [Prediction], variance: F64) -> F64 {
+  math.sum_of(predictions, prediction => {
+    expected = prediction.expected(variance)
+    expected.ln() + prediction.squared_miss / expected
+  })
+}
+
+// Whether the misfit's derivative is negative.
+fn is_too_small(predictions: [Prediction], variance: F64) -> Bool {
+  slope = math.sum_of(predictions, prediction => {
+    expected = prediction.expected(variance)
+    prediction.wandering * (expected - prediction.squared_miss) / (expected * expected)
+  })
+
+  slope < 0.0
+}
+
+// The misfit can have several valleys when the fixes differ in accuracy. So this steps down through
+// every variance that could matter, finds the bottom of each valley, and keeps the lowest.
+fn likeliest_variance(predictions: [Prediction]) -> F64 {
+  // Above `high`, every miss is smaller than expected. Below `negligible`, the fixes' errors are a
+  // billion times the wandering, so the variance is as good as 0.
+  var high = 0.0, negligible = F64.infinity()
+  for prediction in predictions {
+    high = max(high, 2.0 * prediction.squared_miss / prediction.wandering)
+    negligible = min(negligible, 1e-9 * prediction.fix_error / prediction.wandering)
+  }
+
+  var best = 0.0, was_too_small = false
+  while high > negligible {
+    low = high * 0.75
+    is_low_too_small = is_too_small(predictions, low)
+    if is_low_too_small and not was_too_small {
+      bottom = valley_bottom(predictions, low, high)
+      if misfit(predictions, bottom) < misfit(predictions, best) { best = bottom }
+    }
+
+    (high, was_too_small) = (low, is_low_too_small)
+  }
+
+  best
+}
+
+// Halves the interval until it's about as narrow as a float's precision.
+fn valley_bottom(predictions: [Prediction], too_small: F64, too_large: F64) -> F64 {
+  var low = too_small, high = too_large
+  for _ in 0..50 {
+    middle = (low + high) / 2.0
+    if is_too_small(predictions, middle) { low = middle } else { high = middle }
+  }
+
+  high
+}
