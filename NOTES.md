@@ -18,3 +18,5 @@
 - Two fixes that are exactly the allowed gap apart are bridged.
 - Every fix that can be withheld is, and not just every second one. Its own error counts toward its miss, so the estimate is a little lower than in tools that leave that out.
 - The motion variance is 0 if the fixes' errors explain the misses best.
+- At each moment, the animal is taken to be within five standard deviations of its likeliest position along each axis.
+- The probability that falls on impassable cells at a moment is shared in proportion by the other places within that reach, including any beyond the grid. So a path across a wide lake puts time on its shores while they're in reach, and is blocked time once they aren't.

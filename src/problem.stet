@@ -6,6 +6,8 @@ pub type Problem =
   | out_of_order(Int)
   | negative_gap
   | too_few_fixes
+  | bad_grid
+  | wrong_size
 
 pub Problem is Shown {
   fn text(self) -> Text {
@@ -16,6 +18,8 @@ pub Problem is Shown {
       :out_of_order(at) => "fix {at} isn't later than the one before it"
       :negative_gap => "the allowed gap is negative"
       :too_few_fixes => "no fix has a neighbour on each side within the allowed gap"
+      :bad_grid => "the grid has no cells, or its corner or cell size is out of range"
+      :wrong_size => "an array doesn't have one item for each cell"
     }
   }
 }
