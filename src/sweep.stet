@@ -1,0 +1,57 @@
+// Paints a whole bridge, by cutting its time into slices in which the spot hardly changes, and
+// painting each at its middle. A fixed time step would leave a fast animal's path as a row of dots,
+// or waste its work on a slow one.
+
+import arrays
+import ./bell { Bell }
+import ./bridge { Bridge }
+import ./canvas { Canvas, Spot, spot_on }
+import ./grid { Grid }
+
+// Within a slice, a bell may move by this much of its deviation, and widen by this factor.
+const max_drift = 0.25
+const max_widening = 1.1
+
+// No slice is cut below this fraction of its bridge, which is 13 microseconds of four hours.
+const thinnest_slice = 1.0 / F64(1 << 30)
+
+pub fn paint_bridge(edit canvas: Canvas, bridge: Bridge, motion_variance: F64) {
+  grid = canvas.grid
+  var pending: List<(F64, F64)> = [(0.0, 1.0)]
+  while pending.pop() is some((start, end)) {
+    middle = (start + end) / 2.0
+    spots = arrays.map([start, middle, end], at => spot_at(grid, bridge, motion_variance, at))
+    is_thin_enough = end - start <= thinnest_slice
+      or is_steady(arrays.map(spots, spot => spot.across), grid.columns)
+        and is_steady(arrays.map(spots, spot => spot.down), grid.rows)
+
+    if is_thin_enough {
+      canvas.paint(spots[1], (end - start) * F64(bridge.seconds()))
+    } else {
+      pending.extend([(middle, end), (start, middle)])
+    }
+  }
+}
+
+fn spot_at(grid: Grid, bridge: Bridge, motion_variance: F64, fraction: F64) -> Spot {
+  (x, y) = bridge.center(fraction)
+  variance = bridge.wandering(fraction) * motion_variance + bridge.fix_error(fraction)
+  spot_on(grid, x, y, variance.sqrt())
+}
+
+// Whether the bell at a slice's middle can stand for all of the slice.
+fn is_steady(bells: [Bell; 3], cell_count: Int) -> Bool {
+  [first, middle, last] = bells
+  narrowest = min(first.deviation, min(middle.deviation, last.deviation))
+  widest = max(first.deviation, max(middle.deviation, last.deviation))
+  if (last.mean - first.mean).abs() <= max_drift * narrowest
+      and widest <= max_widening * narrowest {
+    return true
+  }
+
+  // However the bell changes, that makes no difference while it stays in one cell, or off one end
+  // of the grid. So the work depends on the cells that a bridge crosses, and not on how long it is.
+  low = Bell { mean: min(first.mean, last.mean), deviation: widest * max_widening }.low()
+  high = Bell { mean: max(first.mean, last.mean), deviation: widest * max_widening }.high()
+  low.floor().to_int_clamped(-1, cell_count) == high.floor().to_int_clamped(-1, cell_count)
+}

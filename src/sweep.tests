@@ -1,0 +1,129 @@
+import math
+import random
+import ./track { Fix }
+
+fn grid_of(impassable: [u8], columns: Int, cell_size: F64) -> Grid {
+  rows = impassable.size / columns
+  grid = Grid { west: 0.0, north: F64(rows) * cell_size, cell_size, columns, rows, impassable }
+  grid.check()
+  grid
+}
+
+fn bridge_of(from: (F64, F64), to: (F64, F64), accuracy: F64) -> Bridge {
+  Bridge {
+    from: Fix { time: 0, x: from.0, y: from.1, accuracy },
+    to: Fix { time: 3600, x: to.0, y: to.1, accuracy },
+  }
+}
+
+// The seconds in each cell, and then those that were off the grid.
+fn swept(grid: Grid, bridge: Bridge, variance: F64) -> List<F64> {
+  var canvas = Canvas.new(grid)
+  paint_bridge(edit canvas, bridge, variance)
+  List.filled_by(grid.impassable.size, cell => canvas.seconds_in(cell)) + [canvas.off_grid_seconds]
+}
+
+// The part of the bridge's time that would have to be moved to turn one answer into the other.
+fn misplaced(a: [F64], b: [F64]) -> F64 {
+  math.sum_of_pairs(a, b, (x, y) => (x - y).abs()) / 2.0 / 3600.0
+}
+
+// The plain version takes many equal steps, with bells that are never cut off. It shares no code
+// with the library.
+fn plain_swept(grid: Grid, bridge: Bridge, variance: F64) -> List<F64> {
+  (from, to, steps) = (bridge.from, bridge.to, 1000)
+  var totals = List.filled(grid.impassable.size + 1, 0.0)
+  for step in 0..steps {
+    b = (F64(step) + 0.5) / F64(steps)
+    a = 1.0 - b
+    errors = a * a * from.accuracy * from.accuracy + b * b * to.accuracy * to.accuracy
+    scale = (2.0 * (3600.0 * a * b * variance + errors)).sqrt()
+    west_of = List.filled_by(grid.columns + 1, edge => {
+      ((a * from.x + b * to.x - grid.west - F64(edge) * grid.cell_size) / scale).erfc() / 2.0
+    })
+
+    south_of = List.filled_by(grid.rows + 1, edge => {
+      ((a * from.y + b * to.y - grid.north + F64(edge) * grid.cell_size) / scale).erfc() / 2.0
+    })
+
+    var chances = List<F64>(), off_grid = 1.0
+    for cell, mark in grid.impassable {
+      (row, column) = (cell / grid.columns, cell % grid.columns)
+      chance = (west_of[column + 1] - west_of[column]) * (south_of[row] - south_of[row + 1])
+      off_grid -= chance
+      chances.push(if mark == 0 { chance } else { 0.0 })
+    }
+
+    chances.push(off_grid)
+    possible = math.sum(chances)
+    for at, chance in chances { totals[at] += 3600.0 / F64(steps) * chance / possible }
+  }
+
+  totals
+}
+
+test "a bridge is spread as the plain version spreads it" (seed: u32) {
+  set_time_limit(120s)
+  var rng = random.new(seed)
+
+  // Impassable cells are lone and small, so the plain version's endless tails make no difference.
+  impassable = List.filled_by(30, cell => u8(Int(cell % 7 == 0 and rng.chance(0.5))))
+  grid = grid_of(impassable, 6, 40.0)
+  var ends = List<Fix>()
+  for time in [0, 3600] {
+    (x, y) = (400.0 * rng.float() - 80.0, 400.0 * rng.float() - 100.0)
+    ends.push(Fix { time, x, y, accuracy: 10.0 + 30.0 * rng.float() })
+  }
+
+  bridge = Bridge { from: ends[0], to: ends[1] }
+  variance = [0.0, 0.3, 3.0, 30.0][rng.below(4)]
+  expect misplaced(swept(grid, bridge, variance), plain_swept(grid, bridge, variance)) < 0.003
+}
+
+test "a bridge matches the time that simulated walkers spend in each cell" {
+  (walkers, steps, variance, accuracy) = (4000, 60, 4.0, 15.0)
+  var rng = random.new(3), counted = List.filled(26, 0.0)
+  for _ in 0..walkers {
+    // Each axis is a free walk, tilted so that it starts and ends where the animal really was.
+    var paths = List<List<F64>>()
+    for (from, to) in [(70.0, 190.0), (60.0, 160.0)] {
+      var walk: List<F64> = [0.0]
+      for at in 0..2 * steps {
+        walk.push(walk[at] + (variance * 1800.0 / F64(steps)).sqrt() * rng.normal())
+      }
+
+      start = from + accuracy * rng.normal()
+      tilt = (to + accuracy * rng.normal() - start - walk[2 * steps]) / F64(2 * steps)
+      paths.push(List.filled_by(steps, at => start + walk[2 * at + 1] + tilt * F64(2 * at + 1)))
+    }
+
+    for at in 0..steps {
+      column = (paths[0][at] / 50.0).floor().to_int(0, 4)
+      row = (5.0 - paths[1][at] / 50.0).floor().to_int(0, 4)
+      cell = if column is some(c) and row is some(r) { r * 5 + c } else { 25 }
+      counted[cell] += 3600.0 / F64(walkers * steps)
+    }
+  }
+
+  bridge = bridge_of((70.0, 60.0), (190.0, 160.0), accuracy)
+  expect misplaced(swept(grid_of([0; 25], 5, 50.0), bridge, variance), counted) < 0.015
+}
+
+test "a fast straight run leaves the same time in every cell that it crosses" {
+  bridge = bridge_of((0.0, 15.0), (6000.0, 15.0), each(0.001, 2.0))
+  seconds = swept(grid_of([0; 200], 200, 30.0), bridge, 0.0)
+  expect seconds[1..199].all(each_cell => each_cell.is_near(18.0, 0.02))
+}
+
+test "a bridge from far away leaves just the time that it takes to cross the grid" {
+  bridge = bridge_of((-1e9, 1000.0), (1e9, 1000.0), 0.001)
+  seconds = swept(grid_of([0; 4], 2, 1000.0), bridge, 0.0)
+  expect seconds[..4].all(each_cell => each_cell.is_near(0.0009, 1e-5))
+}
+
+test "the middle of a crossing of a wide lake is blocked, and the rest is on its shores" {
+  var canvas = Canvas.new(grid_of([0, 1, 1, 0], 4, 1000.0))
+  paint_bridge(edit canvas, bridge_of((500.0, 500.0), (3500.0, 500.0), 0.01), 0.0)
+  expect canvas.blocked_seconds.is_near(2400.0, 0.5)
+  expect canvas.seconds_in(0).is_near(600.0, 0.5) and canvas.seconds_in(3).is_near(600.0, 0.5)
+}
