@@ -20,3 +20,5 @@
 - The motion variance is 0 if the fixes' errors explain the misses best.
 - At each moment, the animal is taken to be within five standard deviations of its likeliest position along each axis.
 - The probability that falls on impassable cells at a moment is shared in proportion by the other places within that reach, including any beyond the grid. So a path across a wide lake puts time on its shores while they're in reach, and is blocked time once they aren't.
+- A record with fewer than two fixes has a length of 0, and gives an empty grid.
+- Used, off-grid and blocked time are each rounded by less than a second, so that they add up. The grid is then scaled to the used seconds, and each cell is rounded by less than a microsecond.

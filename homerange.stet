@@ -3,9 +3,12 @@
 // Each one checks all of its input before it writes anything, and reports bad input as a Problem.
 // The types have no `where`, because breaking one would stop the job's process.
 
+import ./src/grid { Grid }
 import ./src/motion { Motion }
 import ./src/problem { Problem }
+import ./src/time_spent { Ledger }
 import ./src/track { Fix }
+import ./src/units { is_motion_variance }
 
 // Checks a record as the other functions do, so that the job can reject a download early.
 export fn check_fixes(fixes: [Fix]) fails Problem {
@@ -20,6 +23,24 @@ export fn estimate_motion(fixes: [Fix], max_gap: Int) -> Motion fails Problem {
   track.check(fixes)
   if max_gap < 0 { fail :negative_gap }
   motion.estimate(fixes, max_gap)
+}
+
+// Bridges each two fixes in a row that are at most `max_gap` seconds apart, and overwrites
+// `microseconds` with the time spent in each cell. `motion_variance` usually comes from
+// estimate_motion.
+export fn fill_time_grid(
+  fixes: [Fix],
+  max_gap: Int,
+  motion_variance: F64,
+  grid: Grid,
+  edit microseconds: [Int],
+) -> Ledger fails Problem {
+  track.check(fixes)
+  if max_gap < 0 { fail :negative_gap }
+  if not is_motion_variance(motion_variance) { fail :bad_variance }
+  grid.check()
+  if microseconds.size != grid.impassable.size { fail :wrong_size }
+  time_spent.fill(fixes, max_gap, motion_variance, grid, edit microseconds)
 }
 
 // Says what went wrong in a sentence, for the job's log.

@@ -6,6 +6,7 @@ pub type Problem =
   | out_of_order(Int)
   | negative_gap
   | too_few_fixes
+  | bad_variance
   | bad_grid
   | wrong_size
 
@@ -18,6 +19,7 @@ pub Problem is Shown {
       :out_of_order(at) => "fix {at} isn't later than the one before it"
       :negative_gap => "the allowed gap is negative"
       :too_few_fixes => "no fix has a neighbour on each side within the allowed gap"
+      :bad_variance => "the motion variance isn't from 0 to 1e20 square metres per second"
       :bad_grid => "the grid has no cells, or its corner or cell size is out of range"
       :wrong_size => "an array doesn't have one item for each cell"
     }

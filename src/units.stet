@@ -9,6 +9,10 @@ const max_metres = 1e9
 // A millimetre is still thousands of times the rounding error of the largest coordinate.
 const min_length = 0.001
 
+// No record within these ranges gives a higher estimate.
+const max_motion_variance = 1e20
+
 // These are false for NaN.
 pub fn is_coordinate(metres: F64) -> Bool { -max_metres <= metres <= max_metres }
 pub fn is_length(metres: F64) -> Bool { min_length <= metres <= max_metres }
+pub fn is_motion_variance(variance: F64) -> Bool { 0.0 <= variance <= max_motion_variance }

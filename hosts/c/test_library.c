@@ -45,8 +45,34 @@ static void test_motion_is_estimated(void) {
   EXPECT(motion.kind == homerange_MotionOrProblem_failed && motion.failed.kind == homerange_Problem_negative_gap);
 }
 
+static void test_the_time_grid_is_filled(void) {
+  // An hour on the corner that four cells share, and then a day with no fix.
+  homerange_Fix fixes[] = {
+      {.time = 0, .x = 100, .y = 100, .accuracy = 5},
+      {.time = 3600, .x = 100, .y = 100, .accuracy = 5},
+      {.time = 90000, .x = 250, .y = 150, .accuracy = 5},
+  };
+  homerange_FixSlice record = {fixes, COUNT(fixes)};
+  uint8_t impassable[6] = {0, 1, 0, 0, 0, 0};
+  homerange_Grid grid = {
+      .west = 0, .north = 200, .cell_size = 100, .columns = 3, .rows = 2, .impassable = {impassable, 6}};
+  int64_t cells[6] = {-1, -1, -1, -1, -1, -1};
+
+  homerange_LedgerOrProblem filled = homerange_fill_time_grid(record, 7200, 0.1, &grid, (homerange_MutableIntSlice){cells, 5});
+  EXPECT(filled.kind == homerange_LedgerOrProblem_failed && filled.failed.kind == homerange_Problem_wrong_size);
+  EXPECT(cells[0] == -1);
+
+  filled = homerange_fill_time_grid(record, 7200, 0.1, &grid, (homerange_MutableIntSlice){cells, 6});
+  EXPECT(filled.kind == homerange_LedgerOrProblem_ok);
+  EXPECT(filled.ok.used_seconds == 3600 && filled.ok.omitted_seconds == 86400 && filled.ok.record_seconds == 90000);
+  EXPECT(cells[1] == 0 && cells[2] == 0 && cells[5] == 0);
+  EXPECT(cells[0] + cells[3] + cells[4] == 3600LL * homerange_microseconds_per_second);
+  EXPECT(llabs(cells[0] - cells[3]) <= 2 && llabs(cells[0] - cells[4]) <= 2);
+}
+
 int main(void) {
   test_a_bad_fix_is_named();
   test_motion_is_estimated();
+  test_the_time_grid_is_filled();
   puts("The C tests passed.");
 }

@@ -1,0 +1,92 @@
+import random
+
+// Three cells of 100 m in a row.
+const strip = Grid {
+  west: 0.0,
+  north: 100.0,
+  cell_size: 100.0,
+  columns: 3,
+  rows: 1,
+  impassable: [0; 3],
+}
+
+fn fix(time: Int, x: F64) -> Fix { Fix { time, x, y: 50.0, accuracy: 0.01 } }
+
+test "a gap is omitted, and the ground that it spans gets nothing" {
+  fixes = [fix(-60, 50.0), fix(0, 50.0), fix(61, 250.0), fix(91, 250.0)]
+  var cells = [-1; 3]
+  ledger = fill_time_grid(fixes, 60, 0.0, strip, edit cells)
+  expect cells == [60_000_000, 0, 30_000_000]
+  expect ledger.record_seconds == 151 and ledger.used_seconds == 90
+  expect ledger.omitted_seconds == 61 and ledger.gap_seconds == 61
+
+  // One more second of allowance bridges it.
+  expect fill_time_grid(fixes, 61, 0.0, strip, edit cells).used_seconds == 151
+  expect (cells[1] - 30_500_000).abs() < 1000
+}
+
+test "each kind of omitted time is reported" {
+  fixes = [fix(0, 50.0), fix(1, 50.0), fix(100, 150.0), fix(103, 150.0), fix(200, 900.0)]
+  var cells = [-1; 3]
+  grid = Grid { ..strip, impassable: [0, 1, 0] }
+  expect fill_time_grid(fixes[..] + [fix(207, 900.0)], 10, 0.0, grid, edit cells) == Ledger {
+    record_seconds: 207,
+    used_seconds: 1,
+    omitted_seconds: 206,
+    gap_seconds: 196,
+    off_grid_seconds: 7,
+    blocked_seconds: 3,
+  }
+
+  expect cells == [1_000_000, 0, 0]
+}
+
+test "a record with nothing to bridge gives an empty grid" {
+  count = each(0..=2)
+  var cells = [-1; 3]
+  ledger = fill_time_grid([fix(0, 50.0), fix(9, 50.0)][..count], 8, 1.0, strip, edit cells)
+  expect cells == [0; 3] and ledger.used_seconds == 0
+  expect ledger.omitted_seconds == if count == 2 { 9 } else { 0 }
+}
+
+test "a call that's refused leaves the grid alone" {
+  fixes = [fix(0, 50.0), fix(9, 50.0)]
+  var cells = [-1; 3]
+  expect fill_time_grid(fixes.reversed(), 9, 1.0, strip, edit cells) fails :out_of_order(1)
+  expect fill_time_grid(fixes, -1, 1.0, strip, edit cells) fails :negative_gap
+  expect fill_time_grid(
+    fixes,
+    9,
+    each(-1.0, F64.nan(), 1e21),
+    strip,
+    edit cells,
+  ) fails :bad_variance
+  expect fill_time_grid(fixes, 9, 1.0, Grid { ..strip, rows: 0 }, edit cells) fails :bad_grid
+  expect fill_time_grid(fixes, 9, 1.0, strip, edit cells[..2]) fails :wrong_size
+  expect cells == [-1; 3]
+}
+
+test "records at the ends of every range are accounted for" (seed: u32) {
+  set_time_limit(120s)
+  var rng = random.new(seed), fixes = List<Fix>()
+  places = [-1e9, -1.0, 0.0, 0.001, 0.0025, 60.0, 1e9]
+  lengths = [0.001, 1.0, 30.0, 1e9]
+  for time in [-1_000_000_000_000, -1, 0, 1, 3600, 1_000_000_000_000] {
+    (x, y) = (places[rng.below(7)], places[rng.below(7)])
+    if rng.chance(0.7) {
+      fixes.push(Fix { time, x, y, accuracy: lengths[rng.below(4)] })
+    }
+  }
+
+  impassable = List.filled_by(9, _ => u8(rng.below(2)))
+  (west, north) = (places[rng.below(7)], places[rng.below(7)])
+  grid = Grid { west, north, cell_size: lengths[rng.below(4)], columns: 3, rows: 3, impassable }
+  max_gap = [1, 3600, Int.max_value()][rng.below(3)]
+  estimate = estimate_motion(fixes, max_gap).variance catch :too_few_fixes { 1.0 }
+
+  var cells = [0; 9]
+  ledger = fill_time_grid(fixes, max_gap, [0.0, estimate, 1e20][rng.below(3)], grid, edit cells)
+  expect ledger.used_seconds + ledger.omitted_seconds == ledger.record_seconds
+  expect cells.sum() == ledger.used_seconds * 1_000_000
+  for at, cell in cells { expect cell >= 0 and (impassable[at] == 0 or cell == 0) }
+}

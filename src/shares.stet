@@ -1,0 +1,24 @@
+// Divides `total` in proportion to the weights, and replaces each weight with its share. Every
+// share is less than 1 from its exact value, and what rounding takes from one is carried to the
+// next.
+pub fn share_out(total: Int, edit weights: [Int]) {
+  proved require total >= 0, weights.all(weight => weight >= 0)
+  proved require total == 0 or weights.sum() > 0
+  claim weights.sum() == total
+  claim every at in 0..weights.size {
+    weights[at] >= 0 and if (old weights)[at] == 0 { weights[at] == 0 }
+  }
+
+  if total == 0 {
+    weights.fill(0)
+    return
+  }
+
+  whole = i128(weights.sum())
+  var carry: i128 = 0
+  for edit weight in weights {
+    if weight == 0 { continue }
+    due = i128(total) * i128(weight) + carry
+    (weight, carry) = (Int(due / whole), due % whole)
+  }
+}
