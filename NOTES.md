@@ -22,3 +22,4 @@
 - The probability that falls on impassable cells at a moment is shared in proportion by the other places within that reach, including any beyond the grid. So a path across a wide lake puts time on its shores while they're in reach, and is blocked time once they aren't.
 - A record with fewer than two fixes has a length of 0, and gives an empty grid.
 - Used, off-grid and blocked time are each rounded by less than a second, so that they add up. The grid is then scaled to the used seconds, and each cell is rounded by less than a microsecond.
+- A range's percentage is of the time that's in the grid, and not of the record's length. Cells that tie at its edge are all in it, and a cell with no time never is.

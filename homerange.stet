@@ -6,6 +6,7 @@
 import ./src/grid { Grid }
 import ./src/motion { Motion }
 import ./src/problem { Problem }
+import ./src/ranges { Coverage }
 import ./src/time_spent { Ledger }
 import ./src/track { Fix }
 import ./src/units { is_motion_variance }
@@ -41,6 +42,16 @@ export fn fill_time_grid(
   grid.check()
   if microseconds.size != grid.impassable.size { fail :wrong_size }
   time_spent.fill(fixes, max_gap, motion_variance, grid, edit microseconds)
+}
+
+// Overwrites `mask` with 1 for each cell in the range that holds `percent` of a grid's time, and 0
+// for the others. A core range is usually 50 percent, and a home range 95.
+export fn fill_range_mask(microseconds: [Int], percent: Int, edit mask: [u8]) -> Coverage
+    fails Problem {
+  if not 1 <= percent <= 100 { fail :bad_percent }
+  if mask.size != microseconds.size { fail :wrong_size }
+  ranges.check_time_grid(microseconds)
+  ranges.mark(microseconds, ranges.cutoff(microseconds, percent), Int.max_value(), edit mask)
 }
 
 // Says what went wrong in a sentence, for the job's log.

@@ -90,3 +90,53 @@ test "records at the ends of every range are accounted for" (seed: u32) {
   expect cells.sum() == ledger.used_seconds * 1_000_000
   for at, cell in cells { expect cell >= 0 and (impassable[at] == 0 or cell == 0) }
 }
+
+fn range_of(times: [Int], percent: Int) -> List<u8> {
+  var mask = List.filled(times.size, u8(9))
+  _ = fill_range_mask(times, percent, edit mask)
+  mask
+}
+
+test range_of {
+  [30, 0, 50, 4, 16], 50        => [0, 0, 1, 0, 0]
+  [30, 0, 50, 4, 16], 51        => [1, 0, 1, 0, 0]
+  [30, 0, 50, 4, 16], 100       => [1, 0, 1, 1, 1]
+  [5, 5, 1, 5], 1               => [1, 1, 0, 1]
+  [0, 0], 100                   => [0, 0]
+  [], 50                        => []
+  [Int.max_value() - 1, 1], 99  => [1, 0]
+  [Int.max_value() - 1, 1], 100 => [1, 1]
+  [Int.max_value()], 1          => [1]
+}
+
+test "a call that's refused leaves the mask alone" {
+  var mask = [u8(9); 2]
+  expect fill_range_mask([1, 2], each(0, 101), edit mask) fails :bad_percent
+  expect fill_range_mask([1, 2, 3], 50, edit mask) fails :wrong_size
+  expect fill_range_mask([1, each(-1, Int.max_value())], 50, edit mask) fails :bad_time_grid
+  expect mask == [9; 2]
+}
+
+test "each range holds its share, needs its quietest cells, and contains the last" (
+  small: List<u8>,
+) {
+  times = small.map(time => Int(time))
+  var last = List.filled(times.size, u8(0))
+  for percent in 1..=100 {
+    var mask = List.filled(times.size, u8(9)), inside = List<Int>()
+    coverage = fill_range_mask(times, percent, edit mask)
+    for at, time in times {
+      expect last[at] <= mask[at] <= 1
+      if mask[at] == 1 { inside.push(time) }
+    }
+
+    expect coverage == Coverage { cells: inside.size, microseconds: inside.sum() }
+    expect 100 * inside.sum() >= percent * times.sum()
+    if inside.min() is some(quietest) {
+      expect times.count(time => time >= quietest) == inside.size
+      expect 100 * inside.filter(time => time > quietest).sum() < percent * times.sum()
+    }
+
+    last = mask
+  }
+}

@@ -9,6 +9,8 @@ pub type Problem =
   | bad_variance
   | bad_grid
   | wrong_size
+  | bad_time_grid
+  | bad_percent
 
 pub Problem is Shown {
   fn text(self) -> Text {
@@ -22,6 +24,8 @@ pub Problem is Shown {
       :bad_variance => "the motion variance isn't from 0 to 1e20 square metres per second"
       :bad_grid => "the grid has no cells, or its corner or cell size is out of range"
       :wrong_size => "an array doesn't have one item for each cell"
+      :bad_time_grid => "the time-spent grid has a negative cell, or a total beyond 64 bits"
+      :bad_percent => "a percentage isn't from 1 to 100"
     }
   }
 }

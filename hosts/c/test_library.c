@@ -70,9 +70,22 @@ static void test_the_time_grid_is_filled(void) {
   EXPECT(llabs(cells[0] - cells[3]) <= 2 && llabs(cells[0] - cells[4]) <= 2);
 }
 
+static void test_ranges_are_nested(void) {
+  int64_t cells[5] = {30, 0, 50, 4, 16};
+  homerange_IntSlice times = {cells, 5};
+  uint8_t core[5], home[5];
+  homerange_CoverageOrProblem marked = homerange_fill_range_mask(times, 50, (homerange_MutableBytes){core, 5});
+  EXPECT(marked.kind == homerange_CoverageOrProblem_ok && memcmp(core, "\0\0\1\0\0", 5) == 0);
+
+  marked = homerange_fill_range_mask(times, 95, (homerange_MutableBytes){home, 5});
+  EXPECT(marked.kind == homerange_CoverageOrProblem_ok && memcmp(home, "\1\0\1\0\1", 5) == 0);
+  EXPECT(marked.ok.cells == 3 && marked.ok.microseconds == 96);
+}
+
 int main(void) {
   test_a_bad_fix_is_named();
   test_motion_is_estimated();
   test_the_time_grid_is_filled();
+  test_ranges_are_nested();
   puts("The C tests passed.");
 }
