@@ -54,5 +54,21 @@ export fn fill_range_mask(microseconds: [Int], percent: Int, edit mask: [u8]) ->
   ranges.mark(microseconds, ranges.cutoff(microseconds, percent), Int.max_value(), edit mask)
 }
 
+// Overwrites `mask` with 1 for each cell that's in the outer range but not in the core, and 0 for
+// the others. That's the ground that the animal passes through without staying.
+export fn fill_corridor_mask(
+  microseconds: [Int],
+  core_percent: Int,
+  outer_percent: Int,
+  edit mask: [u8],
+) -> Coverage fails Problem {
+  if not (1 <= core_percent <= 100 and 1 <= outer_percent <= 100) { fail :bad_percent }
+  if core_percent > outer_percent { fail :core_too_large }
+  if mask.size != microseconds.size { fail :wrong_size }
+  ranges.check_time_grid(microseconds)
+  core_cutoff = ranges.cutoff(microseconds, core_percent)
+  ranges.mark(microseconds, ranges.cutoff(microseconds, outer_percent), core_cutoff - 1, edit mask)
+}
+
 // Says what went wrong in a sentence, for the job's log.
 export fn describe(problem: Problem) -> Text { "{problem}" }

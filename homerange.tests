@@ -140,3 +140,23 @@ test "each range holds its share, needs its quietest cells, and contains the las
     last = mask
   }
 }
+
+test "a walk between two long stays is a corridor between two cores" {
+  fixes = [fix(0, 50.0), fix(40_000, 50.0), fix(44_000, 450.0), fix(84_000, 450.0)]
+  grid = Grid { ..strip, columns: 6, impassable: [0; 6] }
+  var cells = [0; 6], mask = [u8(9); 6]
+  _ = fill_time_grid(fixes, 40_000, 0.0, grid, edit cells)
+  expect range_of(cells, 50) == [1, 0, 0, 0, 1, 0]
+  expect fill_corridor_mask(cells, 50, 99, edit mask).cells == 3
+  expect mask == [0, 1, 1, 1, 0, 0]
+}
+
+test "a corridor is refused if its percentages or its arrays are wrong" {
+  var mask = [u8(9); 2]
+  expect fill_corridor_mask([1, 2], 0, 99, edit mask) fails :bad_percent
+  expect fill_corridor_mask([1, 2], 50, 101, edit mask) fails :bad_percent
+  expect fill_corridor_mask([1, 2], 99, 50, edit mask) fails :core_too_large
+  expect fill_corridor_mask([1], 50, 99, edit mask) fails :wrong_size
+  expect fill_corridor_mask([1, -2], 50, 99, edit mask) fails :bad_time_grid
+  expect mask == [9; 2]
+}

@@ -11,6 +11,7 @@ pub type Problem =
   | wrong_size
   | bad_time_grid
   | bad_percent
+  | core_too_large
 
 pub Problem is Shown {
   fn text(self) -> Text {
@@ -26,6 +27,7 @@ pub Problem is Shown {
       :wrong_size => "an array doesn't have one item for each cell"
       :bad_time_grid => "the time-spent grid has a negative cell, or a total beyond 64 bits"
       :bad_percent => "a percentage isn't from 1 to 100"
+      :core_too_large => "the core's percentage is above the outer range's"
     }
   }
 }
