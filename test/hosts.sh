@@ -12,3 +12,6 @@ compile() {
 
 compile test_library
 $out/test_library
+
+compile map_elk
+python3 -B hosts/c/test_map_elk.py $out/map_elk

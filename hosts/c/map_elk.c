@@ -1,0 +1,155 @@
+// A small mapping job. It reads one animal's fixes and a terrain raster, and writes rasters of its
+// time, ranges and corridors, in the ESRI ASCII format.
+#include <errno.h>
+#include <inttypes.h>
+#include <stdarg.h>
+#include <stdio.h>
+#include <stdlib.h>
+#include <string.h>
+
+#include "homerange.h"
+
+enum { CORE_PERCENT = 50, HOME_PERCENT = 95, OUTER_PERCENT = 99 };
+
+__attribute__((noreturn, format(printf, 1, 2))) static void quit(const char *format, ...) {
+  va_list arguments;
+  va_start(arguments, format);
+  fputs("map_elk: ", stderr);
+  vfprintf(stderr, format, arguments);
+  fputc('\n', stderr);
+  va_end(arguments);
+  exit(1);
+}
+
+static void quit_with(const homerange_Problem *problem) {
+  homerange_Text message = homerange_describe(problem);
+  quit("%.*s", (int)message.size, message.data);
+}
+
+static void *resize(void *items, size_t count, size_t item_size) {
+  size_t bytes;
+  if (__builtin_mul_overflow(count, item_size, &bytes) || !(items = realloc(items, bytes))) quit("out of memory");
+  return items;
+}
+
+static FILE *open_file(const char *path, const char *mode) {
+  FILE *file = fopen(path, mode);
+  if (!file) quit("%s: %s", path, strerror(errno));
+  return file;
+}
+
+static homerange_FixSlice read_fixes(const char *path) {
+  FILE *file = open_file(path, "r");
+  char *line = NULL, extra;
+  size_t line_capacity = 0, count = 0, capacity = 0;
+  if (getline(&line, &line_capacity, file) < 0 || strncmp(line, "time,x,y,accuracy", 17) != 0)
+    quit("%s: the first line has to be time,x,y,accuracy", path);
+
+  homerange_Fix *fixes = NULL, fix;
+  for (size_t number = 2; getline(&line, &line_capacity, file) >= 0; number++) {
+    int fields = sscanf(line, "%" SCNd64 ",%lf,%lf,%lf %c", &fix.time, &fix.x, &fix.y, &fix.accuracy, &extra);
+    if (line[strspn(line, " \t\r\n")] == '\0') continue;
+    if (fields != 4) quit("%s: line %zu isn't four numbers", path, number);
+    if (count == capacity) fixes = resize(fixes, capacity = 2 * capacity + 1024, sizeof *fixes);
+    fixes[count++] = fix;
+  }
+
+  if (ferror(file)) quit("%s: %s", path, strerror(errno));
+  free(line);
+  fclose(file);
+  return (homerange_FixSlice){fixes, count};
+}
+
+// Any value but 0 marks a cell as impassable, and that includes a value that stands for no data.
+static homerange_Grid read_terrain(const char *path) {
+  FILE *file = open_file(path, "r");
+  homerange_Grid grid = {0};
+  double south, value;
+  size_t count;
+  if (fscanf(file, " ncols %" SCNd64 " nrows %" SCNd64 " xllcorner %lf yllcorner %lf cellsize %lf", &grid.columns,
+             &grid.rows, &grid.west, &south, &grid.cell_size) != 5 ||
+      grid.columns < 1 || grid.rows < 1 || __builtin_mul_overflow(grid.columns, grid.rows, &count))
+    quit("%s: expected ncols, nrows, xllcorner, yllcorner and cellsize", path);
+  if (fscanf(file, " NODATA_value %lf", &value) == 1 && value == 0) quit("%s: 0 can't stand for no data", path);
+  grid.north = south + (double)grid.rows * grid.cell_size;
+
+  uint8_t *impassable = resize(NULL, count, 1);
+  for (size_t cell = 0; cell < count; cell++) {
+    if (fscanf(file, "%lf", &value) != 1) quit("%s: cell %zu is missing or isn't a number", path, cell);
+    impassable[cell] = value != 0;
+  }
+
+  if (fscanf(file, " %*c") != EOF || !feof(file)) quit("%s: there's more after the last cell", path);
+  fclose(file);
+  grid.impassable = (homerange_Bytes){impassable, count};
+  return grid;
+}
+
+static void print_seconds(FILE *file, const void *cells, size_t cell) {
+  int64_t time = ((const int64_t *)cells)[cell], second = homerange_microseconds_per_second;
+  if (time == 0) fputc('0', file);
+  else fprintf(file, "%" PRId64 ".%06" PRId64, time / second, time % second);
+}
+
+static void print_mark(FILE *file, const void *cells, size_t cell) { fputc('0' + ((const uint8_t *)cells)[cell], file); }
+
+static void write_raster(const char *prefix, const char *name, const homerange_Grid *grid, const void *cells,
+                         void (*print)(FILE *, const void *, size_t)) {
+  char *path = resize(NULL, strlen(prefix) + strlen(name) + sizeof "-.asc", 1);
+  sprintf(path, "%s-%s.asc", prefix, name);
+  FILE *file = open_file(path, "w");
+  fprintf(file, "ncols %" PRId64 "\nnrows %" PRId64 "\nxllcorner %.15g\nyllcorner %.15g\ncellsize %.15g\n",
+          grid->columns, grid->rows, grid->west, grid->north - (double)grid->rows * grid->cell_size, grid->cell_size);
+  for (size_t cell = 0; cell < grid->impassable.size; cell++) {
+    print(file, cells, cell);
+    fputc((cell + 1) % (size_t)grid->columns ? ' ' : '\n', file);
+  }
+
+  if (ferror(file) || fclose(file) != 0) quit("%s: %s", path, strerror(errno));
+  free(path);
+}
+
+static void write_mask(const char *prefix, const char *name, const homerange_Grid *grid, const uint8_t *mask,
+                       homerange_CoverageOrProblem marked) {
+  if (marked.kind == homerange_CoverageOrProblem_failed) quit_with(&marked.failed);
+  write_raster(prefix, name, grid, mask, print_mark);
+  printf("%s: %.2f km2, %.1f hours\n", name, (double)marked.ok.cells * grid->cell_size * grid->cell_size / 1e6,
+         (double)marked.ok.microseconds / homerange_microseconds_per_second / 3600);
+}
+
+int main(int count, char **arguments) {
+  int64_t max_gap;
+  char extra;
+  if (count != 5 || sscanf(arguments[3], "%" SCNd64 "%c", &max_gap, &extra) != 1)
+    quit("usage: map_elk FIXES.csv TERRAIN.asc MAX_GAP_SECONDS OUTPUT_PREFIX");
+  homerange_FixSlice fixes = read_fixes(arguments[1]);
+  homerange_Grid grid = read_terrain(arguments[2]);
+  const char *prefix = arguments[4];
+  size_t cells = grid.impassable.size;
+
+  homerange_MotionOrProblem motion = homerange_estimate_motion(fixes, max_gap);
+  if (motion.kind == homerange_MotionOrProblem_failed) quit_with(&motion.failed);
+  printf("motion variance: %.2f m2/s, from %" PRId64 " withheld fixes\n", motion.ok.variance, motion.ok.withheld_fixes);
+
+  homerange_MutableIntSlice spent = {resize(NULL, cells, sizeof(int64_t)), cells};
+  homerange_LedgerOrProblem filled = homerange_fill_time_grid(fixes, max_gap, motion.ok.variance, &grid, spent);
+  if (filled.kind == homerange_LedgerOrProblem_failed) quit_with(&filled.failed);
+  homerange_Ledger ledger = filled.ok;
+  printf("seconds: %" PRId64 " recorded, %" PRId64 " used, %" PRId64 " omitted", ledger.record_seconds,
+         ledger.used_seconds, ledger.omitted_seconds);
+  printf(" (%" PRId64 " in gaps, %" PRId64 " off the grid, %" PRId64 " blocked)\n", ledger.gap_seconds,
+         ledger.off_grid_seconds, ledger.blocked_seconds);
+  write_raster(prefix, "seconds", &grid, spent.data, print_seconds);
+
+  homerange_IntSlice times = {spent.data, cells};
+  homerange_MutableBytes mask = {resize(NULL, cells, 1), cells};
+  write_mask(prefix, "core", &grid, mask.data, homerange_fill_range_mask(times, CORE_PERCENT, mask));
+  write_mask(prefix, "home", &grid, mask.data, homerange_fill_range_mask(times, HOME_PERCENT, mask));
+  write_mask(prefix, "corridors", &grid, mask.data,
+             homerange_fill_corridor_mask(times, CORE_PERCENT, OUTER_PERCENT, mask));
+
+  free(mask.data);
+  free(spent.data);
+  free((void *)grid.impassable.data);
+  free((void *)fixes.data);
+}
