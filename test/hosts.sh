@@ -15,3 +15,6 @@ $out/test_library
 
 compile map_elk
 python3 -B hosts/c/test_map_elk.py $out/map_elk
+
+compile test_large
+$out/test_large

@@ -4,16 +4,10 @@
 #include <stdlib.h>
 #include <string.h>
 
+#include "expect.h"
 #include "homerange.h"
 
 #define COUNT(array) (sizeof(array) / sizeof((array)[0]))
-#define EXPECT(condition)                                                \
-  do {                                                                   \
-    if (!(condition)) {                                                  \
-      fprintf(stderr, "%s:%d: not %s\n", __FILE__, __LINE__, #condition); \
-      exit(1);                                                           \
-    }                                                                    \
-  } while (0)
 
 static void test_a_bad_fix_is_named(void) {
   homerange_Fix fixes[] = {

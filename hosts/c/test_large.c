@@ -1,0 +1,70 @@
+// Maps ten years of fixes, three hours apart, on a 90 km square of 30 m cells, and prints the time
+// that each call takes.
+#include <math.h>
+#include <time.h>
+
+#include "expect.h"
+#include "homerange.h"
+
+enum { FIXES = 10 * 365 * 8, INTERVAL = 3 * 3600, SIDE = 3000, CELLS = SIDE * SIDE };
+static const double VARIANCE = 10, ACCURACY = 10;
+
+static homerange_Fix fixes[FIXES];
+static uint8_t impassable[CELLS], inner[CELLS], outer[CELLS];
+static int64_t cells[CELLS];
+
+static double normal(void) { return sqrt(-2 * log(1 - drand48())) * cos(2 * M_PI * drand48()); }
+
+static void report(const char *call) {
+  static clock_t last;
+  printf("%s: %.2f s\n", call, (double)(clock() - last) / CLOCKS_PER_SEC);
+  last = clock();
+}
+
+int main(void) {
+  // A walk that's drawn gently back to the middle, and misses a day of fixes now and then.
+  srand48(1);
+  double x = 0, y = 0, step = sqrt(VARIANCE * INTERVAL);
+  int64_t time = 0, gap_seconds = 0;
+  for (int at = 0; at < FIXES; at++) {
+    bool is_gap = at % 500 == 499;
+    time += is_gap ? 86400 : INTERVAL;
+    gap_seconds += is_gap ? 86400 : 0;
+    x = 0.9998 * x + step * normal();
+    y = 0.9998 * y + step * normal();
+    fixes[at] = (homerange_Fix){.time = time, .x = x + ACCURACY * normal(), .y = y + ACCURACY * normal(), .accuracy = ACCURACY};
+  }
+
+  for (int cell = 0; cell < CELLS; cell++) impassable[cell] = cell / SIDE % 100 < 20 && cell % SIDE % 100 < 20;
+  homerange_Grid grid = {
+      .west = -45000, .north = 45000, .cell_size = 30, .columns = SIDE, .rows = SIDE, .impassable = {impassable, CELLS}};
+  homerange_FixSlice record = {fixes, FIXES};
+  report("setting up");
+
+  homerange_MotionOrProblem motion = homerange_estimate_motion(record, INTERVAL);
+  report("estimate_motion");
+  EXPECT(motion.kind == homerange_MotionOrProblem_ok && fabs(motion.ok.variance / VARIANCE - 1) < 0.03);
+
+  homerange_LedgerOrProblem filled =
+      homerange_fill_time_grid(record, INTERVAL, motion.ok.variance, &grid, (homerange_MutableIntSlice){cells, CELLS});
+  report("fill_time_grid");
+  EXPECT(filled.kind == homerange_LedgerOrProblem_ok && filled.ok.gap_seconds == gap_seconds);
+  EXPECT(filled.ok.used_seconds + filled.ok.omitted_seconds == time - fixes[0].time);
+  EXPECT(filled.ok.used_seconds > 0.9 * filled.ok.record_seconds);
+
+  homerange_IntSlice times = {cells, CELLS};
+  homerange_CoverageOrProblem core = homerange_fill_range_mask(times, 50, (homerange_MutableBytes){inner, CELLS});
+  homerange_CoverageOrProblem home = homerange_fill_range_mask(times, 95, (homerange_MutableBytes){outer, CELLS});
+  report("fill_range_mask, twice");
+  EXPECT(core.kind == homerange_CoverageOrProblem_ok && home.kind == homerange_CoverageOrProblem_ok);
+
+  int64_t total = 0;
+  for (int cell = 0; cell < CELLS; cell++) {
+    total += cells[cell];
+    EXPECT(inner[cell] <= outer[cell]);
+    EXPECT(!impassable[cell] || (cells[cell] == 0 && outer[cell] == 0));
+  }
+
+  EXPECT(total == filled.ok.used_seconds * homerange_microseconds_per_second);
+  EXPECT(fabs((double)home.ok.microseconds / (double)total - 0.95) < 1e-5);
+}
