@@ -36,6 +36,23 @@ export fn fill_time_grid(
   grid: Grid,
   edit microseconds: [Int],
 ) -> Ledger fails Problem {
+  // Only bad input is refused, and then nothing is written.
+  claim succeeds
+    == (track.is_valid(fixes)
+      and max_gap >= 0
+      and is_motion_variance(motion_variance)
+      and grid.is_valid()
+      and microseconds.size == grid.impassable.size)
+  claim if fails { microseconds == old microseconds }
+
+  // Used and omitted seconds add up to the record's length, and every long gap is omitted in full.
+  claim if succeeds { result.accounts_for(fixes, max_gap) }
+
+  // The grid holds exactly the used time, and an impassable cell has none of it.
+  claim if succeeds {
+    time_spent.holds_exactly(microseconds, result.used_seconds, grid.impassable)
+  }
+
   track.check(fixes)
   if max_gap < 0 { fail :negative_gap }
   if not is_motion_variance(motion_variance) { fail :bad_variance }

@@ -16,7 +16,16 @@ pub fn share_out(total: Int, edit weights: [Int]) {
 
   whole = i128(weights.sum())
   var carry: i128 = 0
-  for edit weight in weights {
+  spec given = old weights
+  for at, edit weight in weights {
+    invariant 0 <= carry < whole
+    invariant weights[..at].sum() * whole + carry == total * given[..at].sum()
+    invariant every k in 0..at {
+      weights[k] >= 0 and if given[k] == 0 { weights[k] == 0 }
+    }
+
+    invariant every k in at..weights.size { weights[k] == given[k] }
+
     if weight == 0 { continue }
     due = i128(total) * i128(weight) + carry
     (weight, carry) = (Int(due / whole), due % whole)

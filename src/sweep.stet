@@ -16,6 +16,8 @@ const max_widening = 1.1
 const thinnest_slice = 1.0 / F64(1 << 30)
 
 pub fn paint_bridge(edit canvas: Canvas, bridge: Bridge, motion_variance: F64) {
+  claim identical(canvas.grid, old canvas.grid)
+
   grid = canvas.grid
   var pending: List<(F64, F64)> = [(0.0, 1.0)]
   while pending.pop() is some((start, end)) {

@@ -26,6 +26,25 @@ pub data Ledger {
   blocked_seconds: Int,
 }
 
+pub spec fn Ledger.accounts_for(self, fixes: [Fix], max_gap: Int) -> Bool {
+  @record_seconds == track.length(fixes)
+    and @used_seconds + @omitted_seconds == @record_seconds
+    and @omitted_seconds == @gap_seconds + @off_grid_seconds + @blocked_seconds
+    and @gap_seconds == track.time_in_gaps(fixes, max_gap)
+    and @used_seconds >= 0
+    and @off_grid_seconds >= 0
+    and @blocked_seconds >= 0
+}
+
+// The cells hold `seconds` between them, and none of it is on impassable ground.
+pub spec fn holds_exactly(microseconds: [Int], seconds: Int, impassable: [u8]) -> Bool {
+  microseconds.size == impassable.size
+    and microseconds.sum() == seconds * 1_000_000
+    and every at in 0..microseconds.size {
+      microseconds[at] >= 0 and if impassable[at] != 0 { microseconds[at] == 0 }
+    }
+}
+
 pub fn fill(
   fixes: [Fix],
   max_gap: Int,
@@ -34,9 +53,18 @@ pub fn fill(
   edit microseconds: [Int],
 ) -> Ledger {
   proved require track.is_valid(fixes), grid.is_valid(), microseconds.size == grid.impassable.size
+  claim before paint_bridge(_, painted, _) { painted.to.time - painted.from.time <= max_gap }
+  claim result.accounts_for(fixes, max_gap)
+  claim holds_exactly(microseconds, result.used_seconds, grid.impassable)
 
   var canvas = Canvas.new(grid), bridged_seconds = 0, gap_seconds = 0
   for at in 1..fixes.size {
+    invariant identical(canvas.grid, grid)
+    invariant if at <= fixes.size {
+      bridged_seconds + gap_seconds == track.length(fixes[..at])
+        and gap_seconds == track.time_in_gaps(fixes[..at], max_gap)
+    }
+
     bridge = Bridge { from: fixes[at - 1], to: fixes[at] }
     if may_bridge(bridge.from, bridge.to, max_gap) {
       paint_bridge(edit canvas, bridge, motion_variance)
@@ -61,6 +89,11 @@ pub fn fill(
 // Rounds the canvas to whole numbers that add up exactly. Fills in the cells, and returns the used,
 // off-grid and blocked seconds.
 fn settle(canvas: Canvas, bridged_seconds: Int, edit microseconds: [Int]) -> [Int; 3] {
+  proved require bridged_seconds >= 0, microseconds.size == canvas.grid.impassable.size
+  claim result[0] >= 0 and result[1] >= 0 and result[2] >= 0
+  claim result[0] + result[1] + result[2] == bridged_seconds
+  claim holds_exactly(microseconds, result[0], canvas.grid.impassable)
+
   if bridged_seconds == 0 {
     microseconds.fill(0)
     return [0, 0, 0]
@@ -87,6 +120,9 @@ fn settle(canvas: Canvas, bridged_seconds: Int, edit microseconds: [Int]) -> [In
 const whole_weight = 1 << 60
 
 fn weight_of(seconds: F64, bridged_seconds: Int) -> Int {
+  claim result >= 0
+  claim if seconds == 0.0 { result == 0 }
+
   (seconds / F64(bridged_seconds) * F64(whole_weight)).to_int(0, 2 * whole_weight)
     else panic("no place has negative time, or more than was bridged")
 }

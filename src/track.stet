@@ -39,5 +39,16 @@ pub fn check(fixes: [Fix]) fails Problem {
   }
 }
 
+pub spec fn length(fixes: [Fix]) -> Int {
+  if fixes.size == 0 { 0 } else { fixes[fixes.size - 1].time - fixes[0].time }
+}
+
+// The total of the intervals that are longer than `max_gap`.
+pub spec fn time_in_gaps(fixes: [Fix], max_gap: Int) -> Int {
+  if fixes.size < 2 { return 0 }
+  interval = fixes[fixes.size - 1].time - fixes[fixes.size - 2].time
+  time_in_gaps(fixes[..fixes.size - 1], max_gap) + if interval > max_gap { interval } else { 0 }
+}
+
 // Whether two fixes in a row are close enough in time to say anything about the path between them.
 pub fn may_bridge(from: Fix, to: Fix, max_gap: Int) -> Bool { to.time - from.time <= max_gap }
