@@ -65,6 +65,23 @@ export fn fill_time_grid(
 // for the others. A core range is usually 50 percent, and a home range 95.
 export fn fill_range_mask(microseconds: [Int], percent: Int, edit mask: [u8]) -> Coverage
     fails Problem {
+  claim succeeds
+    == (1 <= percent <= 100
+      and mask.size == microseconds.size
+      and ranges.is_time_grid(microseconds))
+  claim if fails { mask == old mask }
+  claim if succeeds {
+    every at, time in microseconds {
+      mask[at] == if ranges.is_in_range(microseconds, percent, time) { 1 } else { 0 }
+    }
+  }
+
+  // The range holds its percentage, and has no cell where no time was spent.
+  claim if succeeds { 100 * result.microseconds >= percent * microseconds.sum() }
+  claim if succeeds {
+    every at, time in microseconds { time > 0 or mask[at] == 0 }
+  }
+
   if not 1 <= percent <= 100 { fail :bad_percent }
   if mask.size != microseconds.size { fail :wrong_size }
   ranges.check_time_grid(microseconds)
@@ -79,6 +96,23 @@ export fn fill_corridor_mask(
   outer_percent: Int,
   edit mask: [u8],
 ) -> Coverage fails Problem {
+  claim succeeds
+    == (1 <= core_percent <= outer_percent <= 100
+      and mask.size == microseconds.size
+      and ranges.is_time_grid(microseconds))
+  claim if fails { mask == old mask }
+  claim if succeeds {
+    every at, time in microseconds {
+      is_corridor = ranges.is_in_range(microseconds, outer_percent, time)
+        and not ranges.is_in_range(microseconds, core_percent, time)
+      mask[at] == if is_corridor { 1 } else { 0 }
+    }
+  }
+
+  claim if succeeds {
+    every at, time in microseconds { time > 0 or mask[at] == 0 }
+  }
+
   if not (1 <= core_percent <= 100 and 1 <= outer_percent <= 100) { fail :bad_percent }
   if core_percent > outer_percent { fail :core_too_large }
   if mask.size != microseconds.size { fail :wrong_size }

@@ -26,18 +26,44 @@ pub fn check_time_grid(times: [Int]) fails Problem {
   }
 }
 
+spec fn time_above(times: [Int], level: Int) -> Int {
+  times.sum(time => if time > level { time } else { 0 })
+}
+
+// A cell is in a range exactly when the cells that are busier than it aren't enough.
+pub spec fn is_in_range(times: [Int], percent: Int, time: Int) -> Bool {
+  100 * time_above(times, time) < percent * times.sum()
+}
+
 // The time of the quietest cell that's in a range. It's at least 1, so an empty cell is never in.
 pub fn cutoff(times: [Int], percent: Int) -> Int {
   proved require is_time_grid(times), 1 <= percent <= 100
+  claim result >= 1
+  claim every time in times { (time >= result) == is_in_range(times, percent, time) }
+  claim 100 * time_above(times, result - 1) >= percent * times.sum()
 
   var visited = times.filter(time => time > 0)
   visited.sort_by_int(time => time)
   wanted = i128(visited.sum()) * i128(percent)
 
   var held = 0
-  for time in reverse visited {
+  for at, time in reverse visited {
+    invariant held == visited[at..].sum()
+    invariant held == 0 or 100 * held < wanted
+
     held += time
-    if i128(held) * 100 >= wanted { return time }
+    if i128(held) * 100 >= wanted {
+      proof split_at(visited, at)
+      proof same_time_above(times, visited, time)
+      proof same_time_above(times, visited, time - 1)
+      prove 100 * time_above(times, time) < wanted <= 100 * time_above(times, time - 1)
+      prove every other in times { (other >= time) == is_in_range(times, percent, other) } by {
+        less_above_a_higher_level(times, time, other)
+        less_above_a_higher_level(times, other, time - 1)
+      }
+
+      return time
+    }
   }
 
   1  // The grid is empty.
@@ -46,6 +72,12 @@ pub fn cutoff(times: [Int], percent: Int) -> Int {
 // Sets the mask to 1 where a cell's time is from `low` to `high`, and to 0 elsewhere.
 pub fn mark(times: [Int], low: Int, high: Int, edit mask: [u8]) -> Coverage {
   require mask.size == times.size
+  claim every at in 0..times.size {
+    mask[at] == if low <= times[at] <= high { 1 } else { 0 }
+  }
+
+  claim result.cells == times.count(time => low <= time <= high)
+  claim result.microseconds == times.sum(time => if low <= time <= high { time } else { 0 })
 
   var cells = 0, microseconds = 0
   for at, time in times {
@@ -59,4 +91,22 @@ pub fn mark(times: [Int], low: Int, high: Int, edit mask: [u8]) -> Coverage {
   }
 
   Coverage { cells, microseconds }
+}
+
+proof fn less_above_a_higher_level(times: [Int], low: Int, high: Int) {
+  require every time in times { time >= 0 }
+  claim if low <= high { time_above(times, high) <= time_above(times, low) }
+}
+
+proof fn same_time_above(times: [Int], visited: [Int], level: Int) {
+  require level >= 0, is_permutation(visited, times.filter(time => time > 0))
+  claim time_above(visited, level) == time_above(times, level)
+}
+
+proof fn split_at(sorted: [Int], at: Int) {
+  require 0 <= at < sorted.size, every time in sorted { time > 0 }
+  require every k in 0..at { sorted[k] <= sorted[at] }
+  require every k in at..sorted.size { sorted[k] >= sorted[at] }
+  claim time_above(sorted, sorted[at]) <= sorted[at + 1..].sum()
+  claim time_above(sorted, sorted[at] - 1) >= sorted[at..].sum()
 }
