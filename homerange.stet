@@ -3,6 +3,9 @@
 // Each one checks all of its input before it writes anything, and reports bad input as a Problem.
 // The types have no `where`, because breaking one would stop the job's process.
 
+// A panic would stop the job too, so every index and sum has to be proved.
+must only panic explicitly
+
 import ./src/grid { Grid }
 import ./src/motion { Motion }
 import ./src/problem { Problem }
@@ -84,8 +87,8 @@ export fn fill_range_mask(microseconds: [Int], percent: Int, edit mask: [u8]) ->
 
   if not 1 <= percent <= 100 { fail :bad_percent }
   if mask.size != microseconds.size { fail :wrong_size }
-  ranges.check_time_grid(microseconds)
-  ranges.mark(microseconds, ranges.cutoff(microseconds, percent), Int.max_value(), edit mask)
+  total = ranges.checked_total(microseconds)
+  ranges.mark(microseconds, ranges.cutoff(microseconds, total, percent), Int.max_value(), edit mask)
 }
 
 // Overwrites `mask` with 1 for each cell that's in the outer range but not in the core, and 0 for
@@ -116,9 +119,10 @@ export fn fill_corridor_mask(
   if not (1 <= core_percent <= 100 and 1 <= outer_percent <= 100) { fail :bad_percent }
   if core_percent > outer_percent { fail :core_too_large }
   if mask.size != microseconds.size { fail :wrong_size }
-  ranges.check_time_grid(microseconds)
-  core_cutoff = ranges.cutoff(microseconds, core_percent)
-  ranges.mark(microseconds, ranges.cutoff(microseconds, outer_percent), core_cutoff - 1, edit mask)
+  total = ranges.checked_total(microseconds)
+  core_cutoff = ranges.cutoff(microseconds, total, core_percent)
+  outer_cutoff = ranges.cutoff(microseconds, total, outer_percent)
+  ranges.mark(microseconds, outer_cutoff, core_cutoff - 1, edit mask)
 }
 
 // Says what went wrong in a sentence, for the job's log.

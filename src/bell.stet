@@ -32,6 +32,9 @@ pub data Profile {
 // Each weight is an integral over its cell, and not a sample at the centre, so a bell that's far
 // narrower than a cell is still counted in full.
 pub fn Bell.profile(self, cell_count: Int) -> Profile {
+  require cell_count >= 0
+  claim 0 <= result.first <= cell_count - result.weights.size
+
   first = @low().floor().to_int_clamped(0, cell_count)
   end = (@high().floor() + 1.0).to_int_clamped(first, cell_count)
 

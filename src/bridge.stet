@@ -3,10 +3,15 @@
 // position has a normal distribution that's the same in every direction.
 
 import ./track { Fix }
+import ./units { is_time, max_time }
 
-pub data Bridge { from: Fix, to: Fix }
+pub data Bridge { from: Fix, to: Fix } where is_time(from.time) and is_time(to.time)
 
-pub fn Bridge.seconds(self) -> Int { @to.time - @from.time }
+pub fn Bridge.seconds(self) -> Int {
+  claim result == @to.time - @from.time and -2 * max_time <= result <= 2 * max_time
+
+  @to.time - @from.time
+}
 
 // The most likely position.
 pub fn Bridge.center(self, fraction: F64) -> (F64, F64) {

@@ -22,7 +22,8 @@ pub type Canvas {
   pub readonly off_grid_seconds: F64 = 0.0,
   // Time in which every cell that the animal could have reached was impassable.
   pub readonly blocked_seconds: F64 = 0.0,
-} where cells.size == grid.impassable.size
+}
+  claim @grid.is_valid() and @cells.size == @grid.impassable.size
 
 pub fn Canvas.new(grid: Grid) -> Canvas {
   proved require grid.is_valid()
@@ -31,6 +32,8 @@ pub fn Canvas.new(grid: Grid) -> Canvas {
 }
 
 pub fn Canvas.seconds_in(self, cell: Int) -> F64 {
+  require 0 <= cell < @grid.impassable.size
+
   if @grid.impassable[cell] == 0 { @cells[cell] } else { 0.0 }
 }
 

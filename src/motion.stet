@@ -17,8 +17,9 @@ pub data Motion {
 // of `wandering * v + fix_error` along each axis.
 type Prediction { squared_miss: F64, wandering: F64, fix_error: F64 }
 
-// The fixes have to have been checked.
 pub fn estimate(fixes: [Fix], max_gap: Int) -> Motion fails Problem {
+  proved require track.is_valid(fixes)
+
   var predictions = List<Prediction>()
   for at in 1..fixes.size - 1 {
     (before, withheld, after) = (fixes[at - 1], fixes[at], fixes[at + 1])
@@ -32,6 +33,8 @@ pub fn estimate(fixes: [Fix], max_gap: Int) -> Motion fails Problem {
 }
 
 fn predict(bridge: Bridge, withheld: Fix) -> Prediction {
+  require bridge.from.time < withheld.time < bridge.to.time
+
   fraction = F64(withheld.time - bridge.from.time) / F64(bridge.seconds())
   (x, y) = bridge.center(fraction)
   Prediction {

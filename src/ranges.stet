@@ -16,14 +16,17 @@ pub spec fn is_time_grid(times: [Int]) -> Bool {
 }
 
 // The job may pass a grid that it has made itself, such as the sum of a herd's.
-pub fn check_time_grid(times: [Int]) fails Problem {
+pub fn checked_total(times: [Int]) -> Int fails Problem {
   claim succeeds == is_time_grid(times)
+  claim if succeeds { result == times.sum() }
 
   var total = 0
   for time in times {
     if time < 0 { fail :bad_time_grid }
     total = total.checked_add(time) else fail :bad_time_grid
   }
+
+  total
 }
 
 spec fn time_above(times: [Int], level: Int) -> Int {
@@ -36,21 +39,23 @@ pub spec fn is_in_range(times: [Int], percent: Int, time: Int) -> Bool {
 }
 
 // The time of the quietest cell that's in a range. It's at least 1, so an empty cell is never in.
-pub fn cutoff(times: [Int], percent: Int) -> Int {
-  proved require is_time_grid(times), 1 <= percent <= 100
+pub fn cutoff(times: [Int], total: Int, percent: Int) -> Int {
+  proved require is_time_grid(times), total == times.sum(), 1 <= percent <= 100
   claim result >= 1
   claim every time in times { (time >= result) == is_in_range(times, percent, time) }
   claim 100 * time_above(times, result - 1) >= percent * times.sum()
 
   var visited = times.filter(time => time > 0)
   visited.sort_by_int(time => time)
-  wanted = i128(visited.sum()) * i128(percent)
+  prove visited.sum() == total
+  wanted = i128(total) * i128(percent)
 
   var held = 0
   for at, time in reverse visited {
     invariant held == visited[at..].sum()
     invariant held == 0 or 100 * held < wanted
 
+    prove visited[at..].sum() <= visited.sum()
     held += time
     if i128(held) * 100 >= wanted {
       proof split_at(visited, at)
@@ -72,6 +77,7 @@ pub fn cutoff(times: [Int], percent: Int) -> Int {
 // Sets the mask to 1 where a cell's time is from `low` to `high`, and to 0 elsewhere.
 pub fn mark(times: [Int], low: Int, high: Int, edit mask: [u8]) -> Coverage {
   require mask.size == times.size
+  proved require is_time_grid(times)
   claim every at in 0..times.size {
     mask[at] == if low <= times[at] <= high { 1 } else { 0 }
   }
@@ -81,6 +87,9 @@ pub fn mark(times: [Int], low: Int, high: Int, edit mask: [u8]) -> Coverage {
 
   var cells = 0, microseconds = 0
   for at, time in times {
+    invariant 0 <= microseconds <= times[..at].sum()
+
+    prove times[..at + 1].sum() <= times.sum()
     if low <= time <= high {
       mask[at] = 1
       cells += 1

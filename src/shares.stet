@@ -3,7 +3,7 @@
 // next.
 pub fn share_out(total: Int, edit weights: [Int]) {
   proved require total >= 0, weights.all(weight => weight >= 0)
-  proved require total == 0 or weights.sum() > 0
+  proved require total == 0 or 0 < weights.sum() <= Int.max_value()
   claim weights.sum() == total
   claim every at in 0..weights.size {
     weights[at] >= 0 and if (old weights)[at] == 0 { weights[at] == 0 }

@@ -43,6 +43,8 @@ fn spot_at(grid: Grid, bridge: Bridge, motion_variance: F64, fraction: F64) -> S
 
 // Whether the bell at a slice's middle can stand for all of the slice.
 fn is_steady(bells: [Bell; 3], cell_count: Int) -> Bool {
+  require cell_count >= 0
+
   [first, middle, last] = bells
   narrowest = min(first.deviation, min(middle.deviation, last.deviation))
   widest = max(first.deviation, max(middle.deviation, last.deviation))

@@ -6,6 +6,7 @@ import ./grid { Grid }
 import ./shares { share_out }
 import ./sweep { paint_bridge }
 import ./track { Fix, may_bridge }
+import ./units { max_time }
 
 // The time-spent grid counts whole microseconds, so that its sums are exact.
 export const microseconds_per_second = 1_000_000
@@ -60,6 +61,7 @@ pub fn fill(
   var canvas = Canvas.new(grid), bridged_seconds = 0, gap_seconds = 0
   for at in 1..fixes.size {
     invariant identical(canvas.grid, grid)
+    invariant 0 <= bridged_seconds <= 2 * max_time and 0 <= gap_seconds <= 2 * max_time
     invariant if at <= fixes.size {
       bridged_seconds + gap_seconds == track.length(fixes[..at])
         and gap_seconds == track.time_in_gaps(fixes[..at], max_gap)
@@ -89,8 +91,9 @@ pub fn fill(
 // Rounds the canvas to whole numbers that add up exactly. Fills in the cells, and returns the used,
 // off-grid and blocked seconds.
 fn settle(canvas: Canvas, bridged_seconds: Int, edit microseconds: [Int]) -> [Int; 3] {
-  proved require bridged_seconds >= 0, microseconds.size == canvas.grid.impassable.size
-  claim result[0] >= 0 and result[1] >= 0 and result[2] >= 0
+  require 0 <= bridged_seconds <= 2 * max_time
+  proved require microseconds.size == canvas.grid.impassable.size
+  claim 0 <= result[0] and 0 <= result[1] <= bridged_seconds and 0 <= result[2] <= bridged_seconds
   claim result[0] + result[1] + result[2] == bridged_seconds
   claim holds_exactly(microseconds, result[0], canvas.grid.impassable)
 
@@ -99,18 +102,22 @@ fn settle(canvas: Canvas, bridged_seconds: Int, edit microseconds: [Int]) -> [In
     return [0, 0, 0]
   }
 
-  for at, edit cell in microseconds { cell = weight_of(canvas.seconds_in(at), bridged_seconds) }
-  var seconds = [
-    microseconds.sum(),
-    weight_of(canvas.off_grid_seconds, bridged_seconds),
-    weight_of(canvas.blocked_seconds, bridged_seconds),
-  ]
+  var on_grid = 0
+  for at, edit cell in microseconds {
+    invariant on_grid == microseconds[..at].sum()
 
-  // Sharing out would hide time that painting had lost or made up, so that's checked first.
-  if (seconds.sum() - whole_weight).abs() > whole_weight / 1_000_000 {
-    panic("the painted time is the bridged time, apart from rounding")
+    cell = weight_of(canvas.seconds_in(at), bridged_seconds)
+    on_grid = on_grid.checked_add(cell) else miscounted()
   }
 
+  off_grid = weight_of(canvas.off_grid_seconds, bridged_seconds)
+  blocked = weight_of(canvas.blocked_seconds, bridged_seconds)
+
+  // Sharing out would hide time that painting had lost or made up, so that's checked first.
+  expected = whole_weight - off_grid - blocked
+  if not expected - tolerance <= on_grid <= expected + tolerance { miscounted() }
+
+  var seconds = [on_grid, off_grid, blocked]
   share_out(bridged_seconds, edit seconds)
   share_out(seconds[0] * microseconds_per_second, edit microseconds)
   seconds
@@ -118,11 +125,13 @@ fn settle(canvas: Canvas, bridged_seconds: Int, edit microseconds: [Int]) -> [In
 
 // The weight of all the bridged time.
 const whole_weight = 1 << 60
+const tolerance = whole_weight / 1_000_000
 
 fn weight_of(seconds: F64, bridged_seconds: Int) -> Int {
-  claim result >= 0
+  claim 0 <= result <= 2 * whole_weight
   claim if seconds == 0.0 { result == 0 }
 
-  (seconds / F64(bridged_seconds) * F64(whole_weight)).to_int(0, 2 * whole_weight)
-    else panic("no place has negative time, or more than was bridged")
+  (seconds / F64(bridged_seconds) * F64(whole_weight)).to_int(0, 2 * whole_weight) else miscounted()
 }
+
+fn miscounted() -> never { panic("the painted time should add up to the bridged time") }

@@ -1,7 +1,7 @@
 // One animal's record: its fixes, in order of time.
 
 import ./problem { Problem }
-import ./units { is_coordinate, is_length, max_time }
+import ./units { is_coordinate, is_length, is_time }
 
 // A position that a collar reported.
 pub data Fix {
@@ -18,7 +18,7 @@ pub data Fix {
 pub spec fn is_valid(fixes: [Fix]) -> Bool {
   every at in 0..fixes.size {
     fix = fixes[at]
-    -max_time <= fix.time <= max_time
+    is_time(fix.time)
       and is_coordinate(fix.x)
       and is_coordinate(fix.y)
       and is_length(fix.accuracy)
@@ -32,7 +32,7 @@ pub fn check(fixes: [Fix]) fails Problem {
   claim succeeds == is_valid(fixes)
 
   for at, fix in fixes {
-    if not -max_time <= fix.time <= max_time { fail :bad_time(at) }
+    if not is_time(fix.time) { fail :bad_time(at) }
     if not (is_coordinate(fix.x) and is_coordinate(fix.y)) { fail :bad_position(at) }
     if not is_length(fix.accuracy) { fail :bad_accuracy(at) }
     if at > 0 and fix.time <= fixes[at - 1].time { fail :out_of_order(at) }
@@ -51,4 +51,8 @@ pub spec fn time_in_gaps(fixes: [Fix], max_gap: Int) -> Int {
 }
 
 // Whether two fixes in a row are close enough in time to say anything about the path between them.
-pub fn may_bridge(from: Fix, to: Fix, max_gap: Int) -> Bool { to.time - from.time <= max_gap }
+pub fn may_bridge(from: Fix, to: Fix, max_gap: Int) -> Bool {
+  require is_time(from.time), is_time(to.time)
+
+  to.time - from.time <= max_gap
+}

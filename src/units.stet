@@ -12,6 +12,8 @@ const min_length = 0.001
 // No record within these ranges gives a higher estimate.
 const max_motion_variance = 1e20
 
+pub fn is_time(seconds: Int) -> Bool { -max_time <= seconds <= max_time }
+
 // These are false for NaN.
 pub fn is_coordinate(metres: F64) -> Bool { -max_metres <= metres <= max_metres }
 pub fn is_length(metres: F64) -> Bool { min_length <= metres <= max_metres }
