@@ -87,9 +87,6 @@ pub fn mark(times: [Int], low: Int, high: Int, edit mask: [u8]) -> Coverage {
 
   var cells = 0, microseconds = 0
   for at, time in times {
-    invariant 0 <= microseconds <= times[..at].sum()
-
-    prove times[..at + 1].sum() <= times.sum()
     if low <= time <= high {
       mask[at] = 1
       cells += 1

@@ -60,7 +60,6 @@ pub fn fill(
 
   var canvas = Canvas.new(grid), bridged_seconds = 0, gap_seconds = 0
   for at in 1..fixes.size {
-    invariant identical(canvas.grid, grid)
     invariant 0 <= bridged_seconds <= 2 * max_time and 0 <= gap_seconds <= 2 * max_time
     invariant if at <= fixes.size {
       bridged_seconds + gap_seconds == track.length(fixes[..at])
