@@ -2,7 +2,6 @@
 // painting each at its middle. A fixed time step would leave a fast animal's path as a row of dots,
 // or waste its work on a slow one.
 
-import arrays
 import ./bell { Bell }
 import ./bridge { Bridge }
 import ./canvas { Canvas, Spot, spot_on }
@@ -22,13 +21,15 @@ pub fn paint_bridge(edit canvas: Canvas, bridge: Bridge, motion_variance: F64) {
   var pending: List<(F64, F64)> = [(0.0, 1.0)]
   while pending.pop() is some((start, end)) {
     middle = (start + end) / 2.0
-    spots = arrays.map([start, middle, end], at => spot_at(grid, bridge, motion_variance, at))
+    first = spot_at(grid, bridge, motion_variance, start)
+    spot = spot_at(grid, bridge, motion_variance, middle)
+    last = spot_at(grid, bridge, motion_variance, end)
     is_thin_enough = end - start <= thinnest_slice
-      or is_steady(arrays.map(spots, spot => spot.across), grid.columns)
-        and is_steady(arrays.map(spots, spot => spot.down), grid.rows)
+      or is_steady(first.across, spot.across, last.across, grid.columns)
+        and is_steady(first.down, spot.down, last.down, grid.rows)
 
     if is_thin_enough {
-      canvas.paint(spots[1], (end - start) * F64(bridge.seconds()))
+      canvas.paint(spot, (end - start) * F64(bridge.seconds()))
     } else {
       pending.extend([(middle, end), (start, middle)])
     }
@@ -42,10 +43,9 @@ fn spot_at(grid: Grid, bridge: Bridge, motion_variance: F64, fraction: F64) -> S
 }
 
 // Whether the bell at a slice's middle can stand for all of the slice.
-fn is_steady(bells: [Bell; 3], cell_count: Int) -> Bool {
+fn is_steady(first: Bell, middle: Bell, last: Bell, cell_count: Int) -> Bool {
   require cell_count >= 0
 
-  [first, middle, last] = bells
   narrowest = min(first.deviation, min(middle.deviation, last.deviation))
   widest = max(first.deviation, max(middle.deviation, last.deviation))
   if (last.mean - first.mean).abs() <= max_drift * narrowest
