@@ -23,3 +23,6 @@
 - A record with fewer than two fixes has a length of 0, and gives an empty grid.
 - Used, off-grid and blocked time are each rounded by less than a second, so that they add up. The grid is then scaled to the used seconds, and each cell is rounded by less than a microsecond.
 - A range's percentage is of the time that's in the grid, and not of the record's length. Cells that tie at its edge are all in it, and a cell with no time never is.
+- The 100% range is every cell with at least a microsecond, so its faint edge is speckled by that rounding.
+- No fix is dropped as an outlier, sorted or merged. One that's out of range or out of order has the whole record refused, by its index.
+- The mapping job takes any terrain value but 0 as impassable, including the one for no data.
