@@ -75,7 +75,7 @@ Ten years of three-hourly fixes on 3,000 × 3,000 cells of 30 m take about 3 sec
 - Used and omitted seconds add up to the record's length, and the cells add up to exactly the used time.
 - Every cell in a smaller percentage range of a grid is in each larger one.
 - A range holds at least its percentage of the grid's time, and has a cell exactly when the busier cells aren't enough. A corridor is exactly the outer range without the core.
-- The three `fill_` functions refuse just the input that's invalid, and then write nothing.
+- The three `fill_` functions refuse just the input that's invalid, and then write nothing. The limits on times, lengths and variances that decide this are only tested.
 - No index in the library's own code is out of range, and none of its integers overflows.
 
 **Checked on every call:** the time that was spread matches the time that was bridged, to one part in a million, before it's rounded. A mismatch would be a bug, and aborts the process.
