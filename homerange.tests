@@ -66,6 +66,43 @@ test "a call that's refused leaves the grid alone" {
   expect cells == [-1; 3]
 }
 
+// The next float in the direction away from 0, and the next one toward it.
+fn just_beyond(limit: F64) -> F64 { F64.from_bits(limit.bits() + 1) }
+fn just_short_of(limit: F64) -> F64 { F64.from_bits(limit.bits() - 1) }
+
+test "a fix is accepted at each of README.md's limits, and refused just past it" {
+  sign = each(-1, 1)
+  (time, metres) = (sign * 1_000_000_000_000, F64(sign) * 1e9)
+  extreme = Fix { time, x: metres, y: metres, accuracy: each(0.001, 1e9) }
+  expect check_fixes([extreme]) succeeds
+  expect check_fixes([Fix { ..extreme, time: time + sign }]) fails :bad_time(0)
+  expect check_fixes([Fix { ..extreme, x: just_beyond(metres) }]) fails :bad_position(0)
+  expect check_fixes([Fix { ..extreme, y: just_beyond(metres) }]) fails :bad_position(0)
+  for accuracy in [just_short_of(0.001), just_beyond(1e9)] {
+    expect check_fixes([Fix { ..extreme, accuracy }]) fails :bad_accuracy(0)
+  }
+}
+
+test "a grid and a variance are accepted at each limit, and refused just past it" {
+  metres = each(-1e9, 1e9)
+  extreme = Grid { ..strip, west: metres, north: metres, cell_size: each(0.001, 1e9) }
+  fixes = [fix(0, 50.0), fix(9, 50.0)]
+  var cells = [0; 3]
+  expect fill_time_grid(fixes, 9, each(0.0, 1e20), extreme, edit cells) succeeds
+  for variance in [-1e-300, just_beyond(1e20)] {
+    expect fill_time_grid(fixes, 9, variance, extreme, edit cells) fails :bad_variance
+  }
+
+  for grid in [
+    Grid { ..extreme, west: just_beyond(metres) },
+    Grid { ..extreme, north: just_beyond(metres) },
+    Grid { ..extreme, cell_size: just_short_of(0.001) },
+    Grid { ..extreme, cell_size: just_beyond(1e9) },
+  ] {
+    expect fill_time_grid(fixes, 9, 1.0, grid, edit cells) fails :bad_grid
+  }
+}
+
 test "records at the ends of every range are accounted for" (seed: u32) {
   set_time_limit(120s)
   var rng = random.new(seed), fixes = List<Fix>()

@@ -12,9 +12,29 @@ const min_length = 0.001
 // No record within these ranges gives a higher estimate.
 const max_motion_variance = 1e20
 
-pub fn is_time(seconds: Int) -> Bool { -max_time <= seconds <= max_time }
+// The claims spell out README.md's numbers, and mustn't use the constants. Every claim about valid
+// input calls these functions, so nothing else would notice if a limit moved.
+pub fn is_time(seconds: Int) -> Bool {
+  claim result == (-1_000_000_000_000 <= seconds <= 1_000_000_000_000)
+
+  -max_time <= seconds <= max_time
+}
 
 // These are false for NaN.
-pub fn is_coordinate(metres: F64) -> Bool { -max_metres <= metres <= max_metres }
-pub fn is_length(metres: F64) -> Bool { min_length <= metres <= max_metres }
-pub fn is_motion_variance(variance: F64) -> Bool { 0.0 <= variance <= max_motion_variance }
+pub fn is_coordinate(metres: F64) -> Bool {
+  claim result == (-1e9 <= metres <= 1e9)
+
+  -max_metres <= metres <= max_metres
+}
+
+pub fn is_length(metres: F64) -> Bool {
+  claim result == (0.001 <= metres <= 1e9)
+
+  min_length <= metres <= max_metres
+}
+
+pub fn is_motion_variance(variance: F64) -> Bool {
+  claim result == (0.0 <= variance <= 1e20)
+
+  0.0 <= variance <= max_motion_variance
+}
