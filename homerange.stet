@@ -17,6 +17,7 @@ import ./src/units { is_motion_variance }
 // Checks a record as the other functions do, so that the job can reject a download early.
 export fn check_fixes(fixes: [Fix]) fails Problem {
   claim succeeds == track.is_valid(fixes)
+  claim if fails problem { track.is_first_fault(fixes, problem) }
 
   track.check(fixes)
 }
@@ -39,7 +40,7 @@ export fn fill_time_grid(
   grid: Grid,
   edit microseconds: [Int],
 ) -> Ledger fails Problem {
-  // Only bad input is refused, and then nothing is written.
+  // Only bad input is refused. Then nothing is written, and the reason that's given is true.
   claim succeeds
     == (track.is_valid(fixes)
       and max_gap >= 0
@@ -47,6 +48,15 @@ export fn fill_time_grid(
       and grid.is_valid()
       and microseconds.size == grid.impassable.size)
   claim if fails { microseconds == old microseconds }
+  claim if fails problem {
+    match problem {
+      :negative_gap => max_gap < 0
+      :bad_variance => not is_motion_variance(motion_variance)
+      :bad_grid => not grid.has_valid_shape()
+      :wrong_size => not microseconds.size == grid.impassable.size == grid.columns * grid.rows
+      else => track.is_first_fault(fixes, problem)
+    }
+  }
 
   // Used and omitted seconds add up to the record's length, and every long gap is omitted in full.
   claim if succeeds { result.accounts_for(fixes, max_gap) }
@@ -73,6 +83,15 @@ export fn fill_range_mask(microseconds: [Int], percent: Int, edit mask: [u8]) ->
       and mask.size == microseconds.size
       and ranges.is_time_grid(microseconds))
   claim if fails { mask == old mask }
+  claim if fails problem {
+    match problem {
+      :bad_percent => not 1 <= percent <= 100
+      :wrong_size => mask.size != microseconds.size
+      :bad_time_grid => not ranges.is_time_grid(microseconds)
+      else => false
+    }
+  }
+
   claim if succeeds {
     every at, time in microseconds {
       mask[at] == if ranges.is_in_range(microseconds, percent, time) { 1 } else { 0 }
@@ -104,6 +123,16 @@ export fn fill_corridor_mask(
       and mask.size == microseconds.size
       and ranges.is_time_grid(microseconds))
   claim if fails { mask == old mask }
+  claim if fails problem {
+    match problem {
+      :bad_percent => not (1 <= core_percent <= 100 and 1 <= outer_percent <= 100)
+      :core_too_large => core_percent > outer_percent
+      :wrong_size => mask.size != microseconds.size
+      :bad_time_grid => not ranges.is_time_grid(microseconds)
+      else => false
+    }
+  }
+
   claim if succeeds {
     every at, time in microseconds {
       is_corridor = ranges.is_in_range(microseconds, outer_percent, time)

@@ -197,3 +197,19 @@ test "a corridor is refused if its percentages or its arrays are wrong" {
   expect fill_corridor_mask([1, -2], 50, 99, edit mask) fails :bad_time_grid
   expect mask == [9; 2]
 }
+
+// The limits in these sentences are README.md's.
+test describe {
+  :bad_time(3)     => "the time of fix 3 isn't within 1e12 seconds of 0"
+  :bad_position(4) => "the position of fix 4 isn't within 1e9 metres of 0 on each axis"
+  :bad_accuracy(5) => "the accuracy of fix 5 isn't from 0.001 to 1e9 metres"
+  :out_of_order(6) => "fix 6 isn't later than the one before it"
+  :negative_gap    => "the allowed gap is negative"
+  :too_few_fixes   => "no fix has a neighbour on each side within the allowed gap"
+  :bad_variance    => "the motion variance isn't from 0 to 1e20 square metres per second"
+  :bad_grid        => "the grid has no cells, or its corner or cell size is out of range"
+  :wrong_size      => "an array doesn't have one item for each cell"
+  :bad_time_grid   => "the time-spent grid has a negative cell, or a total beyond 64 bits"
+  :bad_percent     => "a percentage isn't from 1 to 100"
+  :core_too_large  => "the core's percentage is above the outer range's"
+}

@@ -17,16 +17,22 @@ pub data Grid {
 }
 
 pub spec fn Grid.is_valid(self) -> Bool {
+  @has_valid_shape() and @impassable.size == @columns * @rows
+}
+
+pub spec fn Grid.has_valid_shape(self) -> Bool {
   is_coordinate(@west)
     and is_coordinate(@north)
     and is_length(@cell_size)
     and @columns >= 1
     and @rows >= 1
-    and @impassable.size == @columns * @rows
 }
 
 pub fn Grid.check(self) fails Problem {
   claim succeeds == @is_valid()
+  claim if fails problem {
+    problem == if @has_valid_shape() { :wrong_size } else { :bad_grid }
+  }
 
   is_placed = is_coordinate(@west) and is_coordinate(@north) and is_length(@cell_size)
   if not is_placed or @columns < 1 or @rows < 1 { fail :bad_grid }

@@ -26,10 +26,28 @@ pub spec fn is_valid(fixes: [Fix]) -> Bool {
   }
 }
 
+// The problem names the first fix that can't be used, and something that really is wrong with it.
+pub spec fn is_first_fault(fixes: [Fix], problem: Problem) -> Bool {
+  match problem {
+    :bad_time(at) => is_valid_before(fixes, at) and not is_time(fixes[at].time)
+    :bad_position(at) =>
+      is_valid_before(fixes, at) and not (is_coordinate(fixes[at].x) and is_coordinate(fixes[at].y))
+    :bad_accuracy(at) => is_valid_before(fixes, at) and not is_length(fixes[at].accuracy)
+    :out_of_order(at) =>
+      is_valid_before(fixes, at) and at > 0 and fixes[at].time <= fixes[at - 1].time
+    else => false
+  }
+}
+
+spec fn is_valid_before(fixes: [Fix], at: Int) -> Bool {
+  0 <= at < fixes.size and is_valid(fixes[..at])
+}
+
 // Fails at the first fix that can't be used. Fixes aren't sorted or dropped here, since only the
 // job can tell which of two that disagree is right.
 pub fn check(fixes: [Fix]) fails Problem {
   claim succeeds == is_valid(fixes)
+  claim if fails problem { is_first_fault(fixes, problem) }
 
   for at, fix in fixes {
     if not is_time(fix.time) { fail :bad_time(at) }
