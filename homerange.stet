@@ -98,6 +98,8 @@ export fn fill_range_mask(microseconds: [Int], percent: Int, edit mask: [u8]) ->
     }
   }
 
+  claim if succeeds { result.measures(mask, microseconds) }
+
   // The range holds its percentage, and has no cell where no time was spent.
   claim if succeeds { 100 * result.microseconds >= percent * microseconds.sum() }
   claim if succeeds {
@@ -141,6 +143,7 @@ export fn fill_corridor_mask(
     }
   }
 
+  claim if succeeds { result.measures(mask, microseconds) }
   claim if succeeds {
     every at, time in microseconds { time > 0 or mask[at] == 0 }
   }

@@ -188,6 +188,16 @@ test "a walk between two long stays is a corridor between two cores" {
   expect mask == [0, 1, 1, 1, 0, 0]
 }
 
+test "a corridor reports its own cells and time" {
+  times = [30, 0, 50, 4, 16]
+  var mask = [u8(9); 5]
+  expect fill_corridor_mask(times, 50, 95, edit mask) == Coverage { cells: 2, microseconds: 46 }
+  expect mask == [1, 0, 0, 0, 1]
+  expect fill_corridor_mask(times, 51, each(51, 80), edit mask)
+    == Coverage { cells: 0, microseconds: 0 }
+  expect mask == [0; 5]
+}
+
 test "a corridor is refused if its percentages or its arrays are wrong" {
   var mask = [u8(9); 2]
   expect fill_corridor_mask([1, 2], 0, 99, edit mask) fails :bad_percent

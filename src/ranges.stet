@@ -11,6 +11,14 @@ pub data Coverage {
   microseconds: Int,
 }
 
+// These are the count and the time of just the cells that `mask` marks.
+pub spec fn Coverage.measures(self, mask: [u8], times: [Int]) -> Bool {
+  mask.size == times.size
+    and @cells == mask.count(each => each == 1)
+    and @microseconds
+      == range_list(0, times.size).sum(at => if mask[at] == 1 { times[at] } else { 0 })
+}
+
 pub spec fn is_time_grid(times: [Int]) -> Bool {
   times.all(time => time >= 0) and times.sum() <= Int.max_value()
 }
@@ -84,6 +92,7 @@ pub fn mark(times: [Int], low: Int, high: Int, edit mask: [u8]) -> Coverage {
 
   claim result.cells == times.count(time => low <= time <= high)
   claim result.microseconds == times.sum(time => if low <= time <= high { time } else { 0 })
+  claim result.measures(mask, times)
 
   var cells = 0, microseconds = 0
   for at, time in times {

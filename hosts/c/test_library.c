@@ -76,10 +76,20 @@ static void test_ranges_are_nested(void) {
   EXPECT(marked.ok.cells == 3 && marked.ok.microseconds == 96);
 }
 
+static void test_a_corridor_is_measured(void) {
+  int64_t cells[5] = {30, 0, 50, 4, 16};
+  uint8_t corridor[5];
+  homerange_CoverageOrProblem marked =
+      homerange_fill_corridor_mask((homerange_IntSlice){cells, 5}, 50, 95, (homerange_MutableBytes){corridor, 5});
+  EXPECT(marked.kind == homerange_CoverageOrProblem_ok && memcmp(corridor, "\1\0\0\0\1", 5) == 0);
+  EXPECT(marked.ok.cells == 2 && marked.ok.microseconds == 46);
+}
+
 int main(void) {
   test_a_bad_fix_is_named();
   test_motion_is_estimated();
   test_the_time_grid_is_filled();
   test_ranges_are_nested();
+  test_a_corridor_is_measured();
   puts("The C tests passed.");
 }
