@@ -25,6 +25,35 @@ export fn check_fixes(fixes: [Fix]) fails Problem {
 // Estimates how erratically the animal moves, by withholding each fix that's within `max_gap`
 // seconds of both its neighbours, and predicting it from them.
 export fn estimate_motion(fixes: [Fix], max_gap: Int) -> Motion fails Problem {
+  claim succeeds
+    == (track.is_valid(fixes) and max_gap >= 0 and motion.withheld_count(fixes, max_gap) > 0)
+  claim if fails problem {
+    match problem {
+      :negative_gap => max_gap < 0
+      :too_few_fixes => motion.withheld_count(fixes, max_gap) == 0
+      else => track.is_first_fault(fixes, problem)
+    }
+  }
+
+  // A fix is only ever predicted from its own two neighbours, and never across a long gap.
+  claim before motion.predict(bridge, withheld) {
+    any at in 1..fixes.size - 1 {
+      motion.may_withhold(fixes, at, max_gap)
+        and identical((bridge.from, withheld, bridge.to), (fixes[at - 1], fixes[at], fixes[at + 1]))
+    }
+  }
+
+  // The estimate is the best fit to as many predictions as there are fixes to withhold.
+  claim if succeeds {
+    result.withheld_fixes == motion.withheld_count(fixes, max_gap)
+  }
+
+  claim if succeeds {
+    last motion.likeliest_variance(predictions) returned variance
+      and predictions.size == result.withheld_fixes
+      and identical(variance, result.variance)
+  }
+
   track.check(fixes)
   if max_gap < 0 { fail :negative_gap }
   motion.estimate(fixes, max_gap)

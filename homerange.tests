@@ -25,6 +25,28 @@ test "a gap is omitted, and the ground that it spans gets nothing" {
   expect (cells[1] - 30_500_000).abs() < 1000
 }
 
+test "no fix is predicted across a gap" {
+  // The middle fix of these is 50 m from its prediction, so (50² / 2 - 1.5 * 0.01²) / 30 = 41.67.
+  close = [fix(0, 0.0), fix(60, 100.0), fix(120, 100.0)]
+  far = each(9e4, -3.0)
+  fixes = [fix(-61, far)][..] + close[..] + [fix(181, far), fix(241, 0.0)]
+  motion = estimate_motion(fixes, 60)
+  expect motion.withheld_fixes == 1 and motion.variance.is_near(41.67, 0.01)
+  expect estimate_motion(fixes, 61).withheld_fixes == 4
+  expect estimate_motion(fixes, each(0, 59)) fails :too_few_fixes
+  expect estimate_motion(fixes, -1) fails :negative_gap
+  expect estimate_motion(fixes.reversed(), 60) fails :out_of_order(1)
+}
+
+test "the wildest record that's allowed has an estimate that the time grid accepts" {
+  corner = Fix { time: 0, x: -1e9, y: -1e9, accuracy: 0.001 }
+  fixes = [corner, Fix { ..corner, time: 1, x: 1e9, y: 1e9 }, Fix { ..corner, time: 2 }]
+  variance = estimate_motion(fixes, 1).variance
+  expect (variance / 8e18).is_near(1.0, 1e-9)
+  var cells = [0; 3]
+  expect fill_time_grid(fixes, 1, variance, strip, edit cells).off_grid_seconds == 2
+}
+
 test "each kind of omitted time is reported" {
   fixes = [fix(0, 50.0), fix(1, 50.0), fix(100, 150.0), fix(103, 150.0), fix(200, 900.0)]
   var cells = [-1; 3]

@@ -17,11 +17,27 @@ pub data Motion {
 // of `wandering * v + fix_error` along each axis.
 type Prediction { squared_miss: F64, wandering: F64, fix_error: F64 }
 
+// Fix `at` has a neighbour on each side, with no long gap in between.
+pub spec fn may_withhold(fixes: [Fix], at: Int, max_gap: Int) -> Bool {
+  1 <= at < fixes.size - 1
+    and fixes[at].time - fixes[at - 1].time <= max_gap
+    and fixes[at + 1].time - fixes[at].time <= max_gap
+}
+
+pub spec fn withheld_count(fixes: [Fix], max_gap: Int) -> Int {
+  range_list(0, fixes.size).count(at => may_withhold(fixes, at, max_gap))
+}
+
 pub fn estimate(fixes: [Fix], max_gap: Int) -> Motion fails Problem {
   proved require track.is_valid(fixes)
+  claim succeeds == (withheld_count(fixes, max_gap) > 0)
+  claim if fails { fails :too_few_fixes }
+  claim if succeeds { result.withheld_fixes == withheld_count(fixes, max_gap) }
 
   var predictions = List<Prediction>()
   for at in 1..fixes.size - 1 {
+    invariant predictions.size == range_list(0, at).count(k => may_withhold(fixes, k, max_gap))
+
     (before, withheld, after) = (fixes[at - 1], fixes[at], fixes[at + 1])
     if may_bridge(before, withheld, max_gap) and may_bridge(withheld, after, max_gap) {
       predictions.push(predict(Bridge { from: before, to: after }, withheld))
