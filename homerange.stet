@@ -6,10 +6,12 @@
 // A panic would stop the job too, so every index and sum has to be proved.
 must only panic explicitly
 
+import ./src/canvas { Canvas }
 import ./src/grid { Grid }
 import ./src/motion { Motion }
 import ./src/problem { Problem }
 import ./src/ranges { Coverage }
+import ./src/sweep
 import ./src/time_spent { Ledger }
 import ./src/track { Fix }
 import ./src/units { is_motion_variance }
@@ -86,6 +88,23 @@ export fn fill_time_grid(
       else => track.is_first_fault(fixes, problem)
     }
   }
+
+  // Only two fixes in a row are bridged, and never across a long gap. They, the variance and the
+  // grid reach the painting just as they were given.
+  claim before sweep.paint_bridge(target, bridge, variance) {
+    identical(variance, motion_variance)
+      and identical(target.grid, grid)
+      and bridge.to.time - bridge.from.time <= max_gap
+      and any at in 1..fixes.size {
+        identical((bridge.from, bridge.to), (fixes[at - 1], fixes[at]))
+      }
+  }
+
+  claim if succeeds {
+    sweep.paint_bridge.calls.size == track.bridge_count(fixes, max_gap)
+  }
+
+  claim never uses Canvas.paint except [sweep.paint_bridge]
 
   // Used and omitted seconds add up to the record's length, and every long gap is omitted in full.
   claim if succeeds { result.accounts_for(fixes, max_gap) }

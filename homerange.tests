@@ -25,6 +25,35 @@ test "a gap is omitted, and the ground that it spans gets nothing" {
   expect (cells[1] - 30_500_000).abs() < 1000
 }
 
+test "time is spread as widely as the motion variance and the accuracies say" {
+  // Averaged over a bridge of T seconds, the variance along an axis is a sixth of T times the
+  // motion variance, plus a third of each fix's own. Counting by cells adds a twelfth of a cell's
+  // area.
+  variance = each(0.0, 0.5, 4.0)
+  expected = 3600.0 * variance / 6.0 + (15.0 * 15.0 + 30.0 * 30.0) / 3.0 + 20.0 * 20.0 / 12.0
+
+  first = Fix { time: 0, x: 320.0, y: 320.0, accuracy: 15.0 }
+  fixes = [first, Fix { ..first, time: 3600, accuracy: 30.0 }]
+  grid = Grid {
+    west: 0.0,
+    north: 640.0,
+    cell_size: 20.0,
+    columns: 32,
+    rows: 32,
+    impassable: [0; 1024],
+  }
+
+  var cells = [0; 1024], across = 0.0, down = 0.0
+  _ = fill_time_grid(fixes, 3600, variance, grid, edit cells)
+  for at, cell in cells {
+    across += F64(cell) / 3600e6 * (20.0 * (F64(at % 32) - 15.5)).powi(2)
+    down += F64(cell) / 3600e6 * (20.0 * (F64(at / 32) - 15.5)).powi(2)
+  }
+
+  // Painting each slice at its middle widens the spread by up to 0.8% here.
+  expect (across / expected).is_near(1.0, 0.01) and (down / expected).is_near(1.0, 0.01)
+}
+
 test "no fix is predicted across a gap" {
   // The middle fix of these is 50 m from its prediction, so (50² / 2 - 1.5 * 0.01²) / 30 = 41.67.
   close = [fix(0, 0.0), fix(60, 100.0), fix(120, 100.0)]

@@ -55,6 +55,7 @@ pub fn fill(
 ) -> Ledger {
   proved require track.is_valid(fixes), grid.is_valid(), microseconds.size == grid.impassable.size
   claim before paint_bridge(_, painted, _) { painted.to.time - painted.from.time <= max_gap }
+  claim paint_bridge.calls.size == track.bridge_count(fixes, max_gap)
   claim result.accounts_for(fixes, max_gap)
   claim holds_exactly(microseconds, result.used_seconds, grid.impassable)
 
@@ -64,6 +65,7 @@ pub fn fill(
     invariant if at <= fixes.size {
       bridged_seconds + gap_seconds == track.length(fixes[..at])
         and gap_seconds == track.time_in_gaps(fixes[..at], max_gap)
+        and paint_bridge.calls.size == track.bridge_count(fixes[..at], max_gap)
     }
 
     bridge = Bridge { from: fixes[at - 1], to: fixes[at] }

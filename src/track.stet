@@ -68,6 +68,13 @@ pub spec fn time_in_gaps(fixes: [Fix], max_gap: Int) -> Int {
   time_in_gaps(fixes[..fixes.size - 1], max_gap) + if interval > max_gap { interval } else { 0 }
 }
 
+// How many of the intervals are at most `max_gap`.
+pub spec fn bridge_count(fixes: [Fix], max_gap: Int) -> Int {
+  if fixes.size < 2 { return 0 }
+  interval = fixes[fixes.size - 1].time - fixes[fixes.size - 2].time
+  bridge_count(fixes[..fixes.size - 1], max_gap) + if interval <= max_gap { 1 } else { 0 }
+}
+
 // Whether two fixes in a row are close enough in time to say anything about the path between them.
 pub fn may_bridge(from: Fix, to: Fix, max_gap: Int) -> Bool {
   require is_time(from.time), is_time(to.time)
