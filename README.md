@@ -13,7 +13,7 @@ dist/map_elk sample/elk.csv sample/terrain.asc 28800 dist/elk
 ```text
 motion variance: 2.89 m2/s, from 70 withheld fixes
 seconds: 864000 recorded, 788400 used, 75600 omitted (75600 in gaps, 0 off the grid, 0 blocked)
-core: 0.41 km2, 110.4 hours
+core: 0.41 km2, 110.5 hours
 home: 1.99 km2, 208.1 hours
 corridors: 2.60 km2, 106.4 hours
 ```

@@ -1,4 +1,5 @@
 import random
+import ./src/plain
 
 // Three cells of 100 m in a row.
 const strip = Grid {
@@ -50,8 +51,7 @@ test "time is spread as widely as the motion variance and the accuracies say" {
     down += F64(cell) / 3600e6 * (20.0 * (F64(at / 32) - 15.5)).powi(2)
   }
 
-  // Painting each slice at its middle widens the spread by up to 0.8% here.
-  expect (across / expected).is_near(1.0, 0.01) and (down / expected).is_near(1.0, 0.01)
+  expect (across / expected).is_near(1.0, 0.001) and (down / expected).is_near(1.0, 0.001)
 }
 
 test "no fix is predicted across a gap" {
@@ -65,6 +65,58 @@ test "no fix is predicted across a gap" {
   expect estimate_motion(fixes, each(0, 59)) fails :too_few_fixes
   expect estimate_motion(fixes, -1) fails :negative_gap
   expect estimate_motion(fixes.reversed(), 60) fails :out_of_order(1)
+}
+
+// Uneven fixes in and around a square of 240 m, at a real time and place. The first two intervals
+// are at most two hours, and about a quarter of the others are longer.
+fn random_record(edit rng: random.Rng, count: Int) -> List<Fix> {
+  var fixes = List<Fix>(), time = 1_780_000_000
+  for at in 0..count {
+    time += if at > 2 and rng.chance(0.25) {
+      7201 + rng.below(2) * 9000
+    } else {
+      min(rng.between(600, 8000), 7200)
+    }
+
+    (x, y) = (519_920.0 + 400.0 * rng.float(), 4_829_920.0 + 400.0 * rng.float())
+    fixes.push(Fix { time, x, y, accuracy: 10.0 + 30.0 * rng.float() })
+  }
+
+  fixes
+}
+
+test "a whole record is mapped as the plain version maps it" (seed: u32) {
+  set_time_limit(120s)
+  var rng = random.new(seed)
+  fixes = random_record(edit rng, 5)
+  (columns, rows) = if rng.chance(0.5) { (6, 3) } else { (3, 6) }
+  impassable = List.filled_by(18, cell => u8(if cell % 8 == 0 { rng.below(3) } else { 0 }))
+  grid = Grid { west: 520_000.0, north: 4_830_240.0, cell_size: 40.0, columns, rows, impassable }
+  variance = [0.0, 0.3, 3.0, 30.0][rng.below(4)]
+
+  var expected = List.filled(19, 0.0)
+  for at in 1..fixes.size {
+    if fixes[at].time - fixes[at - 1].time > 7200 { continue }
+    for place, seconds in plain.spread(grid, fixes[at - 1], fixes[at], variance) {
+      expected[place] += seconds
+    }
+  }
+
+  var cells = [-1; 18]
+  ledger = fill_time_grid(fixes, 7200, variance, grid, edit cells)
+  actual = cells.map(cell => F64(cell) / 1e6) + [F64(ledger.off_grid_seconds)]
+  expect plain.misplaced(actual, expected) < 0.003 and ledger.blocked_seconds == 0
+}
+
+test "by the plain version, no variance fits a whole record better than its estimate" (seed: u32) {
+  var rng = random.new(seed)
+  fixes = random_record(edit rng, rng.between(3, 12))
+  variance = estimate_motion(fixes, 7200).variance
+  best = plain.misfit(fixes, 7200, variance)
+  for other in [0.0, 0.999 * variance, 1.001 * variance]
+      + List.filled_by(40, rung => (F64(rung - 20) / 2.0).exp()) {
+    expect best <= plain.misfit(fixes, 7200, other) + 1e-9
+  }
 }
 
 test "the wildest record that's allowed has an estimate that the time grid accepts" {

@@ -1,5 +1,5 @@
 // Paints a whole bridge, by cutting its time into slices in which the spot hardly changes, and
-// painting each at its middle. A fixed time step would leave a fast animal's path as a row of dots,
+// painting each as one spot. A fixed time step would leave a fast animal's path as a row of dots,
 // or waste its work on a slow one.
 
 import ./bell { Bell }
@@ -29,7 +29,9 @@ pub fn paint_bridge(edit canvas: Canvas, bridge: Bridge, motion_variance: F64) {
         and is_steady(first.down, spot.down, last.down, grid.rows)
 
     if is_thin_enough {
-      canvas.paint(spot, (end - start) * F64(bridge.seconds()))
+      across = averaged(first.across, spot.across, last.across)
+      down = averaged(first.down, spot.down, last.down)
+      canvas.paint(Spot { across, down }, (end - start) * F64(bridge.seconds()))
     } else {
       pending.extend([(middle, end), (start, middle)])
     }
@@ -42,7 +44,16 @@ fn spot_at(grid: Grid, bridge: Bridge, motion_variance: F64, fraction: F64) -> S
   spot_on(grid, x, y, variance.sqrt())
 }
 
-// Whether the bell at a slice's middle can stand for all of the slice.
+// The bell at a slice's middle, but with the slice's mean variance. The middle's own would spread a
+// resting animal too widely, as its whole bridge may be one slice that's widest there. The variance
+// is quadratic in time, so Simpson's rule is exact.
+fn averaged(first: Bell, middle: Bell, last: Bell) -> Bell {
+  variance =
+    (first.deviation.powi(2) + 4.0 * middle.deviation.powi(2) + last.deviation.powi(2)) / 6.0
+  Bell { mean: middle.mean, deviation: variance.sqrt() }
+}
+
+// Whether one bell can stand for all of a slice.
 fn is_steady(first: Bell, middle: Bell, last: Bell, cell_count: Int) -> Bool {
   require cell_count >= 0
 

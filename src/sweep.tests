@@ -1,5 +1,5 @@
-import math
 import random
+import ./plain { misplaced }
 import ./track { Fix }
 
 fn grid_of(impassable: [u8], columns: Int, cell_size: F64) -> Grid {
@@ -23,45 +23,6 @@ fn swept(grid: Grid, bridge: Bridge, variance: F64) -> List<F64> {
   List.filled_by(grid.impassable.size, cell => canvas.seconds_in(cell)) + [canvas.off_grid_seconds]
 }
 
-// The part of the bridge's time that would have to be moved to turn one answer into the other.
-fn misplaced(a: [F64], b: [F64]) -> F64 {
-  math.sum_of_pairs(a, b, (x, y) => (x - y).abs()) / 2.0 / 3600.0
-}
-
-// The plain version takes many equal steps, with bells that are never cut off. It shares no code
-// with the library.
-fn plain_swept(grid: Grid, bridge: Bridge, variance: F64) -> List<F64> {
-  (from, to, steps) = (bridge.from, bridge.to, 1000)
-  var totals = List.filled(grid.impassable.size + 1, 0.0)
-  for step in 0..steps {
-    b = (F64(step) + 0.5) / F64(steps)
-    a = 1.0 - b
-    errors = a * a * from.accuracy * from.accuracy + b * b * to.accuracy * to.accuracy
-    scale = (2.0 * (3600.0 * a * b * variance + errors)).sqrt()
-    west_of = List.filled_by(grid.columns + 1, edge => {
-      ((a * from.x + b * to.x - grid.west - F64(edge) * grid.cell_size) / scale).erfc() / 2.0
-    })
-
-    south_of = List.filled_by(grid.rows + 1, edge => {
-      ((a * from.y + b * to.y - grid.north + F64(edge) * grid.cell_size) / scale).erfc() / 2.0
-    })
-
-    var chances = List<F64>(), off_grid = 1.0
-    for cell, mark in grid.impassable {
-      (row, column) = (cell / grid.columns, cell % grid.columns)
-      chance = (west_of[column + 1] - west_of[column]) * (south_of[row] - south_of[row + 1])
-      off_grid -= chance
-      chances.push(if mark == 0 { chance } else { 0.0 })
-    }
-
-    chances.push(off_grid)
-    possible = math.sum(chances)
-    for at, chance in chances { totals[at] += 3600.0 / F64(steps) * chance / possible }
-  }
-
-  totals
-}
-
 test "a bridge is spread as the plain version spreads it" (seed: u32) {
   set_time_limit(120s)
   var rng = random.new(seed)
@@ -77,7 +38,18 @@ test "a bridge is spread as the plain version spreads it" (seed: u32) {
 
   bridge = Bridge { from: ends[0], to: ends[1] }
   variance = [0.0, 0.3, 3.0, 30.0][rng.below(4)]
-  expect misplaced(swept(grid, bridge, variance), plain_swept(grid, bridge, variance)) < 0.003
+  expected = plain.spread(grid, bridge.from, bridge.to, variance)
+  expect misplaced(swept(grid, bridge, variance), expected) < 0.003
+}
+
+test "a resting animal's time is spread as the plain version spreads it" {
+  // With a variance of 0.3, this was once a single slice that misplaced 1% of the time.
+  from = Fix { time: 0, x: 126.2, y: 20.2, accuracy: 28.2 }
+  to = Fix { time: 6754, x: 128.9, y: 26.6, accuracy: 29.7 }
+  grid = grid_of(List.filled_by(18, cell => u8(Int(cell == 0 or cell == 8))), 6, 40.0)
+  variance = F64(each(0..=20)) / 20.0
+  expected = plain.spread(grid, from, to, variance)
+  expect misplaced(swept(grid, Bridge { from, to }, variance), expected) < 0.003
 }
 
 test "a bridge matches the time that simulated walkers spend in each cell" {

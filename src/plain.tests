@@ -1,0 +1,65 @@
+// A slow, plain version for the tests to compare with. It shares no code with the library.
+
+import math
+import ./grid { Grid }
+import ./track { Fix }
+
+// The part of the expected time that would have to be moved to turn one answer into the other.
+pub fn misplaced(actual: [F64], expected: [F64]) -> F64 {
+  math.sum_of_pairs(actual, expected, (x, y) => (x - y).abs()) / 2.0 / math.sum(expected)
+}
+
+// The seconds that one bridge leaves in each cell, and then those that are off the grid. It takes
+// many equal steps, with bells that are never cut off.
+pub fn spread(grid: Grid, from: Fix, to: Fix, variance: F64) -> List<F64> {
+  (seconds, steps) = (F64(to.time - from.time), 1000)
+  var totals = List.filled(grid.impassable.size + 1, 0.0)
+  for step in 0..steps {
+    b = (F64(step) + 0.5) / F64(steps)
+    a = 1.0 - b
+    errors = a * a * from.accuracy * from.accuracy + b * b * to.accuracy * to.accuracy
+    scale = (2.0 * (seconds * a * b * variance + errors)).sqrt()
+    west_of = List.filled_by(grid.columns + 1, edge => {
+      ((a * from.x + b * to.x - grid.west - F64(edge) * grid.cell_size) / scale).erfc() / 2.0
+    })
+
+    south_of = List.filled_by(grid.rows + 1, edge => {
+      ((a * from.y + b * to.y - grid.north + F64(edge) * grid.cell_size) / scale).erfc() / 2.0
+    })
+
+    var chances = List<F64>(), off_grid = 1.0
+    for cell, mark in grid.impassable {
+      (row, column) = (cell / grid.columns, cell % grid.columns)
+      chance = (west_of[column + 1] - west_of[column]) * (south_of[row] - south_of[row + 1])
+      off_grid -= chance
+      chances.push(if mark == 0 { chance } else { 0.0 })
+    }
+
+    chances.push(off_grid)
+    possible = math.sum(chances)
+    for at, chance in chances { totals[at] += seconds / F64(steps) * chance / possible }
+  }
+
+  totals
+}
+
+// The misfit of a motion variance to a whole record: the negative log likelihood of each fix that
+// can be withheld, given its neighbours, apart from a constant.
+pub fn misfit(fixes: [Fix], max_gap: Int, variance: F64) -> F64 {
+  var total = 0.0
+  for at in 2..fixes.size {
+    (from, fix, to) = (fixes[at - 2], fixes[at - 1], fixes[at])
+    if fix.time - from.time > max_gap or to.time - fix.time > max_gap { continue }
+    (early, late) = (F64(fix.time - from.time), F64(to.time - fix.time))
+    (a, b) = (late / (early + late), early / (early + late))
+    expected = variance * early * late / (early + late)
+      + (a * from.accuracy).powi(2)
+      + (b * to.accuracy).powi(2)
+      + fix.accuracy.powi(2)
+    for miss in [fix.x - a * from.x - b * to.x, fix.y - a * from.y - b * to.y] {
+      total += (expected.ln() + miss * miss / expected) / 2.0
+    }
+  }
+
+  total
+}
