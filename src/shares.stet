@@ -9,6 +9,12 @@ pub fn share_out(total: Int, edit weights: [Int]) {
     weights[at] >= 0 and if (old weights)[at] == 0 { weights[at] == 0 }
   }
 
+  claim if total > 0 {
+    every at in 0..weights.size {
+      is_fair(weights[at], total, (old weights)[at], (old weights).sum())
+    }
+  }
+
   if total == 0 {
     weights.fill(0)
     return
@@ -24,10 +30,16 @@ pub fn share_out(total: Int, edit weights: [Int]) {
       weights[k] >= 0 and if given[k] == 0 { weights[k] == 0 }
     }
 
+    invariant every k in 0..at { is_fair(weights[k], total, given[k], whole) }
     invariant every k in at..weights.size { weights[k] == given[k] }
 
     if weight == 0 { continue }
     due = i128(total) * i128(weight) + carry
     (weight, carry) = (Int(due / whole), due % whole)
   }
+}
+
+// The share is less than 1 from `total * weight / whole`.
+spec fn is_fair(share: Int, total: Int, weight: Int, whole: Int) -> Bool {
+  -whole < share * whole - total * weight < whole
 }
