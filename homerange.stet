@@ -56,6 +56,9 @@ export fn estimate_motion(fixes: [Fix], max_gap: Int) -> Motion fails Problem {
       and identical(variance, result.variance)
   }
 
+  // fill_time_grid never refuses the estimate, so it's never negative, infinite or NaN.
+  claim if succeeds { is_motion_variance(result.variance) }
+
   track.check(fixes)
   if max_gap < 0 { fail :negative_gap }
   motion.estimate(fixes, max_gap)

@@ -5,6 +5,7 @@ import math
 import ./bridge { Bridge }
 import ./problem { Problem }
 import ./track { Fix, may_bridge }
+import ./units { is_coordinate, is_motion_variance }
 
 pub data Motion {
   // The Brownian motion variance along each axis, in square metres per second.
@@ -16,6 +17,12 @@ pub data Motion {
 // The prediction of one withheld fix. Under a motion variance v, the model expects a squared miss
 // of `wandering * v + fix_error` along each axis.
 type Prediction { squared_miss: F64, wandering: F64, fix_error: F64 }
+
+// Two positions are at most 2e9 metres apart on each axis, and a withheld fix is at least a second
+// from each neighbour. These bounds follow from that, with room for rounding.
+spec fn Prediction.is_bounded(self) -> Bool {
+  0.0 <= @squared_miss <= 5e18 and 0.2 <= @wandering <= 1e13
+}
 
 // Fix `at` has a neighbour on each side, with no long gap in between.
 pub spec fn may_withhold(fixes: [Fix], at: Int, max_gap: Int) -> Bool {
@@ -32,11 +39,13 @@ pub fn estimate(fixes: [Fix], max_gap: Int) -> Motion fails Problem {
   proved require track.is_valid(fixes)
   claim succeeds == (withheld_count(fixes, max_gap) > 0)
   claim if fails { fails :too_few_fixes }
+  claim if succeeds { is_motion_variance(result.variance) }
   claim if succeeds { result.withheld_fixes == withheld_count(fixes, max_gap) }
 
   var predictions = List<Prediction>()
   for at in 1..fixes.size - 1 {
     invariant predictions.size == range_list(0, at).count(k => may_withhold(fixes, k, max_gap))
+    invariant every prediction in predictions { prediction.is_bounded() }
 
     (before, withheld, after) = (fixes[at - 1], fixes[at], fixes[at + 1])
     if may_bridge(before, withheld, max_gap) and may_bridge(withheld, after, max_gap) {
@@ -50,9 +59,20 @@ pub fn estimate(fixes: [Fix], max_gap: Int) -> Motion fails Problem {
 
 fn predict(bridge: Bridge, withheld: Fix) -> Prediction {
   require bridge.from.time < withheld.time < bridge.to.time
+  proved require is_coordinate(bridge.from.x), is_coordinate(bridge.to.x), is_coordinate(withheld.x)
+  proved require is_coordinate(bridge.from.y), is_coordinate(bridge.to.y), is_coordinate(withheld.y)
+  claim result.is_bounded()
 
   fraction = F64(withheld.time - bridge.from.time) / F64(bridge.seconds())
+  spec early = F64(withheld.time - bridge.from.time)
+  spec whole = F64(bridge.seconds())
+  prove 1.0 <= early <= whole - 1.0 and 2.0 <= whole <= 2e12
+  prove 0.0 <= fraction <= 1.0
+  prove (whole * fraction - early).abs() <= 0.01
+  prove whole * (1.0 - fraction) >= 0.98
+  prove bridge.wandering(fraction) >= 0.2 by { cases fraction <= 0.5 }
   (x, y) = bridge.center(fraction)
+  prove x.abs() <= 1.1e9 and y.abs() <= 1.1e9
   Prediction {
     squared_miss: ((withheld.x - x).powi(2) + (withheld.y - y).powi(2)) / 2.0,
     wandering: bridge.wandering(fraction),
@@ -84,16 +104,23 @@ fn is_too_small(predictions: [Prediction], variance: F64) -> Bool {
 // The misfit can have several valleys when the fixes differ in accuracy. So this steps down through
 // every variance that could matter, finds the bottom of each valley, and keeps the lowest.
 fn likeliest_variance(predictions: [Prediction]) -> F64 {
+  proved require every prediction in predictions { prediction.is_bounded() }
+  claim 0.0 <= result <= 1e20
+
   // Above `high`, every miss is smaller than expected. Below `negligible`, the fixes' errors are a
   // billion times the wandering, so the variance is as good as 0.
   var high = 0.0, negligible = F64.infinity()
   for prediction in predictions {
+    invariant 0.0 <= high <= 1e20
+
     high = max(high, 2.0 * prediction.squared_miss / prediction.wandering)
     negligible = min(negligible, 1e-9 * prediction.fix_error / prediction.wandering)
   }
 
   var best = 0.0, was_too_small = false
   while high > negligible {
+    invariant 0.0 <= high <= 1e20 and 0.0 <= best <= 1e20
+
     low = high * 0.75
     is_low_too_small = is_too_small(predictions, low)
     if is_low_too_small and not was_too_small {
@@ -109,8 +136,13 @@ fn likeliest_variance(predictions: [Prediction]) -> F64 {
 
 // Halves the interval until it's about as narrow as a float's precision.
 fn valley_bottom(predictions: [Prediction], too_small: F64, too_large: F64) -> F64 {
+  proved require 0.0 <= too_small <= 1e20, 0.0 <= too_large <= 1e20
+  claim 0.0 <= result <= 1e20
+
   var low = too_small, high = too_large
   for _ in 0..50 {
+    invariant 0.0 <= low <= 1e20 and 0.0 <= high <= 1e20
+
     middle = (low + high) / 2.0
     if is_too_small(predictions, middle) { low = middle } else { high = middle }
   }
