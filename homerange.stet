@@ -6,6 +6,9 @@
 // A panic would stop the job too, so every index and sum has to be proved.
 must only panic explicitly
 
+// So would a loop that never ends.
+must terminate
+
 import ./src/canvas { Canvas }
 import ./src/grid { Grid }
 import ./src/motion { Motion }

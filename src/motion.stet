@@ -5,7 +5,7 @@ import math
 import ./bridge { Bridge }
 import ./problem { Problem }
 import ./track { Fix, may_bridge }
-import ./units { is_coordinate, is_motion_variance }
+import ./units { is_motion_variance }
 
 pub data Motion {
   // The Brownian motion variance along each axis, in square metres per second.
@@ -21,7 +21,7 @@ type Prediction { squared_miss: F64, wandering: F64, fix_error: F64 }
 // Two positions are at most 2e9 metres apart on each axis, and a withheld fix is at least a second
 // from each neighbour. These bounds follow from that, with room for rounding.
 spec fn Prediction.is_bounded(self) -> Bool {
-  0.0 <= @squared_miss <= 5e18 and 0.2 <= @wandering <= 1e13
+  0.0 <= @squared_miss <= 5e18 and 0.2 <= @wandering <= 1e13 and 5e-7 <= @fix_error <= 1e19
 }
 
 // Fix `at` has a neighbour on each side, with no long gap in between.
@@ -59,11 +59,12 @@ pub fn estimate(fixes: [Fix], max_gap: Int) -> Motion fails Problem {
 
 fn predict(bridge: Bridge, withheld: Fix) -> Prediction {
   require bridge.from.time < withheld.time < bridge.to.time
-  proved require is_coordinate(bridge.from.x), is_coordinate(bridge.to.x), is_coordinate(withheld.x)
-  proved require is_coordinate(bridge.from.y), is_coordinate(bridge.to.y), is_coordinate(withheld.y)
+  proved require bridge.from.is_valid(), withheld.is_valid(), bridge.to.is_valid()
   claim result.is_bounded()
 
   fraction = F64(withheld.time - bridge.from.time) / F64(bridge.seconds())
+  (x, y) = bridge.center(fraction)
+
   spec early = F64(withheld.time - bridge.from.time)
   spec whole = F64(bridge.seconds())
   prove 1.0 <= early <= whole - 1.0 and 2.0 <= whole <= 2e12
@@ -71,8 +72,8 @@ fn predict(bridge: Bridge, withheld: Fix) -> Prediction {
   prove (whole * fraction - early).abs() <= 0.01
   prove whole * (1.0 - fraction) >= 0.98
   prove bridge.wandering(fraction) >= 0.2 by { cases fraction <= 0.5 }
-  (x, y) = bridge.center(fraction)
   prove x.abs() <= 1.1e9 and y.abs() <= 1.1e9
+
   Prediction {
     squared_miss: ((withheld.x - x).powi(2) + (withheld.y - y).powi(2)) / 2.0,
     wandering: bridge.wandering(fraction),
@@ -106,12 +107,13 @@ fn is_too_small(predictions: [Prediction], variance: F64) -> Bool {
 fn likeliest_variance(predictions: [Prediction]) -> F64 {
   proved require every prediction in predictions { prediction.is_bounded() }
   claim 0.0 <= result <= 1e20
+  claim terminates
 
   // Above `high`, every miss is smaller than expected. Below `negligible`, the fixes' errors are a
   // billion times the wandering, so the variance is as good as 0.
   var high = 0.0, negligible = F64.infinity()
   for prediction in predictions {
-    invariant 0.0 <= high <= 1e20
+    invariant 0.0 <= high <= 1e20 and negligible >= 1e-29
 
     high = max(high, 2.0 * prediction.squared_miss / prediction.wandering)
     negligible = min(negligible, 1e-9 * prediction.fix_error / prediction.wandering)
@@ -119,9 +121,14 @@ fn likeliest_variance(predictions: [Prediction]) -> F64 {
 
   var best = 0.0, was_too_small = false
   while high > negligible {
+    // The ladder spans about 50 powers of ten, which takes three Ints to count.
+    decreases (whole_part(high * 1e-2), whole_part(high * 1e14), whole_part(high * 1e30))
     invariant 0.0 <= high <= 1e20 and 0.0 <= best <= 1e20
 
     low = high * 0.75
+    proof steps_down(high * 1e-2, low * 1e-2)
+    proof steps_down(high * 1e14, low * 1e14)
+    proof steps_down(high * 1e30, low * 1e30)
     is_low_too_small = is_too_small(predictions, low)
     if is_low_too_small and not was_too_small {
       bottom = valley_bottom(predictions, low, high)
@@ -132,6 +139,14 @@ fn likeliest_variance(predictions: [Prediction]) -> F64 {
   }
 
   best
+}
+
+spec fn whole_part(x: F64) -> Int { x.to_int_clamped(0, 1 << 61) }
+
+proof fn steps_down(high: F64, low: F64) {
+  require 0.0 <= low <= 0.8 * high, high <= 1e51
+  claim whole_part(low) <= whole_part(high)
+  claim if 8.0 <= high <= 1e18 { whole_part(low) < whole_part(high) }
 }
 
 // Halves the interval until it's about as narrow as a float's precision.

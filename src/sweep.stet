@@ -11,20 +11,25 @@ import ./grid { Grid }
 const max_drift = 0.25
 const max_widening = 1.1
 
-// No slice is cut below this fraction of its bridge, which is 13 microseconds of four hours.
-const thinnest_slice = 1.0 / F64(1 << 30)
+// A slice is a whole number of ticks, and a bridge has this many. In four hours, each is 13
+// microseconds.
+const ticks = 1 << 30
+
+type Span { start: Int, end: Int } where 0 <= start < end <= ticks
 
 pub fn paint_bridge(edit canvas: Canvas, bridge: Bridge, motion_variance: F64) {
   claim identical(canvas.grid, old canvas.grid)
 
   grid = canvas.grid
-  var pending: List<(F64, F64)> = [(0.0, 1.0)]
-  while pending.pop() is some((start, end)) {
-    middle = (start + end) / 2.0
+  var pending: List<Span> = [Span { start: 0, end: ticks }]
+  while pending.pop() is some(slice) {
+    decreases pending.sum(each => 2 * (each.end - each.start) - 1)
+
+    (start, end) = (F64(slice.start) / F64(ticks), F64(slice.end) / F64(ticks))
     first = spot_at(grid, bridge, motion_variance, start)
-    spot = spot_at(grid, bridge, motion_variance, middle)
+    spot = spot_at(grid, bridge, motion_variance, (start + end) / 2.0)
     last = spot_at(grid, bridge, motion_variance, end)
-    is_thin_enough = end - start <= thinnest_slice
+    is_thin_enough = slice.end - slice.start == 1
       or is_steady(first.across, spot.across, last.across, grid.columns)
         and is_steady(first.down, spot.down, last.down, grid.rows)
 
@@ -33,7 +38,9 @@ pub fn paint_bridge(edit canvas: Canvas, bridge: Bridge, motion_variance: F64) {
       down = averaged(first.down, spot.down, last.down)
       canvas.paint(Spot { across, down }, (end - start) * F64(bridge.seconds()))
     } else {
-      pending.extend([(middle, end), (start, middle)])
+      middle = (slice.start + slice.end) / 2
+      pending.push(Span { ..slice, start: middle })
+      pending.push(Span { ..slice, end: middle })
     }
   }
 }

@@ -15,14 +15,13 @@ pub data Fix {
   accuracy: F64,
 }
 
+pub spec fn Fix.is_valid(self) -> Bool {
+  is_time(@time) and is_coordinate(@x) and is_coordinate(@y) and is_length(@accuracy)
+}
+
 pub spec fn is_valid(fixes: [Fix]) -> Bool {
   every at in 0..fixes.size {
-    fix = fixes[at]
-    is_time(fix.time)
-      and is_coordinate(fix.x)
-      and is_coordinate(fix.y)
-      and is_length(fix.accuracy)
-      and (at == 0 or fixes[at - 1].time < fix.time)
+    fixes[at].is_valid() and (at == 0 or fixes[at - 1].time < fixes[at].time)
   }
 }
 
