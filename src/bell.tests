@@ -9,6 +9,12 @@ test "the weights match a table of the normal distribution" {
   }
 }
 
+test "what's cut off a bell is shared by all of it, and isn't heaped at its ends" {
+  // A normal distribution has 1.48672e-9 between 4.999 and 5 deviations, to first order.
+  profile = Bell { mean: 5.999, deviation: 1.0 }.profile(20)
+  expect profile.first == 0 and profile.weights[0].is_near(1.48672e-9, 1e-11)
+}
+
 test "a narrow bell is counted in full, even on an edge" {
   expect Bell { mean: 2.9, deviation: 1e-6 }.profile(4).weights == [1.0]
   expect Bell { mean: 2.0, deviation: 1e-6 }.profile(4).weights == [0.5, 0.5]

@@ -27,6 +27,12 @@ test "time beyond the edge isn't pushed back in" {
     == [0.0, 0.0, 0.0, 0.0, 0.0, 0.0, 120.0, 0.0]
 }
 
+test "a shore gets all of a spot's time until it's five deviations away" {
+  lake: [u8; 6] = [0, 1, 0, 0, 0, 0]
+  expect painted(lake, 1124.9, 5150.0)[0].is_near(120.0, 1e-9)
+  expect painted(lake, 1125.1, 5150.0) == [0.0, 0.0, 0.0, 0.0, 0.0, 0.0, 0.0, 120.0]
+}
+
 test "a spot that's all impassable is blocked" {
   expect painted([0, 1, 0, 0, 0, 0], 1150.0, 5150.0) == [0.0, 0.0, 0.0, 0.0, 0.0, 0.0, 0.0, 120.0]
 }

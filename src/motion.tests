@@ -46,6 +46,19 @@ test "the deeper of two valleys wins, whichever side it's on" {
   expect likeliest_variance([precise, precise, precise, rough]).is_near(1.0, 0.01)
 }
 
+test "two valleys that are close together are told apart" {
+  // They're at 0.861 and 4.175, and the first is deeper by 0.002.
+  precise = Prediction { squared_miss: 0.8, wandering: 1.0, fix_error: 1.0 }
+  rough = Prediction { squared_miss: 47.0, wandering: 1.0, fix_error: 10.0 }
+  expect likeliest_variance([precise, rough]).is_near(0.861, 0.001)
+}
+
+test "movement that's small beside the collar's error is still measured" {
+  variance = each(1e-1, 1e-3, 1e-5)
+  prediction = Prediction { squared_miss: 1.0 + variance, wandering: 1.0, fix_error: 1.0 }
+  expect (likeliest_variance([prediction]) / variance).is_near(1.0, 1e-6)
+}
+
 test "no variance on a fine ladder fits better than the estimate" (seed: u32) {
   var rng = random.new(seed), predictions = List<Prediction>()
   for _ in 0..rng.between(1, 5) {

@@ -52,6 +52,14 @@ test "a resting animal's time is spread as the plain version spreads it" {
   expect misplaced(swept(grid, Bridge { from, to }, variance), expected) < 0.003
 }
 
+test "a short step is spread as the plain version spreads it, even if it ends where it began" {
+  step = each(0.0, 4.0, 7.0, 10.0, 20.0)
+  bridge = bridge_of((60.0, 60.0), (60.0 + step, 60.0 + step), 30.0)
+  (grid, variance) = (grid_of([0; 16], 4, 30.0), each(0.0, 0.3, 0.5, 3.0))
+  expected = plain.spread(grid, bridge.from, bridge.to, variance)
+  expect misplaced(swept(grid, bridge, variance), expected) < 0.003
+}
+
 test "a bridge matches the time that simulated walkers spend in each cell" {
   (walkers, steps, variance, accuracy) = (4000, 60, 4.0, 15.0)
   var rng = random.new(3), counted = List.filled(26, 0.0)
@@ -84,6 +92,12 @@ test "a bridge matches the time that simulated walkers spend in each cell" {
 test "a fast straight run leaves the same time in every cell that it crosses" {
   bridge = bridge_of((0.0, 15.0), (6000.0, 15.0), each(0.001, 2.0))
   seconds = swept(grid_of([0; 200], 200, 30.0), bridge, 0.0)
+  expect seconds[1..199].all(each_cell => each_cell.is_near(18.0, 0.02))
+}
+
+test "so does a run from north to south, on a grid that's taller than it's wide" {
+  bridge = bridge_of((15.0, 6000.0), (15.0, 0.0), each(0.001, 2.0))
+  seconds = swept(grid_of([0; 200], 1, 30.0), bridge, 0.0)
   expect seconds[1..199].all(each_cell => each_cell.is_near(18.0, 0.02))
 }
 
