@@ -13,6 +13,25 @@ TERRAIN = Path("sample/terrain.asc").read_text()
 MAX_GAP = 28800
 
 
+def as_csv(*fixes):
+    return "time,x,y,accuracy\n" + "".join(",".join(map(str, fix)) + "\n" for fix in fixes)
+
+
+def strip(*marks):
+    """A terrain with one row of 500 m cells, whose south-west corner is at (0, 0)."""
+    header = f"ncols {len(marks)}\nnrows 1\nxllcorner 0\nyllcorner 0\ncellsize 500\nNODATA_value -9999\n"
+    return header + " ".join(map(str, marks)) + "\n"
+
+
+def plain_range(seconds, percent):
+    """Takes the busiest cells until they hold the percentage, and then any that tie with the last."""
+    held, total = 0, sum(seconds)
+    for cutoff in sorted(seconds, reverse=True):
+        held += cutoff
+        if 100 * held >= percent * total:
+            return {cell for cell, time in enumerate(seconds) if time >= cutoff}
+
+
 class MapElk(unittest.TestCase):
     def setUp(self):
         folder = tempfile.TemporaryDirectory()
@@ -26,9 +45,11 @@ class MapElk(unittest.TestCase):
         return subprocess.run(command, capture_output=True, text=True)
 
     def raster(self, name):
-        words = (self.folder / f"elk-{name}.asc").read_text().split()
-        self.assertEqual(words[:10], TERRAIN.split()[:10])
-        return [Decimal(word) for word in words[10:]]
+        lines = [line.split() for line in (self.folder / f"elk-{name}.asc").read_text().splitlines()]
+        self.assertEqual(sum(lines[:5], []), (self.folder / "terrain").read_text().split()[:10])
+        columns, rows = int(lines[0][1]), int(lines[1][1])
+        self.assertEqual([len(line) for line in lines[5:]], [columns] * rows)
+        return [Decimal(word) for line in lines[5:] for word in line]
 
     def mask(self, name):
         return {cell for cell, mark in enumerate(self.raster(name)) if mark}
@@ -52,6 +73,48 @@ class MapElk(unittest.TestCase):
         self.assertEqual({cell % 80 < 40 for cell in core}, {True, False})
         self.assertIn(15 * 80 + 40, corridors)
 
+    def test_the_sample_prints_what_the_readme_shows(self):
+        shown = re.search(r"```text\n(.*?)```", Path("README.md").read_text(), re.DOTALL)[1]
+        self.assertEqual(self.run_job().stdout, shown)
+
+    def test_the_masks_are_the_50_95_and_99_percent_ranges_of_the_seconds(self):
+        lines = self.run_job().stdout.splitlines()
+        seconds = self.raster("seconds")
+        core, home, outer = (plain_range(seconds, percent) for percent in (50, 95, 99))
+        for name, cells in [("core", core), ("home", home), ("corridors", outer - core)]:
+            self.assertEqual(self.mask(name), cells)
+            hours = sum(seconds[cell] for cell in cells) / 3600
+            self.assertIn(f"{name}: {len(cells) / 100:.2f} km2, {hours:.1f} hours", lines)
+
+    def test_a_long_record_has_each_kind_of_time_reported(self):
+        # The elk stays on land, in a lake and off the grid, with a gap of an hour between stays.
+        on_land = [(time, 250, 250, 5) for time in range(0, 36001, 10)]
+        in_lake = [(time, 750, 250, 5) for time in (39600, 39610, 39620)]
+        off_grid = [(time, 9000, 250, 5) for time in (43220, 43230)]
+        job = self.run_job(as_csv(*on_land, *in_lake, *off_grid), strip(0, 1), max_gap=10)
+        self.assertEqual(job.stdout.splitlines(), [
+            "motion variance: 0.00 m2/s, from 3600 withheld fixes",
+            "seconds: 43230 recorded, 36000 used, 7230 omitted (7200 in gaps, 10 off the grid, 20 blocked)",
+            "core: 0.25 km2, 10.0 hours",
+            "home: 0.25 km2, 10.0 hours",
+            "corridors: 0.00 km2, 0.0 hours",
+        ])
+        self.assertEqual(self.raster("seconds"), [36000, 0])
+
+    def test_any_terrain_value_but_0_is_impassable(self):
+        on_the_edge = as_csv(*[(time, 500, 250, 5) for time in (0, 30, 60)])
+        for mark, expected in [(0, [30, 30])] + [(mark, [60, 0]) for mark in (1, -1, 0.5, 256, -9999, "nan")]:
+            with self.subTest(mark):
+                self.assertEqual(self.run_job(on_the_edge, strip(0, mark)).returncode, 0)
+                self.assertEqual(self.raster("seconds"), expected)
+
+    @unittest.skipUnless(Path("/dev/full").exists(), "needs a device that's always full")
+    def test_a_raster_that_cannot_be_written_fails_the_job(self):
+        (self.folder / "elk-home.asc").symlink_to("/dev/full")
+        job = self.run_job()
+        self.assertEqual(job.returncode, 1)
+        self.assertIn("elk-home.asc: No space left", job.stderr)
+
     def test_windows_line_ends_and_a_no_data_line_change_nothing(self):
         terrain = TERRAIN.replace("cellsize 100\n", "cellsize 100\nNODATA_value -9999\n")
         job = self.run_job(FIXES.replace("\n", "\r\n") + "\r\n", terrain.replace("\n", "\r\n"))
@@ -62,11 +125,14 @@ class MapElk(unittest.TestCase):
         for change, message in [
             ({"fixes": header + "5,0,0,1\n5,0,0,1\n"}, "fix 1 isn't later than the one before it"),
             ({"fixes": header + "5,0,0,1\n6,0,,1\n"}, "line 3 isn't four numbers"),
+            ({"fixes": header + "5,0,0,1,7\n"}, "line 2 isn't four numbers"),
             ({"fixes": header}, "no fix has a neighbour"),
             ({"fixes": ""}, "the first line has to be"),
             ({"terrain": TERRAIN[:-2]}, "cell 3599 is missing"),
             ({"terrain": TERRAIN + "0"}, "there's more after the last cell"),
             ({"terrain": TERRAIN.replace("cellsize 100", "cellsize 0")}, "cell size is out of range"),
+            ({"terrain": strip(0).replace("-9999", "0")}, "0 can't stand for no data"),
+            ({"max_gap": -1}, "the allowed gap is negative"),
             ({"max_gap": "8h"}, "usage"),
         ]:
             with self.subTest(message):
