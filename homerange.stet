@@ -40,19 +40,21 @@ export fn estimate_motion(fixes: [Fix], max_gap: Int) -> Motion fails Problem {
     }
   }
 
-  // A fix is only ever predicted from its own two neighbours, and never across a long gap.
+  // Each fix is predicted once, in order, from its own two neighbours, and never across a long gap.
   claim before motion.predict(bridge, withheld) {
     any at in 1..fixes.size - 1 {
       motion.may_withhold(fixes, at, max_gap)
+        and motion.predict.calls.size == motion.withheld_before(fixes, at, max_gap)
         and identical((bridge.from, withheld, bridge.to), (fixes[at - 1], fixes[at], fixes[at + 1]))
     }
   }
 
-  // The estimate is the best fit to as many predictions as there are fixes to withhold.
+  claim if succeeds { motion.predict.calls.size == result.withheld_fixes }
   claim if succeeds {
     result.withheld_fixes == motion.withheld_count(fixes, max_gap)
   }
 
+  // The estimate is what the search returned, given one prediction for each withheld fix.
   claim if succeeds {
     last motion.likeliest_variance(predictions) returned variance
       and predictions.size == result.withheld_fixes
@@ -95,14 +97,15 @@ export fn fill_time_grid(
     }
   }
 
-  // Only two fixes in a row are bridged, and never across a long gap. They, the variance and the
-  // grid reach the painting just as they were given.
+  // Each two fixes in a row are bridged once, in order, and never across a long gap. They, the
+  // variance and the grid reach the painting just as they were given.
   claim before sweep.paint_bridge(target, bridge, variance) {
     identical(variance, motion_variance)
       and identical(target.grid, grid)
       and bridge.to.time - bridge.from.time <= max_gap
       and any at in 1..fixes.size {
         identical((bridge.from, bridge.to), (fixes[at - 1], fixes[at]))
+          and sweep.paint_bridge.calls.size == track.bridge_count(fixes[..at], max_gap)
       }
   }
 

@@ -31,8 +31,12 @@ pub spec fn may_withhold(fixes: [Fix], at: Int, max_gap: Int) -> Bool {
     and fixes[at + 1].time - fixes[at].time <= max_gap
 }
 
+pub spec fn withheld_before(fixes: [Fix], end: Int, max_gap: Int) -> Int {
+  range_list(0, end).count(at => may_withhold(fixes, at, max_gap))
+}
+
 pub spec fn withheld_count(fixes: [Fix], max_gap: Int) -> Int {
-  range_list(0, fixes.size).count(at => may_withhold(fixes, at, max_gap))
+  withheld_before(fixes, fixes.size, max_gap)
 }
 
 pub fn estimate(fixes: [Fix], max_gap: Int) -> Motion fails Problem {
@@ -41,10 +45,12 @@ pub fn estimate(fixes: [Fix], max_gap: Int) -> Motion fails Problem {
   claim if fails { fails :too_few_fixes }
   claim if succeeds { is_motion_variance(result.variance) }
   claim if succeeds { result.withheld_fixes == withheld_count(fixes, max_gap) }
+  claim if succeeds { predict.calls.size == result.withheld_fixes }
 
   var predictions = List<Prediction>()
   for at in 1..fixes.size - 1 {
-    invariant predictions.size == range_list(0, at).count(k => may_withhold(fixes, k, max_gap))
+    invariant predictions.size == withheld_before(fixes, at, max_gap)
+    invariant predict.calls.size == predictions.size
     invariant every prediction in predictions { prediction.is_bounded() }
 
     (before, withheld, after) = (fixes[at - 1], fixes[at], fixes[at + 1])
