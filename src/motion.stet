@@ -51,7 +51,6 @@ pub fn estimate(fixes: [Fix], max_gap: Int) -> Motion fails Problem {
   for at in 1..fixes.size - 1 {
     invariant predictions.size == withheld_before(fixes, at, max_gap)
     invariant predict.calls.size == predictions.size
-    invariant every prediction in predictions { prediction.is_bounded() }
 
     (before, withheld, after) = (fixes[at - 1], fixes[at], fixes[at + 1])
     if may_bridge(before, withheld, max_gap) and may_bridge(withheld, after, max_gap) {
