@@ -7,12 +7,13 @@
 - **Does the allowed gap apply across a withheld fix?** Here a fix is withheld if each of its two neighbours is within the gap of it, though they may be further than that from each other. Otherwise a gap of 6 hours would leave a 4-hour collar with no estimate.
 
 ## Rules that must always hold
-1. Fixes that are further apart than the allowed gap are never bridged.
+1. Fixes that are further apart than the allowed gap are never bridged, and the motion estimate never predicts one of them from the other.
 2. An impassable cell gets exactly zero time, and is in no range.
 3. Every cell in a smaller percentage range is in each larger one.
 4. Used and omitted seconds add up to the record's length, and the grid holds exactly the used time.
-5. A range holds at least its percentage of the time, and has no more cells than that takes, apart from ties.
-6. Bad input is refused with a reason. It never stops the mapping job, and never leaves a grid half written.
+5. A range holds at least its percentage of the time, and has no more cells than that takes, apart from ties. The cells and the time that are reported for a range or a corridor are those of its mask.
+6. Bad input is refused with a true reason. It never stops the mapping job, and never leaves a grid half written.
+7. Every call ends, and what one call returns is accepted by the next: an estimate by the time grid, and a time grid by the masks.
 
 ## Other rules
 - Two fixes that are exactly the allowed gap apart are bridged.
@@ -24,5 +25,5 @@
 - Used, off-grid and blocked time are each rounded by less than a second, so that they add up. The grid is then scaled to the used seconds, and each cell is rounded by less than a microsecond.
 - A range's percentage is of the time that's in the grid, and not of the record's length. Cells that tie at its edge are all in it, and a cell with no time never is.
 - The 100% range is every cell with at least a microsecond, so its faint edge is speckled by that rounding.
-- No fix is dropped as an outlier, sorted or merged. One that's out of range or out of order has the whole record refused, by its index.
+- No fix is dropped as an outlier, sorted or merged. One that's out of range or out of order has the whole record refused, by the index of the first such fix.
 - The mapping job takes any terrain value but 0 as impassable, including the one for no data.

@@ -63,6 +63,7 @@ int main(void) {
 ```
 - Times are whole seconds, in strictly rising order, and within 1e12 of 0. Positions are projected metres, not degrees, and within 1e9 of 0.
 - A fix's accuracy is the standard deviation of its error along each axis. It and the cell size are from 0.001 to 1e9 metres.
+- The allowed gap is 0 seconds or more, the motion variance is from 0 to 1e20 square metres per second, and a percentage is from 1 to 100.
 - Cells go row by row from the north-west corner. You own every array, and they mustn't overlap. The library keeps nothing between calls.
 - **Screen out wild fixes first.** The library believes each fix's accuracy, so a single failed one at (0, 0) can raise the variance a millionfold. Every bridge then covers the whole grid, which is wrong and slow. Look at the variance before you pass it on.
 
@@ -70,14 +71,20 @@ Ten years of three-hourly fixes on 3,000 × 3,000 cells of 30 m take about 3 sec
 
 ## How sure it is
 **Proved, for every input:**
-- The time grid never bridges two fixes that are further apart than the allowed gap, and all the time between them is reported as omitted.
-- An impassable cell gets exactly zero, and a cell with no time is in no range or corridor.
-- Used and omitted seconds add up to the record's length, and the cells add up to exactly the used time.
-- Every cell in a smaller percentage range of a grid is in each larger one.
-- A range holds at least its percentage of the grid's time, and has a cell exactly when the busier cells aren't enough. A corridor is exactly the outer range without the core.
-- The three `fill_` functions refuse just the input that's invalid, and then write nothing. The limits on times, lengths and variances that decide this are only tested.
-- No index in the library's own code is out of range, and none of its integers overflows.
+- **Gaps.** The time grid never bridges two fixes that are further apart than the allowed gap, and all the time between them is reported as omitted. Every other two in a row are bridged once, with the fixes, the variance and the grid just as you gave them.
+- **The estimate** predicts just the fixes that are within the allowed gap of both neighbours, once each, from those neighbours, and reports how many there were. The two neighbours may be up to twice the gap apart (see NOTES.md). Its variance is always one that `fill_time_grid` accepts.
+- **Impassable cells** get exactly zero. A grid that `fill_time_grid` has filled can always be outlined, and no impassable cell is then in a range or a corridor. Nor is any other cell with no time.
+- **Seconds.** Used and omitted seconds add up to the record's length, and the cells add up to exactly the used time.
+- **Ranges.** Every cell in a smaller percentage range of a grid is in each larger one. A range holds at least its percentage of the grid's time, and has a cell exactly when the busier cells aren't enough. A corridor is exactly the outer range without the core. The cells and the time that are reported are those of the mask.
+- **Refusals.** A call refuses just the input that's invalid, by the limits above, and `estimate_motion` also refuses a record with no fix to withhold. Then nothing is written, the reason is true, and a fix that it names is the first bad one.
+- **Every call ends,** no index in the library's own code is out of range, and none of its integers overflows.
 
-**Checked on every call:** the time that was spread matches the time that was bridged, to one part in a million, before it's rounded. A mismatch would be a bug, and aborts the process.
+**Where the proofs stop.** They follow your input as far as the floating-point work, and take over again once that's turned into whole numbers. So they don't say that the variance is the best fit, or that the time lands in the right passable cells. They don't cover how long a call takes, running out of memory, any C code, or a caller that passes a wrong size or overlapping arrays.
 
-**Only tested:** the motion estimate, against a case worked by hand and simulated walks. Which passable cells the time goes to, and how much is off the grid or blocked, against worked cases, simulated walkers and a plain version, from which a bridge differs by less than 0.3% of its time in those tests. That every call ends. The C header and the mapping job, by test/hosts.sh, which needs cc and python3.
+**Checked on every call of `fill_time_grid`:** the time that was spread matches the time that was bridged, to one part in a million, before it's rounded. A mismatch would be a bug, and aborts the process. That it never happens is only tested, on records at the ends of every range.
+
+**Only tested:**
+- The estimate's value, against cases worked by hand, simulated walks and a plain version of the likelihood.
+- Which passable cells the time goes to, and how much is off the grid or blocked. That's compared with worked cases, the formula for a bridge's width, simulated walkers and a plain version. Single bridges and whole records differ from the plain version by less than 0.3% of their time in those tests.
+- The sentences that `describe` returns.
+- The C header, the mapping job and its percentages, and both examples on this page, by test/hosts.sh, which needs cc and python3.
