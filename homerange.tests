@@ -144,6 +144,20 @@ test "each kind of omitted time is reported" {
   expect cells == [1_000_000, 0, 0]
 }
 
+test "an animal that rests in a lake is on the shore for just as long as that's in reach" {
+  // At a fraction f of these four hours the variance is 900 + 648 f (1 - f), so five deviations are
+  // from 150 to 163 m. The shore is in reach while the variance is above (distance / 5)².
+  distance = each(152.0, 155.0, 159.0, 162.0)
+  expected = 14_400.0 * (1.0 - 4.0 * ((distance / 5.0).powi(2) - 900.0) / 648.0).sqrt()
+
+  first = Fix { time: 0, x: 1000.0 + distance, y: 500.0, accuracy: 30.0 }
+  grid = Grid { ..strip, north: 1000.0, cell_size: 1000.0, impassable: [0, 1, 1] }
+  var cells = [0; 3]
+  ledger = fill_time_grid([first, Fix { ..first, time: 14_400 }], 14_400, 0.17, grid, edit cells)
+  expect F64(ledger.used_seconds).is_near(expected, 15.0)
+  expect ledger.blocked_seconds == 14_400 - ledger.used_seconds
+}
+
 test "a record with nothing to bridge gives an empty grid" {
   count = each(0..=2)
   var cells = [-1; 3]
