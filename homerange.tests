@@ -94,7 +94,7 @@ test "a whole record is mapped as the plain version maps it" (seed: u32) {
   grid = Grid { west: 520_000.0, north: 4_830_240.0, cell_size: 40.0, columns, rows, impassable }
   variance = [0.0, 0.3, 3.0, 30.0][rng.below(4)]
 
-  var expected = List.filled(19, 0.0)
+  var expected = List.filled(20, 0.0)
   for at in 1..fixes.size {
     if fixes[at].time - fixes[at - 1].time > 7200 { continue }
     for place, seconds in plain.spread(grid, fixes[at - 1], fixes[at], variance) {
@@ -104,7 +104,8 @@ test "a whole record is mapped as the plain version maps it" (seed: u32) {
 
   var cells = [-1; 18]
   ledger = fill_time_grid(fixes, 7200, variance, grid, edit cells)
-  actual = cells.map(cell => F64(cell) / 1e6) + [F64(ledger.off_grid_seconds)]
+  actual =
+    cells.map(cell => F64(cell) / 1e6) + [F64(ledger.off_grid_seconds), F64(ledger.blocked_seconds)]
   expect plain.misplaced(actual, expected) < 0.003 and ledger.blocked_seconds == 0
 }
 

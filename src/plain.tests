@@ -1,5 +1,6 @@
 // A slow, plain version for the tests to compare with. It shares no code with the library.
 
+import arrays
 import math
 import ./grid { Grid }
 import ./track { Fix }
@@ -9,33 +10,41 @@ pub fn misplaced(actual: [F64], expected: [F64]) -> F64 {
   math.sum_of_pairs(actual, expected, (x, y) => (x - y).abs()) / 2.0 / math.sum(expected)
 }
 
-// The seconds that one bridge leaves in each cell, and then those that are off the grid. It takes
-// many equal steps, with bells that are never cut off.
-pub fn spread(grid: Grid, from: Fix, to: Fix, variance: F64) -> List<F64> {
-  (seconds, steps) = (F64(to.time - from.time), 1000)
-  var totals = List.filled(grid.impassable.size + 1, 0.0)
+// The chance that a standard normal value is below z, given that it's within 5 of 0.
+fn chance_below(z: F64) -> F64 {
+  [low, here, high] = arrays.map([-5.0, z.clamp(-5.0, 5.0), 5.0], at => (-at / 2.0.sqrt()).erfc())
+  (here - low) / (high - low)
+}
+
+// The seconds that one bridge leaves in each cell, then those that are off the grid, and then those
+// that are blocked. It applies NOTES.md's rules at many evenly spaced moments.
+pub fn spread(grid: Grid, from: Fix, to: Fix, variance: F64, steps: Int = 1000) -> List<F64> {
+  seconds = F64(to.time - from.time)
+  var totals = List.filled(grid.impassable.size + 2, 0.0)
   for step in 0..steps {
     b = (F64(step) + 0.5) / F64(steps)
     a = 1.0 - b
     errors = a * a * from.accuracy * from.accuracy + b * b * to.accuracy * to.accuracy
-    scale = (2.0 * (seconds * a * b * variance + errors)).sqrt()
+    deviation = (seconds * a * b * variance + errors).sqrt()
     west_of = List.filled_by(grid.columns + 1, edge => {
-      ((a * from.x + b * to.x - grid.west - F64(edge) * grid.cell_size) / scale).erfc() / 2.0
+      chance_below((grid.west + F64(edge) * grid.cell_size - a * from.x - b * to.x) / deviation)
     })
 
     south_of = List.filled_by(grid.rows + 1, edge => {
-      ((a * from.y + b * to.y - grid.north + F64(edge) * grid.cell_size) / scale).erfc() / 2.0
+      chance_below((grid.north - F64(edge) * grid.cell_size - a * from.y - b * to.y) / deviation)
     })
 
-    var chances = List<F64>(), off_grid = 1.0
+    var chances = List<F64>()
     for cell, mark in grid.impassable {
       (row, column) = (cell / grid.columns, cell % grid.columns)
       chance = (west_of[column + 1] - west_of[column]) * (south_of[row] - south_of[row + 1])
-      off_grid -= chance
       chances.push(if mark == 0 { chance } else { 0.0 })
     }
 
-    chances.push(off_grid)
+    on_grid = (west_of[grid.columns] - west_of[0]) * (south_of[0] - south_of[grid.rows])
+    chances.push(1.0 - on_grid)
+    is_blocked = math.sum(chances) == 0.0
+    chances.push(if is_blocked { 1.0 } else { 0.0 })
     possible = math.sum(chances)
     for at, chance in chances { totals[at] += seconds / F64(steps) * chance / possible }
   }

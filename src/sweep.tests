@@ -16,18 +16,18 @@ fn bridge_of(from: (F64, F64), to: (F64, F64), accuracy: F64) -> Bridge {
   }
 }
 
-// The seconds in each cell, and then those that were off the grid.
+// The seconds in each cell, then those that were off the grid, and then those that were blocked.
 fn swept(grid: Grid, bridge: Bridge, variance: F64) -> List<F64> {
   var canvas = Canvas.new(grid)
   paint_bridge(edit canvas, bridge, variance)
-  List.filled_by(grid.impassable.size, cell => canvas.seconds_in(cell)) + [canvas.off_grid_seconds]
+  cells = List.filled_by(grid.impassable.size, cell => canvas.seconds_in(cell))
+  cells + [canvas.off_grid_seconds, canvas.blocked_seconds]
 }
 
 test "a bridge is spread as the plain version spreads it" (seed: u32) {
   set_time_limit(120s)
   var rng = random.new(seed)
 
-  // Impassable cells are lone and small, so the plain version's endless tails make no difference.
   impassable = List.filled_by(30, cell => u8(Int(cell % 7 == 0 and rng.chance(0.5))))
   grid = grid_of(impassable, 6, 40.0)
   var ends = List<Fix>()
@@ -40,6 +40,28 @@ test "a bridge is spread as the plain version spreads it" (seed: u32) {
   variance = [0.0, 0.3, 3.0, 30.0][rng.below(4)]
   expected = plain.spread(grid, bridge.from, bridge.to, variance)
   expect misplaced(swept(grid, bridge, variance), expected) < 0.003
+}
+
+test "so is a bridge on any terrain, however much of it is impassable" (seed: u32) {
+  set_time_limit(120s)
+  var rng = random.new(seed)
+
+  // Shores are often near the limit of the animal's reach, where a small change matters most.
+  (cover, accuracy) = ([0.3, 0.6, 0.9, 1.0][rng.below(4)], 3.0 + 27.0 * rng.float())
+  grid = grid_of(List.filled_by(20, _ => u8(Int(rng.chance(cover)))), 5, 100.0)
+  (x, y) = (500.0 * rng.float(), 400.0 * rng.float())
+  step = accuracy * [0.0, 0.3, 3.0, 30.0][rng.below(4)]
+  from = Fix { time: 0, x, y, accuracy }
+  to = Fix {
+    time: 3600,
+    x: x + step * rng.normal(),
+    y: y + step * rng.normal(),
+    accuracy: accuracy * [0.3, 1.0, 1.0, 3.0][rng.below(4)],
+  }
+
+  variance = accuracy * accuracy / 3600.0 * [0.0, 2.0, 2.8, 10.0, 100.0][rng.below(5)]
+  expected = plain.spread(grid, from, to, variance, steps: 10_000)
+  expect misplaced(swept(grid, Bridge { from, to }, variance), expected) < 0.003
 }
 
 test "a resting animal's time is spread as the plain version spreads it" {
@@ -62,7 +84,7 @@ test "a short step is spread as the plain version spreads it, even if it ends wh
 
 test "a bridge matches the time that simulated walkers spend in each cell" {
   (walkers, steps, variance, accuracy) = (4000, 60, 4.0, 15.0)
-  var rng = random.new(3), counted = List.filled(26, 0.0)
+  var rng = random.new(3), counted = List.filled(27, 0.0)
   for _ in 0..walkers {
     // Each axis is a free walk, tilted so that it starts and ends where the animal really was.
     var paths = List<List<F64>>()
