@@ -12,6 +12,11 @@ pub data Bell { mean: F64, deviation: F64 }
 pub fn Bell.low(self) -> F64 { @mean - reach * @deviation }
 pub fn Bell.high(self) -> F64 { @mean + reach * @deviation }
 
+// The bell that reaches from `low` to `high`.
+pub fn Bell.between(low: F64, high: F64) -> Bell {
+  Bell { mean: (low + high) / 2.0, deviation: (high - low) / (2.0 * reach) }
+}
+
 // The probability of being below `edge`, which is exactly 0 or 1 beyond the bell's reach.
 fn Bell.below(self, edge: F64) -> F64 {
   if edge <= @low() { return 0.0 }
@@ -29,11 +34,15 @@ pub data Profile {
   outside: F64,
 }
 
+pub spec fn Profile.fits(self, cell_count: Int) -> Bool {
+  0 <= @first <= cell_count - @weights.size
+}
+
 // Each weight is an integral over its cell, and not a sample at the centre, so a bell that's far
 // narrower than a cell is still counted in full.
 pub fn Bell.profile(self, cell_count: Int) -> Profile {
   require cell_count >= 0
-  claim 0 <= result.first <= cell_count - result.weights.size
+  claim result.fits(cell_count)
 
   first = @low().floor().to_int_clamped(0, cell_count)
   end = (@high().floor() + 1.0).to_int_clamped(first, cell_count)

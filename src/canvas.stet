@@ -1,7 +1,7 @@
 // Adds up where the animal may have been, one stretch of time after another.
 
 import math
-import ./bell { Bell }
+import ./bell { Bell, Profile }
 import ./grid { Grid }
 
 // Where the animal may be at one moment, measured in cells from the grid's north-west corner.
@@ -37,29 +37,52 @@ pub fn Canvas.seconds_in(self, cell: Int) -> F64 {
   if @grid.impassable[cell] == 0 { @cells[cell] } else { 0.0 }
 }
 
-// Spreads `seconds` over a spot. The animal can't have been in an impassable cell, so the rest of
-// the spot shares that cell's part in proportion. Land beyond the grid counts as passable.
-pub simd fn Canvas.paint(edit self, spot: Spot, seconds: F64) {
+// How a spot falls on a grid.
+pub type Footprint {
+  across: Profile,
+  down: Profile,
+  off_grid: F64,
+  // The probability of the places where the animal can be. That includes land beyond the grid.
+  pub readonly passable: F64,
+}
+
+pub spec fn Footprint.fits(self, grid: Grid) -> Bool {
+  @across.fits(grid.columns) and @down.fits(grid.rows)
+}
+
+pub simd fn Canvas.footprint(self, spot: Spot) -> Footprint {
+  claim result.fits(@grid)
+
   across = spot.across.profile(@grid.columns)
   down = spot.down.profile(@grid.rows)
   width = across.weights.size
 
   off_grid = across.outside + down.outside * (1.0 - across.outside)
-  var possible = off_grid
+  var passable = off_grid
   for at, row_weight in down.weights {
     start = (down.first + at) * @grid.columns + across.first
-    possible += row_weight * passable_weight(across.weights, @grid.impassable[start..start + width])
+    passable += row_weight * passable_weight(across.weights, @grid.impassable[start..start + width])
   }
 
-  if possible == 0.0 {
+  Footprint { across, down, off_grid, passable }
+}
+
+// Spreads `seconds` over a footprint. The animal can't have been in an impassable cell, so the rest
+// of the footprint shares that cell's part in proportion.
+pub simd fn Canvas.paint(edit self, footprint: Footprint, seconds: F64) {
+  proved require footprint.fits(@grid)
+
+  Footprint { across, down, off_grid, passable } = footprint
+  if passable == 0.0 {
     @blocked_seconds += seconds
     return
   }
 
-  @off_grid_seconds += seconds * off_grid / possible
+  @off_grid_seconds += seconds * off_grid / passable
+  width = across.weights.size
   for at, row_weight in down.weights {
     start = (down.first + at) * @grid.columns + across.first
-    add_scaled(edit @cells[start..start + width], across.weights, seconds * row_weight / possible)
+    add_scaled(edit @cells[start..start + width], across.weights, seconds * row_weight / passable)
   }
 }
 

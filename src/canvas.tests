@@ -4,7 +4,7 @@ fn painted(impassable: [u8], x: F64, y: F64) -> List<F64> {
   grid = Grid { west: 1000.0, north: 5200.0, cell_size: 100.0, columns: 3, rows: 2, impassable }
   grid.check()
   var canvas = Canvas.new(grid)
-  canvas.paint(spot_on(grid, x, y, 5.0), 120.0)
+  canvas.paint(canvas.footprint(spot_on(grid, x, y, 5.0)), 120.0)
   cells = List.filled_by(6, cell => canvas.seconds_in(cell))
   cells + [canvas.off_grid_seconds, canvas.blocked_seconds]
 }

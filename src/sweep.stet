@@ -11,6 +11,14 @@ import ./grid { Grid }
 const max_drift = 0.25
 const max_widening = 1.1
 
+// A spot with less than this on passable ground gives all of its time to its faint edge. That
+// changes far faster than the spot does, and vanishes at once when the last shore is out of reach.
+const min_passable = 0.005
+
+// So its slice is painted in pieces: at least this many, and at this rate for a whole bridge.
+const min_pieces = 8
+const pieces_per_bridge = 2048
+
 // A slice is a whole number of ticks, and a bridge has this many. In four hours, each is 13
 // microseconds.
 const ticks = 1 << 30
@@ -33,14 +41,27 @@ pub fn paint_bridge(edit canvas: Canvas, bridge: Bridge, motion_variance: F64) {
       or is_steady(first.across, spot.across, last.across, grid.columns)
         and is_steady(first.down, spot.down, last.down, grid.rows)
 
-    if is_thin_enough {
-      across = averaged(first.across, spot.across, last.across)
-      down = averaged(first.down, spot.down, last.down)
-      canvas.paint(Spot { across, down }, (end - start) * F64(bridge.seconds()))
-    } else {
+    if not is_thin_enough {
       middle = (slice.start + slice.end) / 2
       pending.push(Span { ..slice, start: middle })
       pending.push(Span { ..slice, end: middle })
+      continue
+    }
+
+    seconds = (end - start) * F64(bridge.seconds())
+    footprint = canvas.footprint(combine(first, spot, last, averaged))
+    is_blocked_throughout = footprint.passable == 0.0
+      and canvas.footprint(combine(first, spot, last, envelope)).passable == 0.0
+    if footprint.passable >= min_passable or is_blocked_throughout {
+      canvas.paint(footprint, seconds)
+      continue
+    }
+
+    pieces = max(min_pieces, (slice.end - slice.start) / (ticks / pieces_per_bridge))
+    for piece in 0..pieces {
+      fraction = start + (end - start) * (F64(piece) + 0.5) / F64(pieces)
+      part = canvas.footprint(spot_at(grid, bridge, motion_variance, fraction))
+      canvas.paint(part, seconds / F64(pieces))
     }
   }
 }
@@ -51,6 +72,14 @@ fn spot_at(grid: Grid, bridge: Bridge, motion_variance: F64, fraction: F64) -> S
   spot_on(grid, x, y, variance.sqrt())
 }
 
+// Makes one spot from those at a slice's start, middle and end, an axis at a time.
+fn combine(first: Spot, middle: Spot, last: Spot, rule: fn(Bell, Bell, Bell) -> Bell) -> Spot {
+  Spot {
+    across: rule(first.across, middle.across, last.across),
+    down: rule(first.down, middle.down, last.down),
+  }
+}
+
 // The bell at a slice's middle, but with the slice's mean variance. The middle's own would spread a
 // resting animal too widely, as its whole bridge may be one slice that's widest there. The variance
 // is quadratic in time, so Simpson's rule is exact.
@@ -58,6 +87,16 @@ fn averaged(first: Bell, middle: Bell, last: Bell) -> Bell {
   variance =
     (first.deviation.powi(2) + 4.0 * middle.deviation.powi(2) + last.deviation.powi(2)) / 6.0
   Bell { mean: middle.mean, deviation: variance.sqrt() }
+}
+
+// A bell that reaches wherever any of a slice's bells does. Between these three, a quadratic
+// variance can't widen one by as much as `max_widening`.
+fn envelope(first: Bell, middle: Bell, last: Bell) -> Bell {
+  deviation = max(first.deviation, max(middle.deviation, last.deviation)) * max_widening
+  Bell.between(
+    Bell { mean: min(first.mean, last.mean), deviation }.low(),
+    Bell { mean: max(first.mean, last.mean), deviation }.high(),
+  )
 }
 
 // Whether one bell can stand for all of a slice.
@@ -73,7 +112,7 @@ fn is_steady(first: Bell, middle: Bell, last: Bell, cell_count: Int) -> Bool {
 
   // However the bell changes, that makes no difference while it stays in one cell, or off one end
   // of the grid. So the work depends on the cells that a bridge crosses, and not on how long it is.
-  low = Bell { mean: min(first.mean, last.mean), deviation: widest * max_widening }.low()
-  high = Bell { mean: max(first.mean, last.mean), deviation: widest * max_widening }.high()
-  low.floor().to_int_clamped(-1, cell_count) == high.floor().to_int_clamped(-1, cell_count)
+  whole = envelope(first, middle, last)
+  whole.low().floor().to_int_clamped(-1, cell_count)
+    == whole.high().floor().to_int_clamped(-1, cell_count)
 }

@@ -9,10 +9,8 @@ fn settled(painted: [F64; 4]) -> ([Int; 3], [Int; 3]) {
   grid = Grid { west: 0.0, north: 1.0, cell_size: 1.0, columns: 3, rows: 1, impassable: [0, 0, 1] }
   var canvas = Canvas.new(grid), cells = [-1; 3]
   for at, mean in [0.5, 1.5, 9.5, 2.5] {
-    canvas.paint(
-      Spot { across: Bell { mean, deviation: 0.01 }, down: Bell { mean: 0.5, deviation: 0.01 } },
-      painted[at],
-    )
+    (across, down) = (Bell { mean, deviation: 0.01 }, Bell { mean: 0.5, deviation: 0.01 })
+    canvas.paint(canvas.footprint(Spot { across, down }), painted[at])
   }
 
   seconds = settle(canvas, 1_000_000, edit cells)
