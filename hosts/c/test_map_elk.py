@@ -120,6 +120,18 @@ class MapElk(unittest.TestCase):
         job = self.run_job(FIXES.replace("\n", "\r\n") + "\r\n", terrain.replace("\n", "\r\n"))
         self.assertEqual(job.stdout, self.run_job().stdout)
 
+    def test_a_download_that_is_partly_zero_bytes_is_refused(self):
+        # A crash or an unfinished download can leave a file of the right size that ends in zeros.
+        lines = FIXES.splitlines(keepends=True)
+        job = self.run_job("".join(lines[:40]).ljust(len(FIXES), "\0"))
+        self.assertEqual(job.returncode, 1)
+        self.assertIn("line 41 isn't four numbers", job.stderr)
+
+    def test_a_header_that_only_begins_as_it_should_is_refused(self):
+        job = self.run_job(FIXES.replace("accuracy", "accuracy_ft"))
+        self.assertEqual(job.returncode, 1)
+        self.assertIn("the first line has to be", job.stderr)
+
     def test_bad_input_is_explained_and_nothing_is_written(self):
         header = "time,x,y,accuracy\n"
         for change, message in [
