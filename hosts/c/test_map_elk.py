@@ -1,4 +1,5 @@
 """Runs the mapping job that's named on the command line, and checks the rasters that it writes."""
+import random
 import re
 import subprocess
 import sys
@@ -21,6 +22,13 @@ def strip(*marks):
     """A terrain with one row of 500 m cells, whose south-west corner is at (0, 0)."""
     header = f"ncols {len(marks)}\nnrows 1\nxllcorner 0\nyllcorner 0\ncellsize 500\nNODATA_value -9999\n"
     return header + " ".join(map(str, marks)) + "\n"
+
+
+def plain_fixes(text):
+    """Reads a file of fixes in whole numbers, or gives None unless every byte of it is understood."""
+    header, *lines = (line.rstrip(" \r") for line in text.split("\n"))
+    rows = [re.fullmatch(",".join([r"[ \r]*(\d+)"] * 4), line) for line in lines if line]
+    return [row.groups() for row in rows] if header == "time,x,y,accuracy" and all(rows) else None
 
 
 def plain_range(seconds, percent):
@@ -131,6 +139,21 @@ class MapElk(unittest.TestCase):
         job = self.run_job(FIXES.replace("accuracy", "accuracy_ft"))
         self.assertEqual(job.returncode, 1)
         self.assertIn("the first line has to be", job.stderr)
+
+    def test_a_damaged_file_of_fixes_is_read_whole_or_refused(self):
+        rng = random.Random(1)
+        whole = as_csv(*[(600 * at, rng.randrange(1000), rng.randrange(500), 25) for at in range(6)])
+        for _ in range(600):
+            start = rng.randrange(len(whole) + 1)
+            end = start + rng.choice([0, 1, 20])
+            text = whole[:start] + rng.choice("\0\r\n ,#\x1a") * rng.choice([1, 20]) + whole[end:]
+            job, fixes = self.run_job(text, strip(0, 0)), plain_fixes(text)
+            if fixes is None:
+                self.assertEqual((job.returncode, job.stdout), (1, ""), repr(text))
+                self.assertRegex(job.stderr, "the first line has to be|isn't four numbers", repr(text))
+            else:
+                tidy = self.run_job(as_csv(*fixes), strip(0, 0))
+                self.assertEqual((job.returncode, job.stdout), (tidy.returncode, tidy.stdout), repr(text))
 
     def test_bad_input_is_explained_and_nothing_is_written(self):
         header = "time,x,y,accuracy\n"
