@@ -38,18 +38,27 @@ static FILE *open_file(const char *path, const char *mode) {
   return file;
 }
 
+// Goes by the line's length, since a damaged file may have zero bytes in it.
+static bool is_blank_from(const char *line, ssize_t length, size_t start) {
+  return start + strspn(line + start, " \t\r\n") == (size_t)length;
+}
+
 static homerange_FixSlice read_fixes(const char *path) {
+  static const char header[] = "time,x,y,accuracy";
   FILE *file = open_file(path, "r");
-  char *line = NULL, extra;
+  char *line = NULL;
   size_t line_capacity = 0, count = 0, capacity = 0;
-  if (getline(&line, &line_capacity, file) < 0 || strncmp(line, "time,x,y,accuracy", 17) != 0)
-    quit("%s: the first line has to be time,x,y,accuracy", path);
+  ssize_t length = getline(&line, &line_capacity, file);
+  if (length < 0 || strncmp(line, header, strlen(header)) != 0 || !is_blank_from(line, length, strlen(header)))
+    quit("%s: the first line has to be %s", path, header);
 
   homerange_Fix *fixes = NULL, fix;
-  for (size_t number = 2; getline(&line, &line_capacity, file) >= 0; number++) {
-    int fields = sscanf(line, "%" SCNd64 ",%lf,%lf,%lf %c", &fix.time, &fix.x, &fix.y, &fix.accuracy, &extra);
-    if (line[strspn(line, " \t\r\n")] == '\0') continue;
-    if (fields != 4) quit("%s: line %zu isn't four numbers", path, number);
+  for (size_t number = 2; (length = getline(&line, &line_capacity, file)) >= 0; number++) {
+    if (is_blank_from(line, length, 0)) continue;
+    int end;
+    if (sscanf(line, "%" SCNd64 ",%lf,%lf,%lf%n", &fix.time, &fix.x, &fix.y, &fix.accuracy, &end) != 4 ||
+        !is_blank_from(line, length, (size_t)end))
+      quit("%s: line %zu isn't four numbers", path, number);
     if (count == capacity) fixes = resize(fixes, capacity = 2 * capacity + 1024, sizeof *fixes);
     fixes[count++] = fix;
   }
