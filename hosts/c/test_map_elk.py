@@ -46,11 +46,11 @@ class MapElk(unittest.TestCase):
         self.addCleanup(folder.cleanup)
         self.folder = Path(folder.name)
 
-    def run_job(self, fixes=FIXES, terrain=TERRAIN, max_gap=MAX_GAP):
+    def run_job(self, fixes=FIXES, terrain=TERRAIN, max_gap=MAX_GAP, report=subprocess.PIPE):
         (self.folder / "fixes").write_text(fixes)
         (self.folder / "terrain").write_text(terrain)
         command = [PROGRAM, self.folder / "fixes", self.folder / "terrain", str(max_gap), self.folder / "elk"]
-        return subprocess.run(command, capture_output=True, text=True)
+        return subprocess.run(command, stdout=report, stderr=subprocess.PIPE, text=True)
 
     def raster(self, name):
         lines = [line.split() for line in (self.folder / f"elk-{name}.asc").read_text().splitlines()]
@@ -122,6 +122,13 @@ class MapElk(unittest.TestCase):
         job = self.run_job()
         self.assertEqual(job.returncode, 1)
         self.assertIn("elk-home.asc: No space left", job.stderr)
+
+    @unittest.skipUnless(Path("/dev/full").exists(), "needs a device that's always full")
+    def test_a_report_that_cannot_be_written_fails_the_job(self):
+        with open("/dev/full", "w") as full:
+            job = self.run_job(report=full)
+        self.assertEqual(job.returncode, 1)
+        self.assertIn("standard output: No space left", job.stderr)
 
     def test_windows_line_ends_and_a_no_data_line_change_nothing(self):
         terrain = TERRAIN.replace("cellsize 100\n", "cellsize 100\nNODATA_value -9999\n")
