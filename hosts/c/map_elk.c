@@ -38,6 +38,10 @@ static FILE *open_file(const char *path, const char *mode) {
   return file;
 }
 
+static void close_output(FILE *file, const char *name) {
+  if (ferror(file) || fclose(file) != 0) quit("%s: %s", name, strerror(errno));
+}
+
 // Goes by the line's length, since a damaged file may have zero bytes in it.
 static bool is_blank_from(const char *line, ssize_t length, size_t start) {
   return start + strspn(line + start, " \t\r\n") == (size_t)length;
@@ -114,7 +118,7 @@ static void write_raster(const char *prefix, const char *name, const homerange_G
     fputc((cell + 1) % (size_t)grid->columns ? ' ' : '\n', file);
   }
 
-  if (ferror(file) || fclose(file) != 0) quit("%s: %s", path, strerror(errno));
+  close_output(file, path);
   free(path);
 }
 
@@ -156,6 +160,7 @@ int main(int count, char **arguments) {
   write_mask(prefix, "home", &grid, mask.data, homerange_fill_range_mask(times, HOME_PERCENT, mask));
   write_mask(prefix, "corridors", &grid, mask.data,
              homerange_fill_corridor_mask(times, CORE_PERCENT, OUTER_PERCENT, mask));
+  close_output(stdout, "standard output");
 
   free(mask.data);
   free(spent.data);
