@@ -135,6 +135,13 @@ class MapElk(unittest.TestCase):
         job = self.run_job(FIXES.replace("\n", "\r\n") + "\r\n", terrain.replace("\n", "\r\n"))
         self.assertEqual(job.stdout, self.run_job().stdout)
 
+    def test_a_terrain_header_may_be_in_capitals(self):
+        job = self.run_job(terrain=TERRAIN.upper())
+        self.assertEqual((job.stderr, job.stdout), ("", self.run_job().stdout))
+
+    def test_the_first_cell_may_be_nan_without_a_no_data_line(self):
+        self.assertEqual(self.run_job(terrain=TERRAIN.replace("cellsize 100\n0", "cellsize 100\nNaN")).stderr, "")
+
     def test_a_download_that_is_partly_zero_bytes_is_refused(self):
         # A crash or an unfinished download can leave a file of the right size that ends in zeros.
         lines = FIXES.splitlines(keepends=True)
