@@ -142,6 +142,19 @@ class MapElk(unittest.TestCase):
     def test_the_first_cell_may_be_nan_without_a_no_data_line(self):
         self.assertEqual(self.run_job(terrain=TERRAIN.replace("cellsize 100\n0", "cellsize 100\nNaN")).stderr, "")
 
+    def test_a_terrain_means_the_same_however_it_is_spelled(self):
+        rng = random.Random(1)
+        fixes = as_csv(*[(time, 500, 250, 100) for time in (0, 30, 60)])
+        for _ in range(100):
+            marks = [rng.choice(["0", "0.0", "-0e0", "1", "-9999", "nan", "inf"]) for _ in range(2)]
+            words = strip(*marks).split()
+            if rng.random() < 0.5:
+                del words[10:12]
+            spelled = [rng.choice([str, str.lower, str.upper, str.title])(word) for word in words]
+            job = self.run_job(fixes, "".join(word + rng.choice([" ", "\t ", "\n", "\r\n"]) for word in spelled))
+            tidy = self.run_job(fixes, strip(*[int(float(mark) != 0) for mark in marks]))
+            self.assertEqual((job.stderr, job.stdout), ("", tidy.stdout), spelled)
+
     def test_a_download_that_is_partly_zero_bytes_is_refused(self):
         # A crash or an unfinished download can leave a file of the right size that ends in zeros.
         lines = FIXES.splitlines(keepends=True)
