@@ -6,6 +6,7 @@
 #include <stdio.h>
 #include <stdlib.h>
 #include <string.h>
+#include <strings.h>
 
 #include "homerange.h"
 
@@ -73,21 +74,39 @@ static homerange_FixSlice read_fixes(const char *path) {
   return (homerange_FixSlice){fixes, count};
 }
 
+// A raster's keywords may be in either case.
+static bool read_keyword(FILE *file, const char *keyword) {
+  char word[16];
+  return fscanf(file, " %15[A-Za-z_]", word) == 1 && strcasecmp(word, keyword) == 0;
+}
+
 // Any value but 0 marks a cell as impassable, and that includes a value that stands for no data.
 static homerange_Grid read_terrain(const char *path) {
   FILE *file = open_file(path, "r");
   homerange_Grid grid = {0};
   double south, value;
   size_t count;
-  if (fscanf(file, " ncols %" SCNd64 " nrows %" SCNd64 " xllcorner %lf yllcorner %lf cellsize %lf", &grid.columns,
-             &grid.rows, &grid.west, &south, &grid.cell_size) != 5 ||
-      grid.columns < 1 || grid.rows < 1 || __builtin_mul_overflow(grid.columns, grid.rows, &count))
+  bool has_header = read_keyword(file, "ncols") && fscanf(file, "%" SCNd64, &grid.columns) == 1 &&
+                    read_keyword(file, "nrows") && fscanf(file, "%" SCNd64, &grid.rows) == 1 &&
+                    read_keyword(file, "xllcorner") && fscanf(file, "%lf", &grid.west) == 1 &&
+                    read_keyword(file, "yllcorner") && fscanf(file, "%lf", &south) == 1 &&
+                    read_keyword(file, "cellsize") && fscanf(file, "%lf", &grid.cell_size) == 1;
+  if (!has_header || grid.columns < 1 || grid.rows < 1 || __builtin_mul_overflow(grid.columns, grid.rows, &count))
     quit("%s: expected ncols, nrows, xllcorner, yllcorner and cellsize", path);
-  if (fscanf(file, " NODATA_value %lf", &value) == 1 && value == 0) quit("%s: 0 can't stand for no data", path);
   grid.north = south + (double)grid.rows * grid.cell_size;
 
+  // A word here is either the one optional keyword, or a first cell such as NaN.
   uint8_t *impassable = resize(NULL, count, 1);
-  for (size_t cell = 0; cell < count; cell++) {
+  size_t cell = 0;
+  char word[16], extra;
+  if (fscanf(file, " %15[A-Za-z_]", word) == 1) {
+    if (sscanf(word, "%lf%c", &value, &extra) == 1) impassable[cell++] = value != 0;
+    else if (strcasecmp(word, "NODATA_value") != 0 || fscanf(file, "%lf", &value) != 1)
+      quit("%s: expected NODATA_value and a number, or else the first cell", path);
+    else if (value == 0) quit("%s: 0 can't stand for no data", path);
+  }
+
+  for (; cell < count; cell++) {
     if (fscanf(file, "%lf", &value) != 1) quit("%s: cell %zu is missing or isn't a number", path, cell);
     impassable[cell] = value != 0;
   }

@@ -194,6 +194,8 @@ class MapElk(unittest.TestCase):
             ({"terrain": TERRAIN + "0"}, "there's more after the last cell"),
             ({"terrain": TERRAIN.replace("cellsize 100", "cellsize 0")}, "cell size is out of range"),
             ({"terrain": strip(0).replace("-9999", "0")}, "0 can't stand for no data"),
+            ({"terrain": strip(0).replace("NODATA_value", "byteorder")}, "expected NODATA_value"),
+            ({"terrain": strip(0).replace("corner", "center")}, "expected ncols, nrows, xllcorner"),
             ({"max_gap": -1}, "the allowed gap is negative"),
             ({"max_gap": "8h"}, "usage"),
         ]:
