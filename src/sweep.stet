@@ -11,14 +11,6 @@ import ./grid { Grid }
 const max_drift = 0.25
 const max_widening = 1.1
 
-// A spot with less than this on passable ground gives all of its time to its faint edge. That
-// changes far faster than the spot does, and vanishes at once when the last shore is out of reach.
-const min_passable = 0.005
-
-// So its slice is painted in pieces: at least this many, and at this rate for a whole bridge.
-const min_pieces = 8
-const pieces_per_bridge = 2048
-
 // A slice is a whole number of ticks, and a bridge has this many. In four hours, each is 13
 // microseconds.
 const ticks = 1 << 30
@@ -52,18 +44,27 @@ pub fn paint_bridge(edit canvas: Canvas, bridge: Bridge, motion_variance: F64) {
     footprint = canvas.footprint(combine(first, spot, last, averaged))
     is_blocked_throughout = footprint.passable == 0.0
       and canvas.footprint(combine(first, spot, last, envelope)).passable == 0.0
-    if footprint.passable >= min_passable or is_blocked_throughout {
+    pieces = if is_blocked_throughout { 1 } else { piece_count(slice, footprint.passable) }
+    if pieces == 1 {
       canvas.paint(footprint, seconds)
       continue
     }
 
-    pieces = max(min_pieces, (slice.end - slice.start) / (ticks / pieces_per_bridge))
     for piece in 0..pieces {
       fraction = start + (end - start) * (F64(piece) + 0.5) / F64(pieces)
       part = canvas.footprint(spot_at(grid, bridge, motion_variance, fraction))
       canvas.paint(part, seconds / F64(pieces))
     }
   }
+}
+
+// How finely to paint a slice, given how much of its spot is passable. The passable part gets all
+// of the time, and the smaller it is, the faster it changes. A faint edge even vanishes at once,
+// when the last shore is out of reach.
+fn piece_count(slice: Span, passable: F64) -> Int {
+  if passable >= 0.9 { return 1 }
+  (at_least, per_bridge) = if passable >= 0.005 { (1, 16) } else { (8, 2048) }
+  max(at_least, (slice.end - slice.start) * per_bridge / ticks)
 }
 
 fn spot_at(grid: Grid, bridge: Bridge, motion_variance: F64, fraction: F64) -> Spot {

@@ -135,3 +135,26 @@ test "the middle of a crossing of a wide lake is blocked, and the rest is on its
   expect canvas.blocked_seconds.is_near(2400.0, 0.5)
   expect canvas.seconds_in(0).is_near(600.0, 0.5) and canvas.seconds_in(3).is_near(600.0, 0.5)
 }
+
+test "on a fast run across many streams, each bank has the time in which it's in reach" {
+  // The run covers a metre in 0.6 seconds, and a bank reaches five deviations into each stream.
+  grid = grid_of(List.filled_by(200, cell => u8(cell % 2)), 200, 30.0)
+  seconds = swept(grid, bridge_of((0.0, 15.0), (6000.0, 15.0), 2.0), 0.0)
+  for cell in 2..200 by 2 {
+    fraction = (F64(cell) + 0.5) / 200.0
+    deviation = 2.0 * (fraction.powi(2) + (1.0 - fraction).powi(2)).sqrt()
+    expect seconds[cell].is_near(0.6 * (30.0 + 10.0 * deviation), 0.05)
+  }
+}
+
+test "a short step in midstream is shared by the two banks as the plain version shares it" {
+  // The banks are from one to five deviations away, and each step is just short of another slice.
+  accuracy = 50.0 / (F64(each(4..=20)) / 4.0)
+  step = accuracy * each(0.24, 0.48, 0.96, 1.92)
+  start = 150.0 + accuracy * each(-0.3, 0.0, 0.2)
+  bridge = bridge_of((start, 50.0), (start + step, 50.0), accuracy)
+  variance = accuracy * accuracy / 3600.0 * each(0.0, 2.0, 2.8)
+  grid = grid_of([0, 1, 0], 3, 100.0)
+  expected = plain.spread(grid, bridge.from, bridge.to, variance, steps: 2000)
+  expect misplaced(swept(grid, bridge, variance), expected) < 0.003
+}
