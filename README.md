@@ -64,10 +64,10 @@ int main(void) {
 - Times are whole seconds, in strictly rising order, and within 1e12 of 0. Positions are projected metres, not degrees, and within 1e9 of 0.
 - A fix's accuracy is the standard deviation of its error along each axis. It and the cell size are from 0.001 to 1e9 metres.
 - The allowed gap is 0 seconds or more, the motion variance is from 0 to 1e20 square metres per second, and a percentage is from 1 to 100.
-- Cells go row by row from the north-west corner. You own every array, and they mustn't overlap. The library keeps nothing between calls.
+- Cells go row by row from the north-west corner. You own every array. They mustn't overlap, or the call aborts. The library keeps nothing between calls.
 - **Screen out wild fixes first.** The library believes each fix's accuracy, so a single failed one at (0, 0) can raise the variance a millionfold. Every bridge then covers the whole grid, which is wrong and slow. Look at the variance before you pass it on.
 
-Ten years of three-hourly fixes on 3,000 × 3,000 cells of 30 m take about 3 seconds on one core. `fill_time_grid` borrows 8 bytes a cell while it runs. Running out of memory aborts the process, unless you make the call inside `homerange_TRY`.
+Ten years of three-hourly fixes on 3,000 × 3,000 cells of 30 m take about 3 seconds on one core. That becomes about a minute if nearly every cell is impassable, with specks of land among them. While they run, `fill_time_grid` borrows 8 bytes a cell, and a mask up to about 24. Running out of memory aborts the process, unless you make the call inside `homerange_TRY`.
 
 ## How sure it is
 **Proved, for every input:**
@@ -85,6 +85,6 @@ Ten years of three-hourly fixes on 3,000 × 3,000 cells of 30 m take about 3 sec
 
 **Only tested:**
 - The estimate's value, against cases worked by hand, simulated walks and a plain version of the likelihood.
-- Which passable cells the time goes to, and how much is off the grid or blocked. That's compared with worked cases, the formula for a bridge's width, simulated walkers and a plain version. Single bridges and whole records differ from the plain version by less than 0.3% of their time in those tests.
+- Which passable cells the time goes to, and how much is off the grid or blocked. That's compared with worked cases, the formula for a bridge's width, simulated walkers and a plain version. Single bridges and whole records differ from the plain version by less than 0.3% of their time in those tests, which put single bridges on terrain from open to wholly impassable.
 - The sentences that `describe` returns.
-- The C header, the mapping job and its percentages, and both examples on this page, by test/hosts.sh, which needs cc and python3.
+- The C header, the mapping job with its percentages and its reading of files, and both examples on this page, by test/hosts.sh, which needs cc and python3.
