@@ -1,6 +1,5 @@
 // A slow, plain version for the tests to compare with. It shares no code with the library.
 
-import arrays
 import math
 import ./grid { Grid }
 import ./track { Fix }
@@ -12,7 +11,12 @@ pub fn misplaced(actual: [F64], expected: [F64]) -> F64 {
 
 // The chance that a standard normal value is below z, given that it's within 5 of 0.
 fn chance_below(z: F64) -> F64 {
-  [low, here, high] = arrays.map([-5.0, z.clamp(-5.0, 5.0), 5.0], at => (-at / 2.0.sqrt()).erfc())
+  (low, high) = ((5.0 / 2.0.sqrt()).erfc(), (-5.0 / 2.0.sqrt()).erfc())
+  if z.abs() >= 5.0 {
+    return if z < 0.0 { 0.0 } else { 1.0 }
+  }
+
+  here = (-z / 2.0.sqrt()).erfc()
   (here - low) / (high - low)
 }
 
