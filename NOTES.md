@@ -2,12 +2,6 @@
 
 ## Open questions about the spec
 - **Who screens out wild fixes?** Here nobody does: the library believes every fix, and the mapping job passes them all on. One sample fix moved by 5 km takes the home range from 1.99 to 8.80 km², with no warning. The alternative is a speed limit that refuses the record, which needs a number from the agency.
-- **Should faint, far land get all of a moment's time?** Here it does, if it's the only land in reach. On a 4-hour crossing of a 4 km lake, an islet 300 m off the line gets a quarter of the time and is in the core. The alternative is to count the probability that falls on impassable cells as blocked, which would take time from an animal that really is on a shore.
-- **Is land beyond the grid passable?** Here it is, even behind a border of impassable or no-data cells. An elk that rests 50 m from such a border, 30 m thick, has 17% of its time omitted as off the grid. The alternative is to carry each edge cell's mark outward.
-- **What is a travel corridor?** SPEC.md names corridors, but its only outputs are the time grid and the range masks. Here a corridor is the part of a wide range that lies outside the core, as in migration studies. So it includes the fringe around a core, and speed plays no part: even an animal that never travels has one.
-- **Does an impassable cell block a route?** Here it doesn't. The animal is never in one, but a path isn't led around a lake, and time can land on the far side of a fence. That's 17% of it for an elk that rests 50 m from one.
-- **Is time that leaves the grid used or omitted?** Here it's omitted, since pushing it back in would invent a range along the edge.
-- **Does the allowed gap apply across a withheld fix?** Here a fix is withheld if each of its two neighbours is within the gap of it, though they may be further than that from each other. Otherwise a gap of 6 hours would leave a 4-hour collar with no estimate.
 
 ## Rules that must always hold
 1. Fixes that are further apart than the allowed gap are never bridged, and the motion estimate never predicts one of them from the other.
@@ -20,13 +14,18 @@
 
 ## Other rules
 - Two fixes that are exactly the allowed gap apart are bridged.
+- A fix is withheld when each of its two neighbours is within the allowed gap of it, though they may be further than that from each other.
 - Every fix that can be withheld is, and not just every second one. Its own error counts toward its miss, so the estimate is a little lower than in tools that leave that out.
 - The motion variance is 0 if the fixes' errors explain the misses best.
 - At each moment, the animal is taken to be within five standard deviations of its likeliest position along each axis.
 - The probability that falls on impassable cells at a moment is shared in proportion by the other places within that reach, including any beyond the grid. So a path across a wide lake puts time on its shores while they're in reach, and is blocked time once they aren't.
+- Land in reach gets all of a moment's time, however faint or far. So a lone islet beside a lake crossing can be in the core.
+- Land beyond the grid is passable, even behind a border of impassable or no-data cells, and time there is omitted.
+- Impassable cells don't block a route.
 - A record with fewer than two fixes has a length of 0, and gives an empty grid.
 - Used, off-grid and blocked time are each rounded by less than a second, so that they add up. The grid is then scaled to the used seconds, and each cell is rounded by less than a microsecond.
 - A range's percentage is of the time that's in the grid, and not of the record's length. Cells that tie at its edge are all in it, and a cell with no time never is. A tie is to the microsecond, so the grid's rounding can part two cells that mirror each other.
+- The corridor mask is the outer range without the core. Speed plays no part, so even an animal that never travels has one.
 - The 100% range is every cell with at least a microsecond, so its faint edge is speckled by that rounding.
 - No fix is dropped as an outlier, sorted or merged. One that's out of range or out of order has the whole record refused, by the index of the first such fix.
 - The mapping job takes any terrain value but 0 as impassable, including the one for no data. The terrain has to be an ESRI ASCII raster that's placed by its corner, and not by a cell's centre.

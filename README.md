@@ -1,6 +1,6 @@
 # homerange
 
-A library for C that spreads an animal's time between collar fixes over a grid with Brownian bridges, and then outlines its core range, home range and travel corridors. It's written in Stet. NOTES.md has the open questions and the finer rules.
+A library for C that spreads an animal's time between collar fixes over a grid with Brownian bridges, and then outlines its core range, home range and travel corridors. It's written in Stet. NOTES.md has the finer rules.
 
 ## Try it
 hosts/c/map_elk.c is a small mapping job. The sample is a made-up elk that walks round a lake.
@@ -65,6 +65,7 @@ int main(void) {
 - A fix's accuracy is the standard deviation of its error along each axis. It and the cell size are from 0.001 to 1e9 metres.
 - The allowed gap is 0 seconds or more, the motion variance is from 0 to 1e20 square metres per second, and a percentage is from 1 to 100.
 - Cells go row by row from the north-west corner. You own every array. They mustn't overlap, or the call aborts. The library keeps nothing between calls.
+- **Impassable cells don't block a route, so a fence doesn't hold an animal in.** It's never in such a cell, but its path isn't led around one, and time can land on the far side. That's 17% of it for an elk that rests 50 m from a fence.
 - **Screen out wild fixes first.** The library believes each fix's accuracy, so a single failed one at (0, 0) can raise the variance a millionfold. Every bridge then covers the whole grid, which is wrong and slow. Look at the variance before you pass it on.
 
 Ten years of three-hourly fixes on 3,000 × 3,000 cells of 30 m take about 3 seconds on one core. That becomes about a minute if nearly every cell is impassable, with specks of land among them. While they run, `fill_time_grid` borrows 8 bytes a cell, and a mask up to about 24. Running out of memory aborts the process, unless you make the call inside `homerange_TRY`.
