@@ -12,6 +12,7 @@ PROGRAM = sys.argv.pop()
 FIXES = Path("sample/elk.csv").read_text()
 TERRAIN = Path("sample/terrain.asc").read_text()
 MAX_GAP = 28800
+BYTE_ORDER_MARK = "\ufeff"
 
 
 def as_csv(*fixes):
@@ -47,10 +48,17 @@ class MapElk(unittest.TestCase):
         self.folder = Path(folder.name)
 
     def run_job(self, fixes=FIXES, terrain=TERRAIN, max_gap=MAX_GAP, report=subprocess.PIPE):
-        (self.folder / "fixes").write_text(fixes)
-        (self.folder / "terrain").write_text(terrain)
+        (self.folder / "fixes").write_text(fixes, "utf-8")
+        (self.folder / "terrain").write_text(terrain, "utf-8")
         command = [PROGRAM, self.folder / "fixes", self.folder / "terrain", str(max_gap), self.folder / "elk"]
         return subprocess.run(command, stdout=report, stderr=subprocess.PIPE, text=True)
+
+    def outputs(self, *inputs, **named_inputs):
+        """Runs the job in a folder with no rasters, and gives all that it printed and wrote."""
+        for path in self.folder.glob("elk-*"):
+            path.unlink()
+        job = self.run_job(*inputs, **named_inputs)
+        return job.returncode, job.stderr, job.stdout, {path.name: path.read_text() for path in self.folder.glob("elk-*")}
 
     def raster(self, name):
         lines = [line.split() for line in (self.folder / f"elk-{name}.asc").read_text().splitlines()]
@@ -134,6 +142,9 @@ class MapElk(unittest.TestCase):
         terrain = TERRAIN.replace("cellsize 100\n", "cellsize 100\nNODATA_value -9999\n")
         job = self.run_job(FIXES.replace("\n", "\r\n") + "\r\n", terrain.replace("\n", "\r\n"))
         self.assertEqual(job.stdout, self.run_job().stdout)
+
+    def test_a_spreadsheets_byte_order_mark_changes_nothing(self):
+        self.assertEqual(self.outputs(BYTE_ORDER_MARK + FIXES), self.outputs())
 
     def test_a_terrain_header_may_be_in_capitals(self):
         job = self.run_job(terrain=TERRAIN.upper())
