@@ -146,6 +146,26 @@ class MapElk(unittest.TestCase):
     def test_a_spreadsheets_byte_order_mark_changes_nothing(self):
         self.assertEqual(self.outputs(BYTE_ORDER_MARK + FIXES), self.outputs())
 
+    def test_files_mean_the_same_however_an_editor_saves_them(self):
+        rng = random.Random(1)
+
+        def saved(text):
+            ending = rng.choice(["", "\n", "\n\n"])
+            return rng.choice(["", BYTE_ORDER_MARK]) + (text.rstrip() + ending).replace("\n", rng.choice(["\n", "\r\n"]))
+
+        for _ in range(100):
+            fixes = as_csv(*[(600 * at, rng.randrange(1000), rng.randrange(500), 25) for at in range(rng.randrange(7))])
+            files = saved(fixes), saved(strip(0, 0))
+            self.assertEqual(self.outputs(*files), self.outputs(fixes, strip(0, 0)), files)
+
+    def test_only_one_whole_byte_order_mark_at_the_very_start_is_ignored(self):
+        # U+FEFE and U+FF01 begin with the mark's first two bytes and its first.
+        for name, text in [("fixes", FIXES), ("terrain", TERRAIN)]:
+            changed = [start + text for start in (2 * BYTE_ORDER_MARK, " " + BYTE_ORDER_MARK, "\ufefe", "\uff01")]
+            for text in changed + [text.replace("\n", "\n" + BYTE_ORDER_MARK, 1)]:
+                code, _, report, rasters = self.outputs(**{name: text})
+                self.assertEqual((code, report, rasters), (1, "", {}), repr(text[:30]))
+
     def test_a_terrain_header_may_be_in_capitals(self):
         job = self.run_job(terrain=TERRAIN.upper())
         self.assertEqual((job.stderr, job.stdout), ("", self.run_job().stdout))
