@@ -39,6 +39,15 @@ static FILE *open_file(const char *path, const char *mode) {
   return file;
 }
 
+// Skips the UTF-8 byte order mark that spreadsheets and editors put at the start. If a file only
+// begins like one, its first byte is put back, which is enough to have its header refused.
+static FILE *open_input(const char *path) {
+  FILE *file = open_file(path, "r");
+  int first = getc(file);
+  if (first != 0xEF || getc(file) != 0xBB || getc(file) != 0xBF) ungetc(first, file);
+  return file;
+}
+
 static void close_output(FILE *file, const char *name) {
   if (ferror(file) || fclose(file) != 0) quit("%s: %s", name, strerror(errno));
 }
@@ -50,7 +59,7 @@ static bool is_blank_from(const char *line, ssize_t length, size_t start) {
 
 static homerange_FixSlice read_fixes(const char *path) {
   static const char header[] = "time,x,y,accuracy";
-  FILE *file = open_file(path, "r");
+  FILE *file = open_input(path);
   char *line = NULL;
   size_t line_capacity = 0, count = 0, capacity = 0;
   ssize_t length = getline(&line, &line_capacity, file);
@@ -82,7 +91,7 @@ static bool read_keyword(FILE *file, const char *keyword) {
 
 // Any value but 0 marks a cell as impassable, and that includes a value that stands for no data.
 static homerange_Grid read_terrain(const char *path) {
-  FILE *file = open_file(path, "r");
+  FILE *file = open_input(path);
   homerange_Grid grid = {0};
   double south, value;
   size_t count;
