@@ -170,6 +170,11 @@ class MapElk(unittest.TestCase):
         job = self.run_job(terrain=TERRAIN.upper())
         self.assertEqual((job.stderr, job.stdout), ("", self.run_job().stdout))
 
+    def test_a_terrain_may_be_placed_by_a_cells_centre(self):
+        terrain = TERRAIN.replace("xllcorner 520000\nyllcorner 4830000", "xllcenter 520050\nYLLCENTER 4830050")
+        self.assertEqual(self.outputs(terrain=terrain), self.outputs())
+        self.assertIn("xllcorner 520000\nyllcorner 4830000\n", (self.folder / "elk-home.asc").read_text())
+
     def test_the_first_cell_may_be_nan_without_a_no_data_line(self):
         self.assertEqual(self.run_job(terrain=TERRAIN.replace("cellsize 100\n0", "cellsize 100\nNaN")).stderr, "")
 
@@ -226,7 +231,7 @@ class MapElk(unittest.TestCase):
             ({"terrain": TERRAIN.replace("cellsize 100", "cellsize 0")}, "cell size is out of range"),
             ({"terrain": strip(0).replace("-9999", "0")}, "0 can't stand for no data"),
             ({"terrain": strip(0).replace("NODATA_value", "byteorder")}, "expected NODATA_value"),
-            ({"terrain": strip(0).replace("corner", "center")}, "expected ncols, nrows, xllcorner"),
+            ({"terrain": strip(0).replace("corner", "middle")}, "expected ncols, nrows, xllcorner"),
             ({"max_gap": -1}, "the allowed gap is negative"),
             ({"max_gap": "8h"}, "usage"),
         ]:
