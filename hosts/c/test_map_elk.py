@@ -175,6 +175,24 @@ class MapElk(unittest.TestCase):
         self.assertEqual(self.outputs(terrain=terrain), self.outputs())
         self.assertIn("xllcorner 520000\nyllcorner 4830000\n", (self.folder / "elk-home.asc").read_text())
 
+    def test_a_terrain_lies_in_the_same_place_however_each_axis_is_given(self):
+        rng = random.Random(1)
+        for _ in range(100):
+            # Quarters of a metre are exact as floats, so the outputs have to match to the byte.
+            columns, rows, size = rng.randint(1, 4), rng.randint(1, 4), rng.randint(1, 1000) / 4
+            west, south = (rng.randint(-20_000_000, 20_000_000) / 4 for _ in range(2))
+            fixes = as_csv(*[(time, west + size * rng.random(), south + size * rng.random(), size) for time in (0, 30, 60)])
+
+            def terrain(x_line, y_line):
+                return f"ncols {columns}\nnrows {rows}\n{x_line}\n{y_line}\ncellsize {size}\n" + "0 " * columns * rows
+
+            x_lines = [f"xllcorner {west}", f"xllcenter {west + size / 2}"]
+            y_lines = [f"yllcorner {south}", f"yllcenter {south + size / 2}"]
+            drawn = terrain(*[rng.choice([str, str.upper])(rng.choice(lines)) for lines in (x_lines, y_lines)])
+            expected = self.outputs(fixes, terrain(x_lines[0], y_lines[0]))
+            self.assertEqual(expected[0], 0)
+            self.assertEqual(self.outputs(fixes, drawn), expected, drawn)
+
     def test_the_first_cell_may_be_nan_without_a_no_data_line(self):
         self.assertEqual(self.run_job(terrain=TERRAIN.replace("cellsize 100\n0", "cellsize 100\nNaN")).stderr, "")
 
@@ -232,6 +250,7 @@ class MapElk(unittest.TestCase):
             ({"terrain": strip(0).replace("-9999", "0")}, "0 can't stand for no data"),
             ({"terrain": strip(0).replace("NODATA_value", "byteorder")}, "expected NODATA_value"),
             ({"terrain": strip(0).replace("corner", "middle")}, "expected ncols, nrows, xllcorner"),
+            ({"terrain": strip(0).replace("xllcorner", "yllcenter")}, "expected ncols, nrows, xllcorner"),
             ({"max_gap": -1}, "the allowed gap is negative"),
             ({"max_gap": "8h"}, "usage"),
         ]:
