@@ -28,6 +28,6 @@
 - The corridor mask is the outer range without the core. Speed plays no part, so even an animal that never travels has one.
 - The 100% range is every cell with at least a microsecond, so its faint edge is speckled by that rounding.
 - No fix is dropped as an outlier, sorted or merged. One that's out of range or out of order has the whole record refused, by the index of the first such fix.
-- The mapping job takes any terrain value but 0 as impassable, including the one for no data. The terrain has to be an ESRI ASCII raster that's placed by its corner, and not by a cell's centre.
+- The mapping job takes any terrain value but 0 as impassable, including the one for no data. The terrain has to be an ESRI ASCII raster that's placed, along each axis, by its south-west corner or by the centre of the cell there. The job's own rasters are always placed by their corner.
 - The mapping job's fixes are a CSV file with just the header `time,x,y,accuracy`. Any other line that's neither blank nor four numbers has the file refused.
 - The mapping job ignores one UTF-8 byte order mark at the very start of either file.
