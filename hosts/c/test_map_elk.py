@@ -19,6 +19,19 @@ def as_csv(*fixes):
     return "time,x,y,accuracy\n" + "".join(",".join(map(str, fix)) + "\n" for fix in fixes)
 
 
+def sample_with(places):
+    """The sample, with the fix on each given line moved to the given x and y."""
+    rows = [line.split(",") for line in FIXES.splitlines()[1:]]
+    for line, place in places.items():
+        rows[line - 2][1:3] = place
+    return as_csv(*rows)
+
+
+def east_of_line_41(metres):
+    _, x, y, _ = FIXES.splitlines()[40].split(",")
+    return sample_with({41: (int(x) + metres, y)})
+
+
 def strip(*marks):
     """A terrain with one row of 500 m cells, whose south-west corner is at (0, 0)."""
     header = f"ncols {len(marks)}\nnrows 1\nxllcorner 0\nyllcorner 0\ncellsize 500\nNODATA_value -9999\n"
@@ -69,6 +82,11 @@ class MapElk(unittest.TestCase):
 
     def mask(self, name):
         return {cell for cell, mark in enumerate(self.raster(name)) if mark}
+
+    def assert_stops_at(self, lines, fixes, **inputs):
+        code, errors, report, rasters = self.outputs(fixes, **inputs)
+        self.assertEqual((code, report, list(rasters)), (1, "", []))
+        self.assertEqual([int(line) for line in re.findall(r"line (\d+) is a wild fix", errors)], lines)
 
     def test_the_sample_keeps_the_rules(self):
         job = self.run_job()
@@ -235,6 +253,15 @@ class MapElk(unittest.TestCase):
             else:
                 tidy = self.run_job(as_csv(*fixes), strip(0, 0))
                 self.assertEqual((job.returncode, job.stdout), (tidy.returncode, tidy.stdout), repr(text))
+
+    def test_a_wild_fix_is_named_and_nothing_is_mapped(self):
+        self.assert_stops_at([41], sample_with({41: (0, 0)}))
+        self.assert_stops_at([41], east_of_line_41(5000))
+
+    def test_wild_fixes_are_named_by_their_lines_in_the_file(self):
+        fixes = sample_with({41: (0, 0), 42: (0, 0)})
+        self.assert_stops_at([41, 42], fixes)
+        self.assert_stops_at([42, 43], fixes.replace("\n", "\n\n", 1))
 
     def test_bad_input_is_explained_and_nothing_is_written(self):
         header = "time,x,y,accuracy\n"
