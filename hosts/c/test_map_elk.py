@@ -1,6 +1,7 @@
 """Runs the mapping job that's named on the command line, and checks the rasters that it writes."""
 import random
 import re
+import statistics
 import subprocess
 import sys
 import tempfile
@@ -43,6 +44,16 @@ def plain_fixes(text):
     header, *lines = (line.rstrip(" \r") for line in text.split("\n"))
     rows = [re.fullmatch(",".join([r"[ \r]*(\d+)"] * 4), line) for line in lines if line]
     return [row.groups() for row in rows] if header == "time,x,y,accuracy" and all(rows) else None
+
+
+def plain_wild(places, distance):
+    """Gives the index of each wild place. They're in whole metres, so nothing is rounded."""
+    if len(places) < 5:
+        return []
+    fives = [places[start:start + 5] for start in range(len(places) - 4)]
+    middles = [[statistics.median(axis) for axis in zip(*five)] for five in fives[:1] * 2 + fives + fives[-1:] * 2]
+    misses = [sum((a - b) ** 2 for a, b in zip(place, middle)) for place, middle in zip(places, middles)]
+    return [at for at, miss in enumerate(misses) if miss > distance**2]
 
 
 def plain_range(seconds, percent):
@@ -262,6 +273,25 @@ class MapElk(unittest.TestCase):
         fixes = sample_with({41: (0, 0), 42: (0, 0)})
         self.assert_stops_at([41, 42], fixes)
         self.assert_stops_at([42, 43], fixes.replace("\n", "\n\n", 1))
+
+    def test_a_record_is_mapped_exactly_when_it_has_no_wild_fix(self):
+        rng = random.Random(1)
+        strays = [(0, 3000), (0, 3001), (1800, -2400), (-1801, 2400), (2200, 2200), (1500, 0), (-520000, -4830000)]
+        for _ in range(300):
+            places = [rng.choice(strays) if rng.random() < 0.2 else (0, 0) for _ in range(rng.randint(3, 12))]
+            rows, lines = ["time,x,y,accuracy"], []
+            for at, (x, y) in enumerate(places):
+                rows += rng.choice([[], [], [""], [" ", "\r"]])
+                rows.append(f"{600 * at},{x},{y},{rng.choice([5, 5000])}")
+                lines.append(len(rows))
+
+            fixes, wild = "\n".join(rows), plain_wild(places, 3000)
+            with self.subTest(fixes):
+                if wild:
+                    self.assert_stops_at([lines[at] for at in wild], fixes, terrain=strip(0, 0))
+                else:
+                    code, errors, _, rasters = self.outputs(fixes, strip(0, 0))
+                    self.assertEqual((code, errors, len(rasters)), (0, "", 4))
 
     def test_bad_input_is_explained_and_nothing_is_written(self):
         header = "time,x,y,accuracy\n"
