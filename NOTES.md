@@ -11,8 +11,10 @@
 5. A range holds at least its percentage of the time, and has no more cells than that takes, apart from ties. The cells and the time that are reported for a range or a corridor are those of its mask.
 6. Bad input is refused with a true reason. It never stops the mapping job, and never leaves a grid half written.
 7. Every call ends, and what one call returns is accepted by the next: an estimate by the time grid, and a time grid by the masks.
+8. A fix is marked wild exactly when README.md's rule says so, and the count is that of the marks.
 
 ## Other rules
+- A fix's distance from the middle of its five is judged without rounding, on the floats that were passed. A decimal such as 0.1 has already been rounded by then, which can tip a fix that's at exactly the distance on paper.
 - Two fixes that are exactly the allowed gap apart are bridged.
 - A fix is withheld when each of its two neighbours is within the allowed gap of it, though they may be further than that from each other.
 - Every fix that can be withheld is, and not just every second one. Its own error counts toward its miss, so the estimate is a little lower than in tools that leave that out.

@@ -24,6 +24,7 @@ dist/c/homerange.h describes each function and field. Every name begins with `ho
 
 | Function | What it does |
 |-|-|
+| `mark_wild_fixes` | Marks each fix that's far from those around it, and returns how many there are |
 | `estimate_motion` | Estimates the motion variance, by predicting withheld fixes from their neighbours |
 | `fill_time_grid` | Fills your grid with microseconds in each cell, and returns the used and omitted seconds |
 | `fill_range_mask` | Marks the busiest cells that hold a whole percentage of the time |
@@ -63,12 +64,19 @@ int main(void) {
 ```
 - Times are whole seconds, in strictly rising order, and within 1e12 of 0. Positions are projected metres, not degrees, and within 1e9 of 0.
 - A fix's accuracy is the standard deviation of its error along each axis. It and the cell size are from 0.001 to 1e9 metres.
-- The allowed gap is 0 seconds or more, the motion variance is from 0 to 1e20 square metres per second, and a percentage is from 1 to 100.
+- The allowed gap is 0 seconds or more, the motion variance is from 0 to 1e20 square metres per second, a percentage is from 1 to 100, and the distance for a wild fix is from 1 to 1e10 metres.
 - Cells go row by row from the north-west corner. You own every array. They mustn't overlap, or the call aborts. The library keeps nothing between calls.
 - **Impassable cells don't block a route, so a fence doesn't hold an animal in.** It's never in such a cell, but its path isn't led around one, and time can land on the far side. That's 17% of it for an elk that rests 50 m from a fence.
-- **Screen out wild fixes first.** The library believes each fix's accuracy, so a single failed one at (0, 0) can raise the variance a millionfold. Every bridge then covers the whole grid, which is wrong and slow. Look at the variance before you pass it on.
+- **Call `mark_wild_fixes` first.** The other calls believe every fix, so a single failed one at (0, 0) can raise the variance a millionfold. Every bridge then covers the whole grid, which is wrong and slow.
 
 Ten years of three-hourly fixes on 3,000 × 3,000 cells of 30 m take about 3 seconds on one core. That becomes about a minute if nearly every cell is impassable, with specks of land among them. While they run, `fill_time_grid` borrows 8 bytes a cell, and a mask up to about 24. Running out of memory aborts the process, unless you make the call inside `homerange_TRY`.
+
+## Wild fixes
+A record can't prove that a fix is false, so this is one simple rule, with a distance that you choose. Each fix is judged among five in a row: itself, the two before and the two after. The first two fixes use the record's first five, and the last two use its last five. The middle of the five is their median x and their median y, and the fix is wild if it's further than the distance from there, in a straight line. Exactly the distance isn't wild. Times, gaps and accuracies play no part, and a record of fewer than five fixes has no wild fix.
+
+The rule has limits:
+- It can miss an error that's smaller than the distance, or three bad fixes in a row. So still look at the variance before you pass it on.
+- It can name a real foray, or the end of a record that's cut in mid-journey.
 
 ## How sure it is
 **Proved, for every input:**

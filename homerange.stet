@@ -17,7 +17,8 @@ import ./src/ranges { Coverage }
 import ./src/sweep
 import ./src/time_spent { Ledger }
 import ./src/track { Fix }
-import ./src/units { is_motion_variance }
+import ./src/units { is_motion_variance, is_wild_distance }
+import ./src/wild
 
 // Checks a record as the other functions do, so that the job can reject a download early.
 export fn check_fixes(fixes: [Fix]) fails Problem {
@@ -25,6 +26,17 @@ export fn check_fixes(fixes: [Fix]) fails Problem {
   claim if fails problem { track.is_first_fault(fixes, problem) }
 
   track.check(fixes)
+}
+
+// Overwrites `marks` with 1 for each wild fix and 0 for the others, and returns how many are wild.
+// A fix is wild if it's further than `distance` metres from the median x and median y of five in a
+// row: itself and two on each side, or else the record's first or last five. A record of fewer than
+// five has no wild fix. The other functions believe every fix, so call this first.
+export fn mark_wild_fixes(fixes: [Fix], distance: F64, edit marks: [u8]) -> Int fails Problem {
+  track.check(fixes)
+  if not is_wild_distance(distance) { fail :bad_distance }
+  if marks.size != fixes.size { fail :wrong_mark_count }
+  wild.mark(fixes, distance, edit marks)
 }
 
 // Estimates how erratically the animal moves, by withholding each fix that's within `max_gap`

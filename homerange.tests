@@ -246,6 +246,87 @@ test "records at the ends of every range are accounted for" (seed: u32) {
   for at, cell in cells { expect cell >= 0 and (impassable[at] == 0 or cell == 0) }
 }
 
+fn hourly(places: [(Int, Int)]) -> List<Fix> {
+  List.filled_by(places.size, at => {
+    Fix { time: 3600 * at, x: F64(places[at].0), y: F64(places[at].1), accuracy: 10.0 }
+  })
+}
+
+fn marks_of(fixes: [Fix], distance: F64) -> List<u8> {
+  var marks = List.filled(fixes.size, u8(9))
+  count = mark_wild_fixes(fixes, distance, edit marks)
+  expect count == marks.count(mark => mark == 1)
+  marks
+}
+
+// One fix at the given place, and then four at (0, 0).
+fn one_stray(x: Int, y: Int) -> List<Fix> { hourly([(x, y), (0, 0), (0, 0), (0, 0), (0, 0)]) }
+
+test "a fix at exactly the distance isn't wild" {
+  expect marks_of(one_stray(1800, 2400), 3000.0) == [0, 0, 0, 0, 0]
+  expect marks_of(one_stray(1800, 2400), each(2999.0, just_short_of(3000.0))) == [1, 0, 0, 0, 0]
+}
+
+test "rounding doesn't decide whether a fix is wild" (scale: u32) {
+  // The squares of these sides are mostly too large for a float to hold.
+  k = 1 + Int(scale) * 7919 % 40_000_000
+  expect marks_of(one_stray(20 * k, -21 * k), F64(29 * k))[0] == 0
+  expect marks_of(one_stray(20 * k, -21 * k), just_short_of(F64(29 * k)))[0] == 1
+  expect marks_of(one_stray(25 * k, 1), F64(25 * k))[0] == 1
+}
+
+test "a record of fewer than five fixes has no wild fix" {
+  count = each(0..5)
+  expect marks_of(one_stray(100_000, 0)[..count], each(1.0, 3000.0)) == List.filled(count, u8(0))
+}
+
+test "a migration has no wild fix, unless the record is cut in mid-journey" {
+  migration = hourly([0, 0, 0, 10_000, 20_000, 30_000, 30_000, 30_000].map(x => (x, 0)))
+  expect marks_of(migration, 1.0) == [0; 8]
+  cut = hourly([0, 2000, 4000, 6000, 8000, 10_000].map(x => (x, 0)))
+  expect marks_of(cut, 3000.0) == [1, 0, 0, 0, 0, 1]
+}
+
+test "the middle of five fixes needn't be one of them" {
+  fixes = hourly([(0, 100), (100, 0), (500, 500), (200, 400), (400, 200)])
+  expect marks_of(fixes, 220.0) == [1, 1, 1, 0, 0]
+}
+
+test "two bad fixes in a row are found, and three are missed" {
+  two = hourly([0, 0, 0, 9000, 9000, 0, 0, 0].map(y => (0, y)))
+  expect marks_of(two, 3000.0) == [0, 0, 0, 1, 1, 0, 0, 0]
+  three = hourly([0, 0, 0, 9000, 9000, 9000, 0, 0, 0].map(y => (0, y)))
+  expect marks_of(three, 3000.0) == [0; 9]
+}
+
+test "fixes are marked as the plain version marks them" (seed: u32) {
+  // A small lattice has many ties, both among the five and at exactly the distance.
+  var rng = random.new(seed), fixes = random_record(edit rng, rng.below(12))
+  step = [1, 1000, 99_999_989][rng.below(3)]
+  (west, south) = (rng.between(-1_000_000_000, 0), rng.between(-1_000_000_000, 0))
+  places =
+    List.filled_by(fixes.size, _ => (west + step * rng.below(8), south + step * rng.below(8)))
+  for at, place in places { (fixes[at].x, fixes[at].y) = (F64(place.0), F64(place.1)) }
+  for steps in 1..=10 {
+    expect marks_of(fixes, F64(steps * step)) == plain.wild_marks(places, steps * step)
+  }
+}
+
+test "a call that's refused leaves the marks alone" {
+  fixes = one_stray(9000, 0)
+  var marks = [u8(9); 6], repeated = copy fixes
+  repeated[2].time = fixes[1].time
+  for distance in [0.0, -1.0, F64.nan(), F64.infinity(), just_short_of(1.0), just_beyond(1e10)] {
+    expect mark_wild_fixes(fixes, distance, edit marks[..5]) fails :bad_distance
+  }
+
+  expect mark_wild_fixes(fixes, 3000.0, edit marks[..each(0, 4, 6)]) fails :wrong_mark_count
+  expect mark_wild_fixes(repeated, 3000.0, edit marks[..5]) fails :out_of_order(2)
+  expect mark_wild_fixes(repeated[..3], 3000.0, edit marks[..3]) fails :out_of_order(2)
+  expect marks == [9; 6]
+  expect marks_of(fixes, 1e10) == [0; 5]
+}
+
 fn range_of(times: [Int], percent: Int) -> List<u8> {
   var mask = List.filled(times.size, u8(9))
   _ = fill_range_mask(times, percent, edit mask)
@@ -328,16 +409,18 @@ test "a corridor is refused if its percentages or its arrays are wrong" {
 
 // The limits in these sentences are README.md's.
 test describe {
-  :bad_time(3)     => "the time of fix 3 isn't within 1e12 seconds of 0"
-  :bad_position(4) => "the position of fix 4 isn't within 1e9 metres of 0 on each axis"
-  :bad_accuracy(5) => "the accuracy of fix 5 isn't from 0.001 to 1e9 metres"
-  :out_of_order(6) => "fix 6 isn't later than the one before it"
-  :negative_gap    => "the allowed gap is negative"
-  :too_few_fixes   => "no fix has a neighbour on each side within the allowed gap"
-  :bad_variance    => "the motion variance isn't from 0 to 1e20 square metres per second"
-  :bad_grid        => "the grid has no cells, or its corner or cell size is out of range"
-  :wrong_size      => "an array doesn't have one item for each cell"
-  :bad_time_grid   => "the time-spent grid has a negative cell, or a total beyond 64 bits"
-  :bad_percent     => "a percentage isn't from 1 to 100"
-  :core_too_large  => "the core's percentage is above the outer range's"
+  :bad_time(3)      => "the time of fix 3 isn't within 1e12 seconds of 0"
+  :bad_position(4)  => "the position of fix 4 isn't within 1e9 metres of 0 on each axis"
+  :bad_accuracy(5)  => "the accuracy of fix 5 isn't from 0.001 to 1e9 metres"
+  :out_of_order(6)  => "fix 6 isn't later than the one before it"
+  :negative_gap     => "the allowed gap is negative"
+  :too_few_fixes    => "no fix has a neighbour on each side within the allowed gap"
+  :bad_variance     => "the motion variance isn't from 0 to 1e20 square metres per second"
+  :bad_grid         => "the grid has no cells, or its corner or cell size is out of range"
+  :wrong_size       => "an array doesn't have one item for each cell"
+  :bad_time_grid    => "the time-spent grid has a negative cell, or a total beyond 64 bits"
+  :bad_percent      => "a percentage isn't from 1 to 100"
+  :core_too_large   => "the core's percentage is above the outer range's"
+  :bad_distance     => "the distance for a wild fix isn't from 1 to 1e10 metres"
+  :wrong_mark_count => "the array of marks doesn't have one item for each fix"
 }

@@ -76,3 +76,16 @@ pub fn misfit(fixes: [Fix], max_gap: Int, variance: F64) -> F64 {
 
   total
 }
+
+// A 1 for each wild place, and a 0 for the others. They're in whole metres, so nothing is rounded.
+pub fn wild_marks(places: [(Int, Int)], distance: Int) -> List<u8> {
+  List.filled_by(places.size, at => {
+    if places.size < 5 { return 0 }
+
+    // At either end of the record too, a fix's five are the nearest to it in order.
+    five = List.filled_by(places.size, other => other).sorted_by(other => (other - at).abs())[..5]
+    east = places[at].0 - five.map(other => places[other].0).sorted()[2]
+    north = places[at].1 - five.map(other => places[other].1).sorted()[2]
+    u8(if east * east + north * north > distance * distance { 1 } else { 0 })
+  })
+}

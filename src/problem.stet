@@ -12,6 +12,8 @@ pub type Problem =
   | bad_time_grid
   | bad_percent
   | core_too_large
+  | bad_distance
+  | wrong_mark_count
 
 pub Problem is Shown {
   fn text(self) -> Text {
@@ -28,6 +30,8 @@ pub Problem is Shown {
       :bad_time_grid => "the time-spent grid has a negative cell, or a total beyond 64 bits"
       :bad_percent => "a percentage isn't from 1 to 100"
       :core_too_large => "the core's percentage is above the outer range's"
+      :bad_distance => "the distance for a wild fix isn't from 1 to 1e10 metres"
+      :wrong_mark_count => "the array of marks doesn't have one item for each fix"
     }
   }
 }

@@ -12,6 +12,9 @@ const min_length = 0.001
 // No record within these ranges gives a higher estimate.
 const max_motion_variance = 1e20
 
+// No two positions are this far apart, so it lets any record through.
+const max_wild_distance = 1e10
+
 // The claims spell out README.md's numbers, and mustn't use the constants. Every claim about valid
 // input calls these functions, so nothing else would notice if a limit moved.
 pub fn is_time(seconds: Int) -> Bool {
@@ -37,4 +40,10 @@ pub fn is_motion_variance(variance: F64) -> Bool {
   claim result == (0.0 <= variance <= 1e20)
 
   0.0 <= variance <= max_motion_variance
+}
+
+pub fn is_wild_distance(metres: F64) -> Bool {
+  claim result == (1.0 <= metres <= 1e10)
+
+  1.0 <= metres <= max_wild_distance
 }

@@ -10,7 +10,7 @@ enum { FIXES = 10 * 365 * 8, INTERVAL = 3 * 3600, SIDE = 3000, CELLS = SIDE * SI
 static const double VARIANCE = 10, ACCURACY = 10;
 
 static homerange_Fix fixes[FIXES];
-static uint8_t impassable[CELLS], inner[CELLS], outer[CELLS];
+static uint8_t marks[FIXES], impassable[CELLS], inner[CELLS], outer[CELLS];
 static int64_t cells[CELLS];
 
 static double normal(void) { return sqrt(-2 * log(1 - drand48())) * cos(2 * M_PI * drand48()); }
@@ -40,6 +40,16 @@ int main(void) {
       .west = -45000, .north = 45000, .cell_size = 30, .columns = SIDE, .rows = SIDE, .impassable = {impassable, CELLS}};
   homerange_FixSlice record = {fixes, FIXES};
   report("setting up");
+
+  // A few of the walk's fixes fail, in a copy of the record, and just those are found.
+  static homerange_Fix download[FIXES];
+  for (int at = 0; at < FIXES; at++) download[at] = fixes[at];
+  for (int at = 0; at < FIXES; at += 1000) download[at].y = -4830000;
+  homerange_IntOrProblem wild =
+      homerange_mark_wild_fixes((homerange_FixSlice){download, FIXES}, 3000, (homerange_MutableBytes){marks, FIXES});
+  report("mark_wild_fixes");
+  EXPECT(wild.kind == homerange_IntOrProblem_ok && wild.ok == 30);
+  for (int at = 0; at < FIXES; at++) EXPECT(marks[at] == (at % 1000 == 0));
 
   homerange_MotionOrProblem motion = homerange_estimate_motion(record, INTERVAL);
   report("estimate_motion");

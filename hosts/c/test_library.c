@@ -24,6 +24,19 @@ static void test_a_bad_fix_is_named(void) {
   homerange_drop_Text(&message);
 }
 
+static void test_a_wild_fix_is_marked(void) {
+  homerange_Fix fixes[5];
+  for (int at = 0; at < 5; at++) fixes[at] = (homerange_Fix){.time = at, .x = at == 3 ? 5000 : 0, .y = 0, .accuracy = 10};
+  homerange_FixSlice record = {fixes, COUNT(fixes)};
+  uint8_t marks[5] = {9, 9, 9, 9, 9};
+  homerange_IntOrProblem wild = homerange_mark_wild_fixes(record, 3000, (homerange_MutableBytes){marks, 4});
+  EXPECT(wild.kind == homerange_IntOrProblem_failed && wild.failed.kind == homerange_Problem_wrong_mark_count);
+  EXPECT(memcmp(marks, "\11\11\11\11\11", 5) == 0);
+
+  wild = homerange_mark_wild_fixes(record, 3000, (homerange_MutableBytes){marks, 5});
+  EXPECT(wild.kind == homerange_IntOrProblem_ok && wild.ok == 1 && memcmp(marks, "\0\0\0\1\0", 5) == 0);
+}
+
 static void test_motion_is_estimated(void) {
   homerange_Fix fixes[] = {
       {.time = 0, .x = 0, .y = 0, .accuracy = 10},
@@ -87,6 +100,7 @@ static void test_a_corridor_is_measured(void) {
 
 int main(void) {
   test_a_bad_fix_is_named();
+  test_a_wild_fix_is_marked();
   test_motion_is_estimated();
   test_the_time_grid_is_filled();
   test_ranges_are_nested();
