@@ -1,7 +1,7 @@
 # Notes
 
 ## Open questions about the spec
-- **Who screens out wild fixes?** Here nobody does: the library believes every fix, and the mapping job passes them all on. One sample fix moved by 5 km takes the home range from 1.99 to 8.80 km², with no warning. The alternative is a speed limit that refuses the record, which needs a number from the agency.
+None.
 
 ## Rules that must always hold
 1. Fixes that are further apart than the allowed gap are never bridged, and the motion estimate never predicts one of them from the other.
@@ -12,6 +12,7 @@
 6. Bad input is refused with a true reason. It never stops the mapping job, and never leaves a grid half written.
 7. Every call ends, and what one call returns is accepted by the next: an estimate by the time grid, and a time grid by the masks.
 8. A fix is marked wild exactly when README.md's rule says so, and the count is that of the marks.
+9. The mapping job never maps a record that has a wild fix. Screening changes nothing in the report or the rasters of any other.
 
 ## Other rules
 - A fix's distance from the middle of its five is judged without rounding, on the floats that were passed. A decimal such as 0.1 has already been rounded by then, which can tip a fix that's at exactly the distance on paper.
@@ -32,4 +33,5 @@
 - No fix is dropped as an outlier, sorted or merged. One that's out of range or out of order has the whole record refused, by the index of the first such fix.
 - The mapping job takes any terrain value but 0 as impassable, including the one for no data. The terrain has to be an ESRI ASCII raster that's placed, along each axis, by its south-west corner or by the centre of the cell there. The job's own rasters are always placed by their corner.
 - The mapping job's fixes are a CSV file with just the header `time,x,y,accuracy`. Any other line that's neither blank nor four numbers has the file refused.
+- The mapping job names a wild fix by its line in the file, counting the header and blank lines. Rasters from an earlier run are then left as they were.
 - The mapping job ignores one UTF-8 byte order mark at the very start of either file.

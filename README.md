@@ -19,6 +19,8 @@ corridors: 2.60 km2, 106.4 hours
 ```
 28800 is the allowed gap in seconds. The job writes four ESRI ASCII rasters: dist/elk-seconds.asc, and the masks elk-core.asc (50%), elk-home.asc (95%) and elk-corridors.asc (99% without the core). To ship the library, write `release` in place of `build`.
 
+The job first screens the record for [wild fixes](#wild-fixes), at a distance of 3000 m unless a fifth argument gives another. If it finds any, it names each one's line on standard error and exits with 1, with no report and no raster written. Mend or remove those lines, or give a larger distance if the fixes are real.
+
 ## Call it
 dist/c/homerange.h describes each function and field. Every name begins with `homerange_`.
 

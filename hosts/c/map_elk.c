@@ -11,7 +11,13 @@
 
 #include "homerange.h"
 
-enum { CORE_PERCENT = 50, HOME_PERCENT = 95, OUTER_PERCENT = 99 };
+enum { CORE_PERCENT = 50, HOME_PERCENT = 95, OUTER_PERCENT = 99, DEFAULT_WILD_METRES = 3000 };
+
+// A file's fixes, and the line that each is on, counted from 1.
+typedef struct {
+  homerange_FixSlice fixes;
+  size_t *lines;
+} Record;
 
 __attribute__((noreturn, format(printf, 1, 2))) static void quit(const char *format, ...) {
   va_list arguments;
@@ -58,7 +64,7 @@ static bool is_blank_from(const char *line, ssize_t length, size_t start) {
   return start + strspn(line + start, " \t\r\n") == (size_t)length;
 }
 
-static homerange_FixSlice read_fixes(const char *path) {
+static Record read_record(const char *path) {
   static const char header[] = "time,x,y,accuracy";
   FILE *file = open_input(path);
   char *line = NULL;
@@ -68,20 +74,40 @@ static homerange_FixSlice read_fixes(const char *path) {
     quit("%s: the first line has to be %s", path, header);
 
   homerange_Fix *fixes = NULL, fix;
+  size_t *lines = NULL;
   for (size_t number = 2; (length = getline(&line, &line_capacity, file)) >= 0; number++) {
     if (is_blank_from(line, length, 0)) continue;
     int end;
     if (sscanf(line, "%" SCNd64 ",%lf,%lf,%lf%n", &fix.time, &fix.x, &fix.y, &fix.accuracy, &end) != 4 ||
         !is_blank_from(line, length, (size_t)end))
       quit("%s: line %zu isn't four numbers", path, number);
-    if (count == capacity) fixes = resize(fixes, capacity = 2 * capacity + 1024, sizeof *fixes);
+    if (count == capacity) {
+      capacity = 2 * capacity + 1024;
+      fixes = resize(fixes, capacity, sizeof *fixes);
+      lines = resize(lines, capacity, sizeof *lines);
+    }
+
+    lines[count] = number;
     fixes[count++] = fix;
   }
 
   if (ferror(file)) quit("%s: %s", path, strerror(errno));
   free(line);
   fclose(file);
-  return (homerange_FixSlice){fixes, count};
+  return (Record){{fixes, count}, lines};
+}
+
+static void quit_if_wild(const char *path, Record record, double distance) {
+  // The spare byte is for an empty record, since realloc may give NULL for no bytes.
+  homerange_MutableBytes marks = {resize(NULL, record.fixes.size + 1, 1), record.fixes.size};
+  homerange_IntOrProblem wild = homerange_mark_wild_fixes(record.fixes, distance, marks);
+  if (wild.kind == homerange_IntOrProblem_failed) quit_with(&wild.failed);
+  for (size_t at = 0; at < marks.size; at++)
+    if (marks.data[at]) fprintf(stderr, "map_elk: %s: line %zu is a wild fix\n", path, record.lines[at]);
+  if (wild.ok > 0)
+    quit("a fix is wild if it's further than %.15g m from the middle of the five around it; "
+         "the fifth argument changes that distance", distance);
+  free(marks.data);
 }
 
 // A raster's keywords may be in either case.
@@ -171,16 +197,26 @@ static void write_mask(const char *prefix, const char *name, const homerange_Gri
          (double)marked.ok.microseconds / homerange_microseconds_per_second / 3600);
 }
 
+static bool parse_number(const char *text, double *number) {
+  char *end;
+  *number = strtod(text, &end);
+  return end != text && *end == '\0';
+}
+
 int main(int count, char **arguments) {
   int64_t max_gap;
+  double wild_distance = DEFAULT_WILD_METRES;
   char extra;
-  if (count != 5 || sscanf(arguments[3], "%" SCNd64 "%c", &max_gap, &extra) != 1)
-    quit("usage: map_elk FIXES.csv TERRAIN.asc MAX_GAP_SECONDS OUTPUT_PREFIX");
-  homerange_FixSlice fixes = read_fixes(arguments[1]);
+  if (count < 5 || count > 6 || sscanf(arguments[3], "%" SCNd64 "%c", &max_gap, &extra) != 1 ||
+      (count == 6 && !parse_number(arguments[5], &wild_distance)))
+    quit("usage: map_elk FIXES.csv TERRAIN.asc MAX_GAP_SECONDS OUTPUT_PREFIX [WILD_DISTANCE_METRES]");
+  Record record = read_record(arguments[1]);
+  homerange_FixSlice fixes = record.fixes;
   homerange_Grid grid = read_terrain(arguments[2]);
   const char *prefix = arguments[4];
   size_t cells = grid.impassable.size;
 
+  quit_if_wild(arguments[1], record, wild_distance);
   homerange_MotionOrProblem motion = homerange_estimate_motion(fixes, max_gap);
   if (motion.kind == homerange_MotionOrProblem_failed) quit_with(&motion.failed);
   printf("motion variance: %.2f m2/s, from %" PRId64 " withheld fixes\n", motion.ok.variance, motion.ok.withheld_fixes);
@@ -207,4 +243,5 @@ int main(int count, char **arguments) {
   free(spent.data);
   free((void *)grid.impassable.data);
   free((void *)fixes.data);
+  free(record.lines);
 }

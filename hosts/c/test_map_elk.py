@@ -71,10 +71,11 @@ class MapElk(unittest.TestCase):
         self.addCleanup(folder.cleanup)
         self.folder = Path(folder.name)
 
-    def run_job(self, fixes=FIXES, terrain=TERRAIN, max_gap=MAX_GAP, report=subprocess.PIPE):
+    def run_job(self, fixes=FIXES, terrain=TERRAIN, max_gap=MAX_GAP, distance=None, report=subprocess.PIPE):
         (self.folder / "fixes").write_text(fixes, "utf-8")
         (self.folder / "terrain").write_text(terrain, "utf-8")
         command = [PROGRAM, self.folder / "fixes", self.folder / "terrain", str(max_gap), self.folder / "elk"]
+        command += [] if distance is None else [str(distance)]
         return subprocess.run(command, stdout=report, stderr=subprocess.PIPE, text=True)
 
     def outputs(self, *inputs, **named_inputs):
@@ -98,6 +99,7 @@ class MapElk(unittest.TestCase):
         code, errors, report, rasters = self.outputs(fixes, **inputs)
         self.assertEqual((code, report, list(rasters)), (1, "", []))
         self.assertEqual([int(line) for line in re.findall(r"line (\d+) is a wild fix", errors)], lines)
+        self.assertRegex(errors, f"further than {inputs.get('distance') or 3000} m .* the fifth argument changes")
 
     def test_the_sample_keeps_the_rules(self):
         job = self.run_job()
@@ -136,7 +138,11 @@ class MapElk(unittest.TestCase):
         on_land = [(time, 250, 250, 5) for time in range(0, 36001, 10)]
         in_lake = [(time, 750, 250, 5) for time in (39600, 39610, 39620)]
         off_grid = [(time, 9000, 250, 5) for time in (43220, 43230)]
-        job = self.run_job(as_csv(*on_land, *in_lake, *off_grid), strip(0, 1), max_gap=10)
+        fixes = as_csv(*on_land, *in_lake, *off_grid)
+
+        # The last stay is 8,250 m away, and too short to be told from two wild fixes.
+        self.assert_stops_at([3606, 3607], fixes, terrain=strip(0, 1), max_gap=10)
+        job = self.run_job(fixes, strip(0, 1), max_gap=10, distance=8250)
         self.assertEqual(job.stdout.splitlines(), [
             "motion variance: 0.00 m2/s, from 3600 withheld fixes",
             "seconds: 43230 recorded, 36000 used, 7230 omitted (7200 in gaps, 10 off the grid, 20 blocked)",
@@ -269,6 +275,13 @@ class MapElk(unittest.TestCase):
         self.assert_stops_at([41], sample_with({41: (0, 0)}))
         self.assert_stops_at([41], east_of_line_41(5000))
 
+    def test_the_fifth_argument_sets_the_distance(self):
+        self.assert_stops_at([41], east_of_line_41(5000), distance=3500.25)
+        code, errors, report, _ = self.outputs(east_of_line_41(5000), distance=5000)
+        self.assertEqual((code, errors), (0, ""))
+        self.assertRegex(report, r"(?s)motion variance: 50\.28 m2/s.*home: 6\.89 km2")
+        self.assertEqual(self.outputs(distance=1e10), self.outputs())
+
     def test_wild_fixes_are_named_by_their_lines_in_the_file(self):
         fixes = sample_with({41: (0, 0), 42: (0, 0)})
         self.assert_stops_at([41, 42], fixes)
@@ -285,12 +298,13 @@ class MapElk(unittest.TestCase):
                 rows.append(f"{600 * at},{x},{y},{rng.choice([5, 5000])}")
                 lines.append(len(rows))
 
-            fixes, wild = "\n".join(rows), plain_wild(places, 3000)
+            distance = rng.choice([None, None, 1, 2999, 3001, 10**10])
+            fixes, wild = "\n".join(rows), plain_wild(places, distance or 3000)
             with self.subTest(fixes):
                 if wild:
-                    self.assert_stops_at([lines[at] for at in wild], fixes, terrain=strip(0, 0))
+                    self.assert_stops_at([lines[at] for at in wild], fixes, terrain=strip(0, 0), distance=distance)
                 else:
-                    code, errors, _, rasters = self.outputs(fixes, strip(0, 0))
+                    code, errors, _, rasters = self.outputs(fixes, strip(0, 0), distance=distance)
                     self.assertEqual((code, errors, len(rasters)), (0, "", 4))
 
     def test_bad_input_is_explained_and_nothing_is_written(self):
@@ -310,6 +324,8 @@ class MapElk(unittest.TestCase):
             ({"terrain": strip(0).replace("xllcorner", "yllcenter")}, "expected ncols, nrows, xllcorner"),
             ({"max_gap": -1}, "the allowed gap is negative"),
             ({"max_gap": "8h"}, "usage"),
+            *[({"distance": bad}, "isn't from 1 to 1e10 metres") for bad in (0, -3000, 0.5, 2e10, "nan", "inf")],
+            *[({"distance": bad}, "usage") for bad in ("3km", "3,000", "3e", "")],
         ]:
             with self.subTest(message):
                 job = self.run_job(**change)
