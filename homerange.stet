@@ -33,6 +33,20 @@ export fn check_fixes(fixes: [Fix]) fails Problem {
 // row: itself and two on each side, or else the record's first or last five. A record of fewer than
 // five has no wild fix. The other functions believe every fix, so call this first.
 export fn mark_wild_fixes(fixes: [Fix], distance: F64, edit marks: [u8]) -> Int fails Problem {
+  claim succeeds
+    == (track.is_valid(fixes) and is_wild_distance(distance) and marks.size == fixes.size)
+  claim if fails { marks == old marks }
+  claim if fails problem {
+    match problem {
+      :bad_distance => not is_wild_distance(distance)
+      :wrong_mark_count => marks.size != fixes.size
+      else => track.is_first_fault(fixes, problem)
+    }
+  }
+
+  claim if succeeds { wild.are_marked(fixes, distance, marks) }
+  claim if succeeds { result == marks.count(mark => mark == 1) }
+
   track.check(fixes)
   if not is_wild_distance(distance) { fail :bad_distance }
   if marks.size != fixes.size { fail :wrong_mark_count }
