@@ -29,6 +29,11 @@ spec fn is_median(five: [F64], middle: F64) -> Bool {
   five.count(value => value <= middle) >= 3 and five.count(value => value >= middle) >= 3
 }
 
+spec fn rounded_metres(fix: Fix, place: (F64, F64)) -> F64 {
+  (east, north) = (fix.x - place.0, fix.y - place.1)
+  (east * east + north * north).sqrt()
+}
+
 // Sets each fix's mark to 1 if it's wild and to 0 if it isn't, and returns how many are wild.
 pub fn mark(fixes: [Fix], distance: F64, edit marks: [u8]) -> Int {
   require marks.size == fixes.size
@@ -83,15 +88,14 @@ fn median(five: [F64]) -> F64 {
 
 // Whether a fix is further than `distance` from a place, in a straight line.
 fn is_further(fix: Fix, place: (F64, F64), distance: F64) -> Bool {
-  spec squares = (fix.x - place.0).powi(2) + (fix.y - place.1).powi(2)
   claim if fix.is_valid()
       and is_coordinate(place.0)
       and is_coordinate(place.1)
       and is_wild_distance(distance) {
     if result {
-      squares.sqrt() >= 0.999_999_999 * distance
+      rounded_metres(fix, place) >= 0.999_999_999 * distance
     } else {
-      squares.sqrt() <= 1.000_000_001 * distance
+      rounded_metres(fix, place) <= 1.000_000_001 * distance
     }
   }
 
@@ -105,4 +109,63 @@ fn is_further(fix: Fix, place: (F64, F64), distance: F64) -> Bool {
     [fix.x, -2.0 * fix.x, x, fix.y, -2.0 * fix.y, y, -distance],
     [fix.x, x, x, fix.y, y, y, distance],
   ) > 0.0
+}
+
+// A failed fix can't hide among good ones. It's wild if it's too far south of three of the five
+// around it, as one at (0, 0) is, wherever the other one lies.
+pub proof fn a_failed_fix_is_wild(fixes: [Fix], at: Int, distance: F64, line: F64) {
+  require track.is_valid(fixes), is_wild_distance(distance), 2 <= at < fixes.size - 2
+  require fixes[at - 2..at + 3].count(fix => fix.y >= line) >= 3
+  require is_coordinate(line), fixes[at].y - line <= -1.001 * distance
+  claim is_wild(fixes, at, distance)
+
+  five = fixes[at - 2..at + 3]
+  middle_is_in_range(five)
+  (x, y) = middle_of(five)
+  prove y >= line
+  prove fixes[at].y - y <= -1.0005 * distance
+  at_least_as_far_as_south(fixes[at].x - x, fixes[at].y - y, distance)
+  prove is_further(fixes[at], (x, y), distance)
+}
+
+// A real journey isn't taken for a fault, however fast it is. A fix is never wild if the animal
+// doesn't turn back along either axis, from two fixes before it to two after.
+pub proof fn steady_travel_is_not_wild(fixes: [Fix], at: Int, distance: F64) {
+  require track.is_valid(fixes), is_wild_distance(distance), 2 <= at < fixes.size - 2
+  require is_one_way(fixes[at - 2..at + 3].map(fix => fix.x))
+  require is_one_way(fixes[at - 2..at + 3].map(fix => fix.y))
+  claim not is_wild(fixes, at, distance)
+
+  five = fixes[at - 2..at + 3]
+  middle_is_in_range(five)
+  (x, y) = middle_of(five)
+  one_way_median(five.map(fix => fix.x), x)
+  one_way_median(five.map(fix => fix.y), y)
+  prove x == fixes[at].x and y == fixes[at].y
+  prove not is_further(fixes[at], (x, y), distance)
+}
+
+spec fn is_one_way(five: [F64]) -> Bool {
+  five.size == 5
+    and (five[0] <= five[1] <= five[2] <= five[3] <= five[4]
+      or five[0] >= five[1] >= five[2] >= five[3] >= five[4])
+}
+
+proof fn one_way_median(five: [F64], middle: F64) {
+  require is_one_way(five), is_median(five, middle)
+  claim middle == five[2]
+}
+
+proof fn middle_is_in_range(five: [Fix]) {
+  require five.size == 5, every fix in five { fix.is_valid() }
+  claim is_coordinate(middle_of(five).0) and is_coordinate(middle_of(five).1)
+}
+
+proof fn at_least_as_far_as_south(east: F64, north: F64, distance: F64) {
+  require east.abs() <= 3e9, -3e9 <= north <= -1.0, 1.0 <= distance <= 1e10
+  require north <= -1.0005 * distance
+  claim (east * east + north * north).sqrt() > 1.000_000_001 * distance
+
+  prove east * east + north * north >= 0.999_999 * (north * north)
+  prove (east * east + north * north).sqrt() >= -0.999_99 * north
 }
