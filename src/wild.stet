@@ -165,7 +165,4 @@ proof fn at_least_as_far_as_south(east: F64, north: F64, distance: F64) {
   require east.abs() <= 3e9, -3e9 <= north <= -1.0, 1.0 <= distance <= 1e10
   require north <= -1.0005 * distance
   claim (east * east + north * north).sqrt() > 1.000_000_001 * distance
-
-  prove east * east + north * north >= 0.999_999 * (north * north)
-  prove (east * east + north * north).sqrt() >= -0.999_99 * north
 }
