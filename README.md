@@ -78,10 +78,11 @@ A record can't prove that a fix is false, so this is one simple rule, with a dis
 
 The rule has limits:
 - It can miss an error that's smaller than the distance, or three bad fixes in a row. So still look at the variance before you pass it on.
-- It can name a real foray, or the end of a record that's cut in mid-journey.
+- It can name a real foray, or the end of a record that's cut in mid-journey. In fast travel, a bad fix shifts the middle, so good ones beside it can be named too.
 
 ## How sure it is
 **Proved, for every input:**
+- **Wild fixes.** Each fix is judged among the right five, against their true medians, and the count is that of the marks. The mark is the rule's whenever the fix is more than a part in a billion nearer or further than the distance. Closer calls than that are only tested. A fix is never wild if the animal doesn't turn back along either axis, from two fixes before it to two after.
 - **Gaps.** The time grid never bridges two fixes that are further apart than the allowed gap, and all the time between them is reported as omitted. Every other two in a row are bridged once, with the fixes, the variance and the grid just as you gave them.
 - **The estimate** predicts just the fixes that are within the allowed gap of both neighbours, once each, from those neighbours, and reports how many there were. The two neighbours may be up to twice the gap apart (see NOTES.md). Its variance is always one that `fill_time_grid` accepts.
 - **Impassable cells** get exactly zero. A grid that `fill_time_grid` has filled can always be outlined, and no impassable cell is then in a range or a corridor. Nor is any other cell with no time.
@@ -90,12 +91,13 @@ The rule has limits:
 - **Refusals.** A call refuses just the input that's invalid, by the limits above, and `estimate_motion` also refuses a record with no fix to withhold. Then nothing is written, the reason is true, and a fix that it names is the first bad one.
 - **Every call ends,** no index in the library's own code is out of range, and none of its integers overflows.
 
-**Where the proofs stop.** They follow your input as far as the floating-point work, and take over again once that's turned into whole numbers. So they don't say that the variance is the best fit, or that the time lands in the right passable cells. They don't cover how long a call takes, running out of memory, any C code, or a caller that passes a wrong size or overlapping arrays.
+**Where the proofs stop.** For the estimate and the time grid, they follow your input as far as the floating-point work, and take over again once that's turned into whole numbers. So they don't say that the variance is the best fit, or that the time lands in the right passable cells. They don't cover how long a call takes, running out of memory, any C code, or a caller that passes a wrong size or overlapping arrays.
 
 **Checked on every call of `fill_time_grid`:** the time that was spread matches the time that was bridged, to one part in a million, before it's rounded. A mismatch would be a bug, and aborts the process. That it never happens is only tested, on records at the ends of every range.
 
 **Only tested:**
+- Whether a fix is wild at exactly the distance, or within a part in a billion of it, against worked cases and a plain version in whole numbers.
 - The estimate's value, against cases worked by hand, simulated walks and a plain version of the likelihood.
 - Which passable cells the time goes to, and how much is off the grid or blocked. That's compared with worked cases, the formula for a bridge's width, simulated walkers and a plain version. Single bridges and whole records differ from the plain version by less than 0.3% of their time in those tests, which put single bridges on terrain from open to wholly impassable.
 - The sentences that `describe` returns.
-- The C header, the mapping job with its percentages and its reading of files, and both examples on this page, by test/hosts.sh, which needs cc and python3.
+- The C header, the mapping job with its percentages, its reading of files and its stop at a wild fix, and both examples on this page, by test/hosts.sh, which needs cc and python3.

@@ -299,6 +299,11 @@ test "two bad fixes in a row are found, and three are missed" {
   expect marks_of(three, 3000.0) == [0; 9]
 }
 
+test "in fast travel, a failed fix can have good ones beside it marked too" {
+  fixes = hourly([100, 110, 120, 130, 0, 150, 160, 170, 180].map(km => (1000 * km, 0)))
+  expect marks_of(fixes, 9000.0)[2..7] == [1, 1, 1, 0, 0]
+}
+
 test "fixes are marked as the plain version marks them" (seed: u32) {
   // A small lattice has many ties, both among the five and at exactly the distance.
   var rng = random.new(seed), fixes = random_record(edit rng, rng.below(12))
