@@ -14,10 +14,11 @@ import ./src/grid { Grid }
 import ./src/motion { Motion }
 import ./src/problem { Problem }
 import ./src/ranges { Coverage }
+import ./src/steps { Tally }
 import ./src/sweep
 import ./src/time_spent { Ledger }
 import ./src/track { Fix }
-import ./src/units { is_motion_variance, is_wild_distance }
+import ./src/units { is_motion_variance, is_pace, is_wild_distance }
 import ./src/wild
 
 // Checks a record as the other functions do, so that the job can reject a download early.
@@ -51,6 +52,20 @@ export fn mark_wild_fixes(fixes: [Fix], distance: F64, edit marks: [u8]) -> Int 
   if not is_wild_distance(distance) { fail :bad_distance }
   if marks.size != fixes.size { fail :wrong_mark_count }
   wild.mark(fixes, distance, edit marks)
+}
+
+// Overwrites `marks` with a mark for each step, which is two fixes in a row. A step that's longer
+// than `max_gap` seconds is a gap (2). Any other is widened to the furthest fixes that are within
+// `margin` seconds of its ends, but never across a gap. It's travelling (1) if the straight line
+// between those two is faster than `pace` metres an hour, and otherwise it's staying (0).
+export fn mark_steps(fixes: [Fix], max_gap: Int, pace: F64, margin: Int, edit marks: [u8]) -> Tally
+    fails Problem {
+  track.check(fixes)
+  if max_gap < 0 { fail :negative_gap }
+  if not is_pace(pace) { fail :bad_pace }
+  if margin < 0 { fail :negative_margin }
+  if marks.size != steps.count(fixes) { fail :wrong_step_count }
+  steps.mark(fixes, max_gap, pace, margin, edit marks)
 }
 
 // Estimates how erratically the animal moves, by withholding each fix that's within `max_gap`

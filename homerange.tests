@@ -332,6 +332,120 @@ test "a call that's refused leaves the marks alone" {
   expect marks_of(fixes, 1e10) == [0; 5]
 }
 
+fn step_marks(fixes: [Fix], pace: F64, margin: Int, max_gap: Int = 3600) -> (List<u8>, Tally) {
+  var marks = List.filled(max(fixes.size - 1, 0), u8(9))
+  tally = mark_steps(fixes, max_gap, pace, margin, edit marks)
+  (marks, tally)
+}
+
+fn tally_of(
+  staying_seconds: Int,
+  travelling_seconds: Int,
+  gap_seconds: Int,
+  journeys: Int,
+) -> Tally {
+  Tally { staying_seconds, travelling_seconds, gap_seconds, journeys }
+}
+
+test "a step is widened to the fixes within the margin, and stays at exactly the pace" {
+  fixes = hourly([0, 0, 0, 1000, 2000, 3000, 3000, 3000].map(x => (x, 0)))
+  expect step_marks(fixes, 300.0, each(0, 3599))
+    == ([0, 0, 1, 1, 1, 0, 0], tally_of(14_400, 10_800, 0, 1))
+  expect step_marks(fixes, 300.0, 3600) == ([0, 1, 1, 1, 1, 1, 0], tally_of(7200, 18_000, 0, 1))
+  expect step_marks(fixes, 1000.0, 0) == ([0, 0, 0, 0, 0, 0, 0], tally_of(25_200, 0, 0, 0))
+  expect step_marks(fixes, 300.0, Int.max_value()).0 == [1; 7]
+}
+
+// Six fixes that are an hour apart, but for a second more in the middle.
+fn with_a_gap(xs: [Int; 6]) -> List<Fix> {
+  var fixes = hourly(xs.map(x => (x, 0)))
+  for edit fix in fixes[3..] { fix.time += 1 }
+  fixes
+}
+
+fn broken_journey() -> List<Fix> { with_a_gap([0, 1000, 2000, 3000, 4000, 5000]) }
+
+test "a step is never widened across a gap, and a gap ends a journey" {
+  expect step_marks(with_a_gap([0, 0, 0, 9000, 9000, 9000]), 500.0, 86_400)
+    == ([0, 0, 2, 0, 0], tally_of(14_400, 0, 3601, 0))
+  expect step_marks(broken_journey(), 500.0, 86_400)
+    == ([1, 1, 2, 1, 1], tally_of(0, 14_400, 3601, 2))
+}
+
+test "a record of fewer than two fixes has no steps" {
+  fixes = broken_journey()[..each(0, 1)]
+  expect step_marks(fixes, 1.0, 0) == ([], tally_of(0, 0, 0, 0))
+  var marks = [u8(9)]
+  expect mark_steps(fixes, 3600, 1.0, 0, edit marks) fails :wrong_step_count
+}
+
+test "rounding doesn't decide whether a step is travelling" (scale: u32, minutes: u8) {
+  // The squares of these sides are mostly too large for a float to hold.
+  (k, m) = (1 + Int(scale) * 7919 % 100_000, 1 + Int(minutes))
+  (x, y) = (F64(20 * k * m) - 12_345.0, 678.0 - F64(21 * k * m))
+  from = Fix { time: -7, x: -12_345.0, y: 678.0, accuracy: 10.0 }
+  fixes = [from, Fix { ..from, time: 60 * m - 7, x, y }]
+  pace = F64(29 * 60 * k)
+  expect step_marks(fixes, pace, 0, 86_400).0 == [0]
+  expect step_marks(fixes, just_short_of(pace), 0, 86_400).0 == [1]
+}
+
+test "the least distance that a float can hold tips a step that's at the pace" {
+  tiny = each(5e-324, 1e-200, 1e-14)
+  var fixes = hourly([(0, 0), (1000, 0)])
+  fixes[0].y = tiny
+  expect step_marks(fixes, 1000.0, 0).0 == [1]
+  fixes[1].y = tiny
+  expect step_marks(fixes, 1000.0, 0).0 == [0]
+  fixes[0].x = -tiny
+  expect step_marks(fixes, 1000.0, 0).0 == [1]
+}
+
+test "steps are marked at the ends of every range" {
+  from = Fix { time: -1_000_000_000_000, x: -1e9, y: -1e9, accuracy: 10.0 }
+  to = Fix { ..from, time: 1_000_000_000_000, x: 1e9, y: 1e9 }
+  (most, whole) = (Int.max_value(), 2_000_000_000_000)
+  expect step_marks([from, to], each(1.0, 5.09), most, most).1 == tally_of(0, whole, 0, 1)
+  expect step_marks([from, to], each(5.1, 1e9), most, most).1 == tally_of(whole, 0, 0, 0)
+  expect step_marks([from, to], 1.0, most, 0).1 == tally_of(0, 0, whole, 0)
+}
+
+test "steps are marked as the plain version marks them" (seed: u32) {
+  // A small lattice has many ties: at the gap, at the margin and at the pace.
+  var rng = random.new(seed), fixes = List<Fix>(), time = -5000
+  scale = [1, 100, 9_999_991][rng.below(3)]
+  for _ in 0..rng.below(14) {
+    time += [1200, 1200, 2400, 3600, 3601][rng.below(5)]
+    (x, y) = (F64(scale * rng.between(-3, 3)), F64(scale * 4 * rng.below(2)))
+    fixes.push(Fix { time, x, y, accuracy: 10.0 })
+  }
+
+  for margin in [0, 1199, 1200, 3600, 7200, Int.max_value()] {
+    pace = scale * rng.between(1, 7)
+    marks = plain.step_marks(fixes, 3600, pace, margin)
+    var seconds = [0; 3]
+    for at, mark in marks { seconds[mark] += fixes[at + 1].time - fixes[at].time }
+    var runs = copy marks
+    runs.dedup()
+    expect step_marks(fixes, F64(pace), margin)
+      == (marks, tally_of(seconds[0], seconds[1], seconds[2], runs.count(mark => mark == 1)))
+  }
+}
+
+test "a call that's refused leaves the steps' marks alone" {
+  fixes = broken_journey()
+  var marks = [u8(9); 6]
+  for pace in [0.0, -1.0, F64.nan(), F64.infinity(), just_short_of(1.0), just_beyond(1e9)] {
+    expect mark_steps(fixes, 3600, pace, 0, edit marks[..5]) fails :bad_pace
+  }
+
+  expect mark_steps(fixes, 3600, 500.0, -1, edit marks[..5]) fails :negative_margin
+  expect mark_steps(fixes, -1, 500.0, 0, edit marks[..5]) fails :negative_gap
+  expect mark_steps(fixes, 3600, 500.0, 0, edit marks[..each(0, 4, 6)]) fails :wrong_step_count
+  expect mark_steps(fixes.reversed(), 3600, 500.0, 0, edit marks[..5]) fails :out_of_order(1)
+  expect marks == [9; 6]
+}
+
 fn range_of(times: [Int], percent: Int) -> List<u8> {
   var mask = List.filled(times.size, u8(9))
   _ = fill_range_mask(times, percent, edit mask)
@@ -428,4 +542,7 @@ test describe {
   :core_too_large   => "the core's percentage is above the outer range's"
   :bad_distance     => "the distance for a wild fix isn't from 1 to 1e10 metres"
   :wrong_mark_count => "the array of marks doesn't have one item for each fix"
+  :bad_pace         => "the pace isn't from 1 to 1e9 metres an hour"
+  :negative_margin  => "the margin is negative"
+  :wrong_step_count => "the array of marks doesn't have one item for each step"
 }

@@ -89,3 +89,26 @@ pub fn wild_marks(places: [(Int, Int)], distance: Int) -> List<u8> {
     u8(if east * east + north * north > distance * distance { 1 } else { 0 })
   })
 }
+
+// Each step's mark, for fixes and a pace that are in whole metres, so that nothing is rounded.
+pub fn step_marks(fixes: [Fix], max_gap: Int, pace: Int, margin: Int) -> List<u8> {
+  all = List.filled_by(fixes.size, at => at)
+  gaps = all.filter(at => at > 0 and fixes[at].time - fixes[at - 1].time > max_gap)
+  all.filter(end => end > 0).map(end => {
+    if gaps.has(end) { return 2 }
+    widened = all.filter(at => {
+      fixes[end - 1].time - fixes[at].time <= margin
+        and fixes[at].time - fixes[end].time <= margin
+        and not gaps.any(gap => min(at, end) < gap <= max(at, end))
+    })
+
+    (from, to) = (fixes[widened[0]], fixes[widened[widened.size - 1]])
+    (east, north) = (3600 * whole(to.x - from.x), 3600 * whole(to.y - from.y))
+    at_pace = i128(pace * (to.time - from.time))
+    u8(if east * east + north * north > at_pace * at_pace { 1 } else { 0 })
+  })
+}
+
+fn whole(metres: F64) -> i128 {
+  i128(metres.to_int() else panic("a position should be a number"))
+}

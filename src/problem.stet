@@ -14,6 +14,9 @@ pub type Problem =
   | core_too_large
   | bad_distance
   | wrong_mark_count
+  | bad_pace
+  | negative_margin
+  | wrong_step_count
 
 pub Problem is Shown {
   fn text(self) -> Text {
@@ -32,6 +35,9 @@ pub Problem is Shown {
       :core_too_large => "the core's percentage is above the outer range's"
       :bad_distance => "the distance for a wild fix isn't from 1 to 1e10 metres"
       :wrong_mark_count => "the array of marks doesn't have one item for each fix"
+      :bad_pace => "the pace isn't from 1 to 1e9 metres an hour"
+      :negative_margin => "the margin is negative"
+      :wrong_step_count => "the array of marks doesn't have one item for each step"
     }
   }
 }

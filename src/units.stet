@@ -15,6 +15,9 @@ const max_motion_variance = 1e20
 // No two positions are this far apart, so it lets any record through.
 const max_wild_distance = 1e10
 
+// In metres an hour.
+const max_pace = 1e9
+
 // The claims spell out README.md's numbers, and mustn't use the constants. Every claim about valid
 // input calls these functions, so nothing else would notice if a limit moved.
 pub fn is_time(seconds: Int) -> Bool {
@@ -46,4 +49,10 @@ pub fn is_wild_distance(metres: F64) -> Bool {
   claim result == (1.0 <= metres <= 1e10)
 
   1.0 <= metres <= max_wild_distance
+}
+
+pub fn is_pace(metres_an_hour: F64) -> Bool {
+  claim result == (1.0 <= metres_an_hour <= 1e9)
+
+  1.0 <= metres_an_hour <= max_pace
 }

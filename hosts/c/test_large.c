@@ -1,5 +1,5 @@
 // Maps ten years of fixes, three hours apart, on a 90 km square of 30 m cells, and prints the time
-// that each call takes.
+// that each call takes. Then marks the steps of a million fixes.
 #include <math.h>
 #include <time.h>
 
@@ -19,6 +19,23 @@ static void report(const char *call) {
   static clock_t last;
   printf("%s: %.2f s\n", call, (double)(clock() - last) / CLOCKS_PER_SEC);
   last = clock();
+}
+
+// The fixes go east at exactly 1000 m an hour, so at that pace every step needs exact arithmetic.
+static void mark_a_million_fixes(void) {
+  enum { STEPS = 999999 };
+  static homerange_Fix walk[STEPS + 1];
+  static uint8_t kinds[STEPS];
+  for (int at = 0; at <= STEPS; at++) walk[at] = (homerange_Fix){.time = 3600LL * at, .x = 1000.0 * at, .y = 0, .accuracy = 10};
+  for (int pace = 999; pace <= 1000; pace++) {
+    clock_t start = clock();
+    homerange_TallyOrProblem tally = homerange_mark_steps((homerange_FixSlice){walk, STEPS + 1}, 3600, pace, INT64_MAX,
+                                                          (homerange_MutableBytes){kinds, STEPS});
+    EXPECT(clock() - start < 10 * CLOCKS_PER_SEC);
+    report(pace == 1000 ? "mark_steps, at exactly the pace" : "mark_steps");
+    EXPECT(tally.kind == homerange_TallyOrProblem_ok && tally.ok.journeys == (pace < 1000));
+    for (int at = 0; at < STEPS; at++) EXPECT(kinds[at] == (pace < 1000 ? homerange_travelling : homerange_staying));
+  }
 }
 
 int main(void) {
@@ -77,4 +94,6 @@ int main(void) {
 
   EXPECT(total == filled.ok.used_seconds * homerange_microseconds_per_second);
   EXPECT(fabs((double)home.ok.microseconds / (double)total - 0.95) < 1e-5);
+
+  mark_a_million_fixes();
 }

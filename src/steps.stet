@@ -1,0 +1,68 @@
+// Sorts a record's steps into staying, travelling and gaps. Step `at` is from fix `at` to the next.
+
+import ./speed { is_faster }
+import ./track { Fix, may_bridge }
+import ./units { is_pace }
+
+// A step's mark. The first two are the kinds of step that can be mapped.
+export const staying = 0
+export const travelling = 1
+export const gap = 2
+
+// What a record's steps come to. The seconds add up to its length.
+pub data Tally {
+  staying_seconds: Int,
+  travelling_seconds: Int,
+  gap_seconds: Int,
+  // How many whole unbroken runs of travelling steps there are.
+  journeys: Int,
+}
+
+pub fn count(fixes: [Fix]) -> Int { max(fixes.size - 1, 0) }
+
+pub fn mark(fixes: [Fix], max_gap: Int, pace: F64, margin: Int, edit marks: [u8]) -> Tally {
+  proved require track.is_valid(fixes), is_pace(pace), margin >= 0, marks.size == count(fixes)
+
+  // The ends of the widened step only move forward, so a wide margin takes no longer.
+  var first = 0, last = 0
+  for at in 0..marks.size {
+    if is_gap(fixes, at, max_gap) {
+      marks[at] = gap
+      first = at + 1
+      continue
+    }
+
+    while fixes[at].time - fixes[first].time > margin { first += 1 }
+    last = max(last, at + 1)
+    while last < marks.size
+        and not is_gap(fixes, last, max_gap)
+        and fixes[last + 1].time - fixes[at + 1].time <= margin {
+      last += 1
+    }
+
+    marks[at] = if is_faster(fixes[first], fixes[last], pace) { travelling } else { staying }
+  }
+
+  tally(fixes, marks)
+}
+
+fn is_gap(fixes: [Fix], at: Int, max_gap: Int) -> Bool {
+  not may_bridge(fixes[at], fixes[at + 1], max_gap)
+}
+
+fn tally(fixes: [Fix], marks: [u8]) -> Tally {
+  proved require track.is_valid(fixes), marks.size == count(fixes)
+
+  var seconds = [0; 3], journeys = 0
+  for at, mark in marks {
+    seconds[mark] += fixes[at + 1].time - fixes[at].time
+    if mark == travelling and (at == 0 or marks[at - 1] != travelling) { journeys += 1 }
+  }
+
+  Tally {
+    staying_seconds: seconds[staying],
+    travelling_seconds: seconds[travelling],
+    gap_seconds: seconds[gap],
+    journeys,
+  }
+}
