@@ -107,7 +107,19 @@ export fn estimate_motion(fixes: [Fix], max_gap: Int) -> Motion fails Problem {
 
   track.check(fixes)
   if max_gap < 0 { fail :negative_gap }
-  motion.estimate(fixes, max_gap)
+  motion.estimate(fixes, steps.all_staying(fixes, max_gap), steps.staying) else fail :too_few_fixes
+}
+
+// Estimates the motion of one kind of step, staying (0) or travelling (1), by withholding just the
+// fixes whose two steps are both of that kind. `marks` comes from mark_steps, with the same
+// `max_gap`, and any of them may have been changed from one kind to the other.
+export fn estimate_motion_of_kind(fixes: [Fix], max_gap: Int, marks: [u8], kind: Int) -> Motion
+    fails Problem {
+  track.check(fixes)
+  if max_gap < 0 { fail :negative_gap }
+  steps.check(fixes, max_gap, marks)
+  if not steps.is_kind(kind) { fail :bad_kind }
+  motion.estimate(fixes, marks, kind) else fail :too_few_of_kind
 }
 
 // Bridges each two fixes in a row that are at most `max_gap` seconds apart, and overwrites

@@ -446,6 +446,79 @@ test "a call that's refused leaves the steps' marks alone" {
   expect marks == [9; 6]
 }
 
+test "each kind has its own variance, and a changed mark is obeyed" {
+  fixes = hourly([(0, 0), (0, 90), (0, 0), (1000, 300), (2000, 0)])
+  marks = step_marks(fixes, 500.0, 0).0
+  expect marks == [0, 0, 1, 1]
+  staying = estimate_motion_of_kind(fixes, 3600, marks, 0)
+  expect staying.variance.is_near(2.17, 0.005) and staying.withheld_fixes == 1
+  travelling = estimate_motion_of_kind(fixes, 3600, marks, 1)
+  expect travelling.variance.is_near(24.92, 0.005) and travelling.withheld_fixes == 1
+
+  changed = estimate_motion_of_kind(fixes, 3600, [0, 0, 0, 1], 0)
+  expect changed.variance.is_near(41.05, 0.005) and changed.withheld_fixes == 2
+  expect estimate_motion_of_kind(fixes, 3600, [0, 0, 0, 1], 1) fails :too_few_of_kind
+}
+
+// Marks a record with an allowed gap of 7200, and gives each other step a kind at random.
+fn random_marks(edit rng: random.Rng, fixes: [Fix]) -> List<u8> {
+  var marks = step_marks(fixes, 1.0, 0, 7200).0
+  for edit mark in marks {
+    if mark != 2 { mark = u8(rng.below(2)) }
+  }
+
+  marks
+}
+
+// The record with each step of the other kind stretched into a gap, for an allowed gap of 7200.
+fn with_only(kind: Int, fixes: [Fix], marks: [u8]) -> List<Fix> {
+  var stretched = copy fixes
+  for at, mark in marks {
+    if mark == kind { continue }
+    for edit later in stretched[at + 1..] { later.time += 7200 }
+  }
+
+  stretched
+}
+
+test "a kind's estimate is that of a record with gaps in place of the other kind" (seed: u32) {
+  var rng = random.new(seed)
+  fixes = random_record(edit rng, rng.below(20))
+  marks = random_marks(edit rng, fixes)
+  for kind in [0, 1] {
+    expected = estimate_motion(with_only(kind, fixes, marks), 7200) catch :too_few_fixes {
+      expect estimate_motion_of_kind(fixes, 7200, marks, kind) fails :too_few_of_kind
+      continue
+    }
+
+    expect estimate_motion_of_kind(fixes, 7200, marks, kind) == expected
+  }
+}
+
+// Marks that are refused for `broken_journey`, and why.
+const bad_marks: List<(List<u8>, Problem)> = [
+  ([1, 1, 1, 1, 1], :wrong_gap_mark(2)),
+  ([1, 1, 0, 1, 1], :wrong_gap_mark(2)),
+  ([1, 2, 2, 1, 1], :wrong_gap_mark(1)),
+  ([3, 1, 2, 1, 1], :bad_mark(0)),
+  ([1, 2, 2, 255, 1], :wrong_gap_mark(1)),
+  ([1, 1, 255, 2, 1], :bad_mark(2)),
+  ([1, 1, 2, 1, 1, 1], :wrong_step_count),
+  ([1, 1, 2, 1], :wrong_step_count),
+]
+
+test "a kind's estimate is refused if its marks or its kind are wrong" {
+  fixes = broken_journey()
+  (bad, expected) = bad_marks[each(0..bad_marks.size)]
+  expect estimate_motion_of_kind(fixes, 3600, bad, each(0, 1)) fails problem and problem == expected
+
+  marks = [u8(1), 1, 2, 1, 1]
+  expect estimate_motion_of_kind(fixes, 3600, marks, each(2, -1, 257)) fails :bad_kind
+  expect estimate_motion_of_kind(fixes, 3601, marks, 1) fails :wrong_gap_mark(2)
+  expect estimate_motion_of_kind(fixes, -1, marks, 1) fails :negative_gap
+  expect estimate_motion_of_kind(fixes.reversed(), 3600, marks, 1) fails :out_of_order(1)
+}
+
 fn range_of(times: [Int], percent: Int) -> List<u8> {
   var mask = List.filled(times.size, u8(9))
   _ = fill_range_mask(times, percent, edit mask)
@@ -528,21 +601,25 @@ test "a corridor is refused if its percentages or its arrays are wrong" {
 
 // The limits in these sentences are README.md's.
 test describe {
-  :bad_time(3)      => "the time of fix 3 isn't within 1e12 seconds of 0"
-  :bad_position(4)  => "the position of fix 4 isn't within 1e9 metres of 0 on each axis"
-  :bad_accuracy(5)  => "the accuracy of fix 5 isn't from 0.001 to 1e9 metres"
-  :out_of_order(6)  => "fix 6 isn't later than the one before it"
-  :negative_gap     => "the allowed gap is negative"
-  :too_few_fixes    => "no fix has a neighbour on each side within the allowed gap"
-  :bad_variance     => "the motion variance isn't from 0 to 1e20 square metres per second"
-  :bad_grid         => "the grid has no cells, or its corner or cell size is out of range"
-  :wrong_size       => "an array doesn't have one item for each cell"
-  :bad_time_grid    => "the time-spent grid has a negative cell, or a total beyond 64 bits"
-  :bad_percent      => "a percentage isn't from 1 to 100"
-  :core_too_large   => "the core's percentage is above the outer range's"
-  :bad_distance     => "the distance for a wild fix isn't from 1 to 1e10 metres"
-  :wrong_mark_count => "the array of marks doesn't have one item for each fix"
-  :bad_pace         => "the pace isn't from 1 to 1e9 metres an hour"
-  :negative_margin  => "the margin is negative"
-  :wrong_step_count => "the array of marks doesn't have one item for each step"
+  :bad_time(3)       => "the time of fix 3 isn't within 1e12 seconds of 0"
+  :bad_position(4)   => "the position of fix 4 isn't within 1e9 metres of 0 on each axis"
+  :bad_accuracy(5)   => "the accuracy of fix 5 isn't from 0.001 to 1e9 metres"
+  :out_of_order(6)   => "fix 6 isn't later than the one before it"
+  :negative_gap      => "the allowed gap is negative"
+  :too_few_fixes     => "no fix has a neighbour on each side within the allowed gap"
+  :bad_variance      => "the motion variance isn't from 0 to 1e20 square metres per second"
+  :bad_grid          => "the grid has no cells, or its corner or cell size is out of range"
+  :wrong_size        => "an array doesn't have one item for each cell"
+  :bad_time_grid     => "the time-spent grid has a negative cell, or a total beyond 64 bits"
+  :bad_percent       => "a percentage isn't from 1 to 100"
+  :core_too_large    => "the core's percentage is above the outer range's"
+  :bad_distance      => "the distance for a wild fix isn't from 1 to 1e10 metres"
+  :wrong_mark_count  => "the array of marks doesn't have one item for each fix"
+  :bad_pace          => "the pace isn't from 1 to 1e9 metres an hour"
+  :negative_margin   => "the margin is negative"
+  :wrong_step_count  => "the array of marks doesn't have one item for each step"
+  :bad_mark(7)       => "the mark of step 7 isn't 0, 1 or 2"
+  :wrong_gap_mark(8) => "the mark of step 8 disagrees with the allowed gap about whether it's a gap"
+  :bad_kind          => "the kind isn't 0 for staying or 1 for travelling"
+  :too_few_of_kind   => "no fix has a step of that kind on each side"
 }

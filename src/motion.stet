@@ -3,8 +3,8 @@
 
 import math
 import ./bridge { Bridge }
-import ./problem { Problem }
-import ./track { Fix, may_bridge }
+import ./steps
+import ./track { Fix }
 import ./units { is_motion_variance }
 
 pub data Motion {
@@ -39,26 +39,36 @@ pub spec fn withheld_count(fixes: [Fix], max_gap: Int) -> Int {
   withheld_before(fixes, fixes.size, max_gap)
 }
 
-pub fn estimate(fixes: [Fix], max_gap: Int) -> Motion fails Problem {
-  proved require track.is_valid(fixes)
-  claim succeeds == (withheld_count(fixes, max_gap) > 0)
-  claim if fails { fails :too_few_fixes }
-  claim if succeeds { is_motion_variance(result.variance) }
-  claim if succeeds { result.withheld_fixes == withheld_count(fixes, max_gap) }
-  claim if succeeds { predict.calls.size == result.withheld_fixes }
+// Both of the steps that meet at fix `at` are of the kind.
+pub spec fn is_inside(marks: [u8], kind: Int, at: Int) -> Bool {
+  1 <= at < marks.size and marks[at - 1] == kind and marks[at] == kind
+}
+
+pub spec fn inside_before(marks: [u8], kind: Int, end: Int) -> Int {
+  range_list(0, end).count(at => is_inside(marks, kind, at))
+}
+
+pub spec fn inside_count(marks: [u8], kind: Int) -> Int { inside_before(marks, kind, marks.size) }
+
+// Withholds the fixes whose two steps are both of the kind, and gives none if there aren't any.
+pub fn estimate(fixes: [Fix], marks: [u8], kind: Int) -> Motion? {
+  proved require track.is_valid(fixes), marks.size == steps.count(fixes)
+  claim (result is none) == (inside_count(marks, kind) == 0)
+  claim if result is some(motion) { is_motion_variance(motion.variance) }
+  claim if result is some(motion) { motion.withheld_fixes == inside_count(marks, kind) }
+  claim predict.calls.size == inside_count(marks, kind)
 
   var predictions = List<Prediction>()
-  for at in 1..fixes.size - 1 {
-    invariant predictions.size == withheld_before(fixes, at, max_gap)
+  for at in 1..marks.size {
+    invariant predictions.size == inside_before(marks, kind, at)
     invariant predict.calls.size == predictions.size
 
-    (before, withheld, after) = (fixes[at - 1], fixes[at], fixes[at + 1])
-    if may_bridge(before, withheld, max_gap) and may_bridge(withheld, after, max_gap) {
-      predictions.push(predict(Bridge { from: before, to: after }, withheld))
+    if marks[at - 1] == kind and marks[at] == kind {
+      predictions.push(predict(Bridge { from: fixes[at - 1], to: fixes[at + 1] }, fixes[at]))
     }
   }
 
-  if predictions.is_empty() { fail :too_few_fixes }
+  if predictions.is_empty() { return none }
   Motion { variance: likeliest_variance(predictions), withheld_fixes: predictions.size }
 }
 

@@ -1,4 +1,5 @@
 import random
+import ../homerange { estimate_motion }
 
 fn fix(time: Int, x: F64, y: F64, accuracy: F64 = 10.0) -> Fix { Fix { time, x, y, accuracy } }
 
@@ -6,23 +7,25 @@ test "one withheld fix gives the variance that's worked out by hand" {
   // It's predicted at (100, 0), so its squared miss is (30² + 40²) / 2 = 1250 on each axis. The
   // errors explain 0.75² * 8² + 0.25² * 20² + 5² = 86, and the wandering is 400 * 0.25 * 0.75 = 75.
   fixes = [fix(0, 0.0, 0.0, 8.0), fix(100, 130.0, 40.0, 5.0), fix(400, 400.0, 0.0, 20.0)]
-  motion = estimate(fixes, 300)
+  motion = estimate_motion(fixes, 300)
   expect motion.variance.is_near((1250.0 - 86.0) / 75.0, 1e-9)
   expect motion.withheld_fixes == 1
 }
 
 test "misses that the collar's error explains aren't taken for movement" {
   miss = each(0.0, 15.0)
-  expect estimate([fix(0, 0.0, 0.0), fix(60, 500.0, miss), fix(120, 1000.0, 0.0)], 60).variance
-    == 0.0
+  expect estimate_motion(
+    [fix(0, 0.0, 0.0), fix(60, 500.0, miss), fix(120, 1000.0, 0.0)],
+    60,
+  ).variance == 0.0
 }
 
 test "nothing is learned across a gap" {
   early = [fix(0, 0.0, 0.0), fix(60, 50.0, 90.0), fix(120, 100.0, 0.0)]
   late = [fix(181, 9e4, 0.0), fix(241, 0.0, 9e4)]
-  expect estimate(early[..] + late[..], 60) == estimate(early, 60)
-  expect estimate(early, 59) fails :too_few_fixes
-  expect estimate(early[..each(0..3)], 60) fails :too_few_fixes
+  expect estimate_motion(early[..] + late[..], 60) == estimate_motion(early, 60)
+  expect estimate_motion(early, 59) fails :too_few_fixes
+  expect estimate_motion(early[..each(0..3)], 60) fails :too_few_fixes
 }
 
 test "the variance of a simulated walk is recovered, with uneven times and accuracies" {
@@ -36,7 +39,7 @@ test "the variance of a simulated walk is recovered, with uneven times and accur
     fixes.push(fix(time, x + accuracy * rng.normal(), y + accuracy * rng.normal(), accuracy))
   }
 
-  expect (estimate(fixes, 4 * 3600).variance / variance).is_near(1.0, 0.08)
+  expect (estimate_motion(fixes, 4 * 3600).variance / variance).is_near(1.0, 0.08)
 }
 
 test "the deeper of two valleys wins, whichever side it's on" {

@@ -1,4 +1,5 @@
-// Why a call was refused. A number is the index of the fix that's at fault, counted from 0.
+// Why a call was refused. A number is the index of the fix that's at fault, counted from 0, or of
+// the step if it's about a mark.
 pub type Problem =
   | bad_time(Int)
   | bad_position(Int)
@@ -17,6 +18,10 @@ pub type Problem =
   | bad_pace
   | negative_margin
   | wrong_step_count
+  | bad_mark(Int)
+  | wrong_gap_mark(Int)
+  | bad_kind
+  | too_few_of_kind
 
 pub Problem is Shown {
   fn text(self) -> Text {
@@ -38,6 +43,11 @@ pub Problem is Shown {
       :bad_pace => "the pace isn't from 1 to 1e9 metres an hour"
       :negative_margin => "the margin is negative"
       :wrong_step_count => "the array of marks doesn't have one item for each step"
+      :bad_mark(at) => "the mark of step {at} isn't 0, 1 or 2"
+      :wrong_gap_mark(at) =>
+        "the mark of step {at} disagrees with the allowed gap about whether it's a gap"
+      :bad_kind => "the kind isn't 0 for staying or 1 for travelling"
+      :too_few_of_kind => "no fix has a step of that kind on each side"
     }
   }
 }

@@ -1,5 +1,6 @@
 // Sorts a record's steps into staying, travelling and gaps. Step `at` is from fix `at` to the next.
 
+import ./problem { Problem }
 import ./speed { is_faster }
 import ./track { Fix, may_bridge }
 import ./units { is_pace }
@@ -44,6 +45,27 @@ pub fn mark(fixes: [Fix], max_gap: Int, pace: F64, margin: Int, edit marks: [u8]
   }
 
   tally(fixes, marks)
+}
+
+// The marks that take a record as a whole, in which every step but a gap is staying.
+pub fn all_staying(fixes: [Fix], max_gap: Int) -> List<u8> {
+  proved require track.is_valid(fixes)
+
+  List.filled_by(count(fixes), at => u8(if is_gap(fixes, at, max_gap) { gap } else { staying }))
+}
+
+pub fn is_kind(kind: Int) -> Bool { kind == staying or kind == travelling }
+
+// Fails at the first mark that can't be used. A biologist may change a step's kind, but not which
+// steps are gaps.
+pub fn check(fixes: [Fix], max_gap: Int, marks: [u8]) fails Problem {
+  proved require track.is_valid(fixes)
+
+  if marks.size != count(fixes) { fail :wrong_step_count }
+  for at, mark in marks {
+    if not is_kind(mark) and mark != gap { fail :bad_mark(at) }
+    if (mark == gap) != is_gap(fixes, at, max_gap) { fail :wrong_gap_mark(at) }
+  }
 }
 
 fn is_gap(fixes: [Fix], at: Int, max_gap: Int) -> Bool {
