@@ -181,7 +181,30 @@ export fn fill_time_grid(
   if not is_motion_variance(motion_variance) { fail :bad_variance }
   grid.check()
   if microseconds.size != grid.impassable.size { fail :wrong_size }
-  time_spent.fill(fixes, max_gap, motion_variance, grid, edit microseconds)
+  marks = steps.all_staying(fixes, max_gap)
+  time_spent.fill(fixes, marks, steps.staying, motion_variance, grid, edit microseconds)
+}
+
+// Fills `microseconds` as fill_time_grid does, but from just the steps of one kind, staying (0) or
+// travelling (1). The other kind's time is omitted. `marks` is as for estimate_motion_of_kind,
+// which is where `motion_variance` usually comes from.
+export fn fill_time_grid_of_kind(
+  fixes: [Fix],
+  max_gap: Int,
+  marks: [u8],
+  kind: Int,
+  motion_variance: F64,
+  grid: Grid,
+  edit microseconds: [Int],
+) -> Ledger fails Problem {
+  track.check(fixes)
+  if max_gap < 0 { fail :negative_gap }
+  steps.check(fixes, max_gap, marks)
+  if not steps.is_kind(kind) { fail :bad_kind }
+  if not is_motion_variance(motion_variance) { fail :bad_variance }
+  grid.check()
+  if microseconds.size != grid.impassable.size { fail :wrong_size }
+  time_spent.fill(fixes, marks, kind, motion_variance, grid, edit microseconds)
 }
 
 // Overwrites `mask` with 1 for each cell in the range that holds `percent` of a grid's time, and 0
@@ -223,7 +246,8 @@ export fn fill_range_mask(microseconds: [Int], percent: Int, edit mask: [u8]) ->
 }
 
 // Overwrites `mask` with 1 for each cell that's in the outer range but not in the core, and 0 for
-// the others. That's the ground that the animal passes through without staying.
+// the others. Speed plays no part. For where the animal travels, take a range of the travelling
+// grid.
 export fn fill_corridor_mask(
   microseconds: [Int],
   core_percent: Int,

@@ -519,6 +519,117 @@ test "a kind's estimate is refused if its marks or its kind are wrong" {
   expect estimate_motion_of_kind(fixes.reversed(), 3600, marks, 1) fails :out_of_order(1)
 }
 
+test "a kind's grid omits the other kind's time, and a changed mark is obeyed" {
+  (kind, used, other) = each((1, 10_800, 3600), (0, 3600, 10_800))
+  grid = Grid { west: -1e5, north: 1e5, cell_size: 205_000.0, columns: 1, rows: 1, impassable: [0] }
+  var cells = [-1]
+  ledger =
+    fill_time_grid_of_kind(broken_journey(), 3600, [0, 1, 2, 1, 1], kind, 1.0, grid, edit cells)
+  expect cells == [used * 1_000_000]
+  expect ledger == Ledger {
+    record_seconds: 18_001,
+    used_seconds: used,
+    omitted_seconds: 3601 + other,
+    gap_seconds: 3601,
+    off_grid_seconds: 0,
+    blocked_seconds: 0,
+    other_kind_seconds: other,
+  }
+}
+
+// A lake and some land, among the fixes of `random_record`.
+const lakeside = Grid {
+  west: 520_000.0,
+  north: 4_830_240.0,
+  cell_size: 80.0,
+  columns: 3,
+  rows: 3,
+  impassable: [0, 0, 0, 0, 1, 1, 0, 1, 1],
+}
+
+test "a kind's grid is that of a record with gaps in place of the other kind" (seed: u32) {
+  set_time_limit(120s)
+  var rng = random.new(seed), cells = [-1; 9], expected = [-1; 9]
+  fixes = random_record(edit rng, rng.below(8))
+  marks = random_marks(edit rng, fixes)
+  (kind, variance) = (rng.below(2), [0.0, 0.3, 30.0][rng.below(3)])
+  ledger = fill_time_grid_of_kind(fixes, 7200, marks, kind, variance, lakeside, edit cells)
+  alone = fill_time_grid(with_only(kind, fixes, marks), 7200, variance, lakeside, edit expected)
+  expect cells == expected
+
+  var seconds = [0; 3]
+  for at, mark in marks { seconds[mark] += fixes[at + 1].time - fixes[at].time }
+  expect ledger == Ledger {
+    ..alone,
+    record_seconds: seconds.sum(),
+    omitted_seconds: seconds.sum() - alone.used_seconds,
+    gap_seconds: seconds[2],
+    other_kind_seconds: seconds[1 - kind],
+  }
+}
+
+test "when no step is travelling, staying is the whole record" (seed: u32) {
+  set_time_limit(120s)
+  var rng = random.new(seed), cells = [-1; 9], expected = [-1; 9]
+  fixes = random_record(edit rng, rng.between(3, 8))
+  marks = step_marks(fixes, 1e9, 0, 7200).0
+  motion = estimate_motion(fixes, 7200)
+  expect estimate_motion_of_kind(fixes, 7200, marks, 0) == motion
+  expect fill_time_grid_of_kind(fixes, 7200, marks, 0, motion.variance, lakeside, edit cells)
+    == fill_time_grid(fixes, 7200, motion.variance, lakeside, edit expected)
+  expect cells == expected
+  _ = fill_time_grid_of_kind(fixes, 7200, marks, 1, motion.variance, lakeside, edit cells)
+  expect cells == [0; 9]
+}
+
+test "a kind's grid is left alone if its marks are wrong" {
+  (marks, expected) = bad_marks[each(0..bad_marks.size)]
+  var cells = [-1; 3]
+  expect fill_time_grid_of_kind(
+    broken_journey(),
+    3600,
+    marks,
+    each(0, 1),
+    1.0,
+    strip,
+    edit cells,
+  ) fails problem and problem == expected
+  expect cells == [-1; 3]
+}
+
+// Fills the strip for `broken_journey`, with arguments that are good unless they're given.
+fn fill_strip(
+  edit cells: [Int],
+  max_gap: Int = 3600,
+  kind: Int = 1,
+  variance: F64 = 1.0,
+  rows: Int = 1,
+) -> Ledger {
+  grid = Grid { ..strip, rows }
+  fill_time_grid_of_kind(
+    broken_journey(),
+    max_gap,
+    [1, 1, 2, 1, 1],
+    kind,
+    variance,
+    grid,
+    edit cells,
+  )
+}
+
+test "a kind's grid is left alone if any other input is wrong" {
+  var cells = [-1; 3]
+  expect fill_strip(edit cells, kind: each(2, -1, 257)) fails :bad_kind
+  expect fill_strip(edit cells, max_gap: 3599) fails :wrong_gap_mark(0)
+  expect fill_strip(edit cells, max_gap: -1) fails :negative_gap
+  expect fill_strip(edit cells, variance: F64.nan()) fails :bad_variance
+  expect fill_strip(edit cells, rows: 0) fails :bad_grid
+  expect fill_strip(edit cells[..2]) fails :wrong_size
+  fixes = [fix(9, 50.0), fix(0, 50.0)]
+  expect fill_time_grid_of_kind(fixes, 9, [0], 0, 1.0, strip, edit cells) fails :out_of_order(1)
+  expect cells == [-1; 3]
+}
+
 fn range_of(times: [Int], percent: Int) -> List<u8> {
   var mask = List.filled(times.size, u8(9))
   _ = fill_range_mask(times, percent, edit mask)

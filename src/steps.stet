@@ -21,6 +21,19 @@ pub data Tally {
 
 pub fn count(fixes: [Fix]) -> Int { max(fixes.size - 1, 0) }
 
+// Each step has a mark, which is 0, 1 or 2.
+pub spec fn are_marks(fixes: [Fix], marks: [u8]) -> Bool {
+  marks.size == max(fixes.size - 1, 0) and every mark in marks { mark <= 2 }
+}
+
+// The total time of the steps that have the mark.
+pub spec fn time_marked(fixes: [Fix], marks: [u8], mark: Int) -> Int {
+  last = marks.size - 1
+  if not 0 <= last < fixes.size - 1 { return 0 }
+  seconds = if marks[last] == mark { fixes[last + 1].time - fixes[last].time } else { 0 }
+  time_marked(fixes, marks[..last], mark) + seconds
+}
+
 pub fn mark(fixes: [Fix], max_gap: Int, pace: F64, margin: Int, edit marks: [u8]) -> Tally {
   proved require track.is_valid(fixes), is_pace(pace), margin >= 0, marks.size == count(fixes)
 
@@ -72,8 +85,8 @@ fn is_gap(fixes: [Fix], at: Int, max_gap: Int) -> Bool {
   not may_bridge(fixes[at], fixes[at + 1], max_gap)
 }
 
-fn tally(fixes: [Fix], marks: [u8]) -> Tally {
-  proved require track.is_valid(fixes), marks.size == count(fixes)
+pub fn tally(fixes: [Fix], marks: [u8]) -> Tally {
+  proved require track.is_valid(fixes), are_marks(fixes, marks)
 
   var seconds = [0; 3], journeys = 0
   for at, mark in marks {

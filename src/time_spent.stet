@@ -4,8 +4,9 @@ import ./bridge { Bridge }
 import ./canvas { Canvas }
 import ./grid { Grid }
 import ./shares { share_out }
+import ./steps { Tally }
 import ./sweep { paint_bridge }
-import ./track { Fix, may_bridge }
+import ./track { Fix }
 import ./units { max_time }
 
 // The time-spent grid counts whole microseconds, so that its sums are exact.
@@ -17,7 +18,7 @@ pub data Ledger {
   record_seconds: Int,
   // The time that's in the grid.
   used_seconds: Int,
-  // The time that isn't. It's the sum of the three kinds below.
+  // The time that isn't. It's the sum of the four sorts below.
   omitted_seconds: Int,
   // Between fixes that were too far apart to bridge.
   gap_seconds: Int,
@@ -25,16 +26,31 @@ pub data Ledger {
   off_grid_seconds: Int,
   // When every place that the animal could have been was impassable.
   blocked_seconds: Int,
+  // In steps of the kind that wasn't asked for. It's 0 when the whole record is mapped.
+  other_kind_seconds: Int = 0,
 }
 
-pub spec fn Ledger.accounts_for(self, fixes: [Fix], max_gap: Int) -> Bool {
+pub spec fn Ledger.adds_up(self, fixes: [Fix]) -> Bool {
   @record_seconds == track.length(fixes)
     and @used_seconds + @omitted_seconds == @record_seconds
-    and @omitted_seconds == @gap_seconds + @off_grid_seconds + @blocked_seconds
-    and @gap_seconds == track.time_in_gaps(fixes, max_gap)
+    and @omitted_seconds
+      == @gap_seconds + @off_grid_seconds + @blocked_seconds + @other_kind_seconds
     and @used_seconds >= 0
     and @off_grid_seconds >= 0
     and @blocked_seconds >= 0
+}
+
+pub spec fn Ledger.accounts_for(self, fixes: [Fix], max_gap: Int) -> Bool {
+  @adds_up(fixes)
+    and @gap_seconds == track.time_in_gaps(fixes, max_gap)
+    and @other_kind_seconds == 0
+}
+
+// Just the time of the kind's own steps was spread, and the rest is omitted as what it's marked.
+pub spec fn Ledger.follows(self, fixes: [Fix], marks: [u8], kind: Int) -> Bool {
+  @used_seconds + @off_grid_seconds + @blocked_seconds == steps.time_marked(fixes, marks, kind)
+    and @other_kind_seconds == steps.time_marked(fixes, marks, 1 - kind)
+    and @gap_seconds == steps.time_marked(fixes, marks, 2)
 }
 
 // The cells hold `seconds` between them, and none of it is on impassable ground.
@@ -46,35 +62,35 @@ pub spec fn holds_exactly(microseconds: [Int], seconds: Int, impassable: [u8]) -
     }
 }
 
+// Bridges just the steps that are marked as the kind.
 pub fn fill(
   fixes: [Fix],
-  max_gap: Int,
+  marks: [u8],
+  kind: Int,
   motion_variance: F64,
   grid: Grid,
   edit microseconds: [Int],
 ) -> Ledger {
   proved require track.is_valid(fixes), grid.is_valid(), microseconds.size == grid.impassable.size
-  claim before paint_bridge(_, painted, _) { painted.to.time - painted.from.time <= max_gap }
-  claim paint_bridge.calls.size == track.bridge_count(fixes, max_gap)
-  claim result.accounts_for(fixes, max_gap)
+  proved require steps.are_marks(fixes, marks), steps.is_kind(kind)
+  claim paint_bridge.calls.size == marks.count(mark => mark == kind)
+  claim result.adds_up(fixes) and result.follows(fixes, marks, kind)
   claim holds_exactly(microseconds, result.used_seconds, grid.impassable)
 
-  var canvas = Canvas.new(grid), bridged_seconds = 0, gap_seconds = 0
-  for at in 1..fixes.size {
-    invariant 0 <= bridged_seconds <= 2 * max_time and 0 <= gap_seconds <= 2 * max_time
-    invariant if at <= fixes.size {
-      bridged_seconds + gap_seconds == track.length(fixes[..at])
-        and gap_seconds == track.time_in_gaps(fixes[..at], max_gap)
-        and paint_bridge.calls.size == track.bridge_count(fixes[..at], max_gap)
-    }
+  var canvas = Canvas.new(grid)
+  for at, mark in marks {
+    invariant paint_bridge.calls.size == marks[..at].count(each => each == kind)
 
-    bridge = Bridge { from: fixes[at - 1], to: fixes[at] }
-    if may_bridge(bridge.from, bridge.to, max_gap) {
-      paint_bridge(edit canvas, bridge, motion_variance)
-      bridged_seconds += bridge.seconds()
-    } else {
-      gap_seconds += bridge.seconds()
+    if mark == kind {
+      paint_bridge(edit canvas, Bridge { from: fixes[at], to: fixes[at + 1] }, motion_variance)
     }
+  }
+
+  Tally { staying_seconds, travelling_seconds, gap_seconds, .. } = steps.tally(fixes, marks)
+  (bridged_seconds, other_kind_seconds) = if kind == steps.staying {
+    (staying_seconds, travelling_seconds)
+  } else {
+    (travelling_seconds, staying_seconds)
   }
 
   [used_seconds, off_grid_seconds, blocked_seconds] =
@@ -82,10 +98,11 @@ pub fn fill(
   Ledger {
     record_seconds: if fixes.is_empty() { 0 } else { fixes[fixes.size - 1].time - fixes[0].time },
     used_seconds,
-    omitted_seconds: gap_seconds + off_grid_seconds + blocked_seconds,
+    omitted_seconds: gap_seconds + off_grid_seconds + blocked_seconds + other_kind_seconds,
     gap_seconds,
     off_grid_seconds,
     blocked_seconds,
+    other_kind_seconds,
   }
 }
 

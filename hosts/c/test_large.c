@@ -95,5 +95,19 @@ int main(void) {
   EXPECT(total == filled.ok.used_seconds * homerange_microseconds_per_second);
   EXPECT(fabs((double)home.ok.microseconds / (double)total - 0.95) < 1e-5);
 
+  // The faster part of the walk is taken for travel, and each kind is mapped by itself.
+  homerange_TallyOrProblem tally = homerange_mark_steps(record, INTERVAL, 150, 0, (homerange_MutableBytes){marks, FIXES - 1});
+  EXPECT(tally.kind == homerange_TallyOrProblem_ok && tally.ok.journeys > 1000 && tally.ok.gap_seconds == gap_seconds);
+  for (int kind = homerange_staying; kind <= homerange_travelling; kind++) {
+    homerange_Bytes kinds = {marks, FIXES - 1};
+    motion = homerange_estimate_motion_of_kind(record, INTERVAL, kinds, kind);
+    EXPECT(motion.kind == homerange_MotionOrProblem_ok && (motion.ok.variance > VARIANCE) == (kind == homerange_travelling));
+    filled = homerange_fill_time_grid_of_kind(record, INTERVAL, kinds, kind, motion.ok.variance, &grid,
+                                              (homerange_MutableIntSlice){cells, CELLS});
+    report(kind == homerange_staying ? "the staying variance and grid" : "the travelling variance and grid");
+    EXPECT(filled.kind == homerange_LedgerOrProblem_ok && filled.ok.used_seconds + filled.ok.omitted_seconds == time - fixes[0].time);
+    EXPECT(filled.ok.other_kind_seconds == (kind == homerange_staying ? tally.ok.travelling_seconds : tally.ok.staying_seconds));
+  }
+
   mark_a_million_fixes();
 }

@@ -77,6 +77,38 @@ static void test_the_time_grid_is_filled(void) {
   EXPECT(llabs(cells[0] - cells[3]) <= 2 && llabs(cells[0] - cells[4]) <= 2);
 }
 
+static void test_each_kind_of_step_is_mapped(void) {
+  homerange_Fix fixes[6];
+  for (int at = 0; at < 6; at++)
+    fixes[at] = (homerange_Fix){.time = 3600 * at + (at >= 3), .x = 1000 * at, .y = 0, .accuracy = 10};
+  homerange_FixSlice record = {fixes, COUNT(fixes)};
+  uint8_t marks[5], impassable[1] = {0};
+  homerange_TallyOrProblem tally = homerange_mark_steps(record, 3600, 500, 86400, (homerange_MutableBytes){marks, 5});
+  EXPECT(tally.kind == homerange_TallyOrProblem_ok && memcmp(marks, "\1\1\2\1\1", 5) == 0);
+  EXPECT(tally.ok.journeys == 2 && tally.ok.travelling_seconds == 14400 && tally.ok.gap_seconds == 3601);
+
+  marks[0] = homerange_staying;
+  homerange_Bytes changed = {marks, 5};
+  homerange_MotionOrProblem motion = homerange_estimate_motion_of_kind(record, 3600, changed, homerange_travelling);
+  EXPECT(motion.kind == homerange_MotionOrProblem_ok && motion.ok.withheld_fixes == 1);
+
+  homerange_Grid grid = {
+      .west = -1e5, .north = 1e5, .cell_size = 205000, .columns = 1, .rows = 1, .impassable = {impassable, 1}};
+  int64_t cell = -1;
+  homerange_MutableIntSlice cells = {&cell, 1};
+  homerange_LedgerOrProblem filled = homerange_fill_time_grid_of_kind(record, 3600, changed, homerange_gap, 1, &grid, cells);
+  EXPECT(filled.kind == homerange_LedgerOrProblem_failed && filled.failed.kind == homerange_Problem_bad_kind && cell == -1);
+
+  filled = homerange_fill_time_grid_of_kind(record, 3600, changed, homerange_travelling, 1, &grid, cells);
+  EXPECT(filled.kind == homerange_LedgerOrProblem_ok && cell == 10800LL * homerange_microseconds_per_second);
+  EXPECT(filled.ok.omitted_seconds == 7201 && filled.ok.other_kind_seconds == 3600);
+
+  marks[3] = 3;
+  motion = homerange_estimate_motion_of_kind(record, 3600, changed, homerange_travelling);
+  EXPECT(motion.kind == homerange_MotionOrProblem_failed);
+  EXPECT(motion.failed.kind == homerange_Problem_bad_mark && motion.failed.bad_mark == 3);
+}
+
 static void test_ranges_are_nested(void) {
   int64_t cells[5] = {30, 0, 50, 4, 16};
   homerange_IntSlice times = {cells, 5};
@@ -103,6 +135,7 @@ int main(void) {
   test_a_wild_fix_is_marked();
   test_motion_is_estimated();
   test_the_time_grid_is_filled();
+  test_each_kind_of_step_is_mapped();
   test_ranges_are_nested();
   test_a_corridor_is_measured();
   puts("The C tests passed.");
