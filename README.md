@@ -21,6 +21,22 @@ corridors: 2.60 km2, 106.4 hours
 
 The job first screens the record for [wild fixes](#wild-fixes), at a distance of 3000 m unless a fifth argument gives another. If it finds any, it names each one's line on standard error and exits with 1, with no report and no raster written. Mend or remove those lines, or give a larger distance if the fixes are real.
 
+To draw the corridors from the time [spent travelling](#staying-and-travelling), put `--travel PACE MARGIN` before the other arguments:
+```sh
+dist/map_elk --travel 150 10800 sample/elk.csv sample/terrain.asc 28800 dist/elk
+```
+```text
+staying variance: 2.48 m2/s, from 63 withheld fixes
+travelling variance: 3.37 m2/s, from 5 withheld fixes
+seconds: 864000 recorded, 788400 used, 75600 omitted (75600 in gaps, 0 off the grid, 0 blocked)
+used: 723600 staying, 64800 travelling
+journey: 1780704000 to 1780768800, 18.0 hours, 4.51 km
+core: 0.35 km2, 101.5 hours
+home: 1.21 km2, 191.2 hours
+corridors: 2.30 km2, 17.8 hours
+```
+Each kind of step is mapped with its own variance, or borrows the whole record's if it has no fix to withhold. The job also writes elk-staying.asc and elk-travelling.asc, in seconds, and elk-seconds.asc is their sum. The core and home range are then 50% and 95% of the staying grid, and the corridors are 99% of the travelling grid, even where that overlaps the core. A journey's line has its first and last fix's times, its hours, and the straight distance between those fixes.
+
 ## Call it
 dist/c/homerange.h describes each function and field. Every name begins with `homerange_`.
 
@@ -29,6 +45,9 @@ dist/c/homerange.h describes each function and field. Every name begins with `ho
 | `mark_wild_fixes` | Marks each fix that's far from those around it, and returns how many there are |
 | `estimate_motion` | Estimates the motion variance, by predicting withheld fixes from their neighbours |
 | `fill_time_grid` | Fills your grid with microseconds in each cell, and returns the used and omitted seconds |
+| `mark_steps` | Marks each step as staying, travelling or a gap, and returns the seconds of each and the number of journeys |
+| `estimate_motion_of_kind` | Estimates the variance of staying or of travelling, from the fixes whose two steps are both of that kind |
+| `fill_time_grid_of_kind` | Fills your grid from just the steps of one kind, and omits the other's time as `other_kind_seconds` |
 | `fill_range_mask` | Marks the busiest cells that hold a whole percentage of the time |
 | `fill_corridor_mask` | Marks the cells that are in an outer range but not in the core |
 | `check_fixes` | Checks a record, without mapping it |
@@ -66,12 +85,12 @@ int main(void) {
 ```
 - Times are whole seconds, in strictly rising order, and within 1e12 of 0. Positions are projected metres, not degrees, and within 1e9 of 0.
 - A fix's accuracy is the standard deviation of its error along each axis. It and the cell size are from 0.001 to 1e9 metres.
-- The allowed gap is 0 seconds or more, the motion variance is from 0 to 1e20 square metres per second, a percentage is from 1 to 100, and the distance for a wild fix is from 1 to 1e10 metres.
+- The allowed gap is 0 seconds or more, the motion variance is from 0 to 1e20 square metres per second, a percentage is from 1 to 100, and the distance for a wild fix is from 1 to 1e10 metres. A pace is from 1 to 1e9 metres an hour, and a margin is 0 seconds or more.
 - Cells go row by row from the north-west corner. You own every array. They mustn't overlap, or the call aborts. The library keeps nothing between calls.
 - **Impassable cells don't block a route, so a fence doesn't hold an animal in.** It's never in such a cell, but its path isn't led around one, and time can land on the far side. That's 17% of it for an elk that rests 50 m from a fence.
 - **Call `mark_wild_fixes` first.** The other calls believe every fix, so a single failed one at (0, 0) can raise the variance a millionfold. Every bridge then covers the whole grid, which is wrong and slow.
 
-Ten years of three-hourly fixes on 3,000 × 3,000 cells of 30 m take about 3 seconds on one core. That becomes about a minute if nearly every cell is impassable, with specks of land among them. While they run, `fill_time_grid` borrows 8 bytes a cell, and a mask up to about 24. Running out of memory aborts the process, unless you make the call inside `homerange_TRY`.
+Ten years of three-hourly fixes on 3,000 × 3,000 cells of 30 m take about 3 seconds on one core. That becomes about a minute if nearly every cell is impassable, with specks of land among them. While they run, a time grid borrows 8 bytes a cell, and a mask up to about 24. Running out of memory aborts the process, unless you make the call inside `homerange_TRY`.
 
 ## Wild fixes
 A record can't prove that a fix is false, so this is one simple rule, with a distance that you choose. Each fix is judged among five in a row: itself, the two before and the two after. The first two fixes use the record's first five, and the last two use its last five. The middle of the five is their median x and their median y, and the fix is wild if it's further than the distance from there, in a straight line. Exactly the distance isn't wild. Times, gaps and accuracies play no part, and a record of fewer than five fixes has no wild fix.
@@ -79,6 +98,17 @@ A record can't prove that a fix is false, so this is one simple rule, with a dis
 The rule has limits:
 - It can miss an error that's smaller than the distance, or three bad fixes in a row. So still look at the variance before you pass it on.
 - It can name a real foray, or the end of a record that's cut in mid-journey. In fast travel, a bad fix shifts the middle, so good ones beside it can be named too.
+
+## Staying and travelling
+A step is two fixes in a row, so a record has one step fewer than it has fixes, and an empty one has none. You choose a pace and a margin. **For migrating elk, try 200 metres an hour and 43200 seconds.**
+- A step that's longer than the allowed gap is a gap (2).
+- Any other step is widened: back to the earliest fix that's at most the margin before its start, and on to the latest that's at most the margin after its end, but never across a gap.
+- The step is travelling (1) if the straight line between those two fixes, over the time between them, is faster than the pace. Otherwise it's staying (0), as it is at exactly the pace.
+- A journey is a whole unbroken run of travelling steps.
+
+The rule has limits. It can pad a journey by the margin, miss a slow or looping one, and mistake the hours around a quick foray for travel. So you may change any mark between 0 and 1 before you pass the marks on, with the same allowed gap. Any other value, or a mark that disagrees with that gap about which steps are gaps, is refused by the index of the first such step. A kind is `homerange_staying` or `homerange_travelling`.
+
+A million fixes are marked in under a second, whatever the margin.
 
 ## How sure it is
 **Proved, for every input:**

@@ -3,6 +3,7 @@
 #include <ctype.h>
 #include <errno.h>
 #include <inttypes.h>
+#include <math.h>
 #include <stdarg.h>
 #include <stdio.h>
 #include <stdlib.h>
@@ -18,6 +19,12 @@ typedef struct {
   homerange_FixSlice fixes;
   size_t *lines;
 } Record;
+
+// The time-spent grid of one kind of step.
+typedef struct {
+  homerange_IntSlice times;
+  homerange_Ledger ledger;
+} Layer;
 
 __attribute__((noreturn, format(printf, 1, 2))) static void quit(const char *format, ...) {
   va_list arguments;
@@ -97,7 +104,7 @@ static Record read_record(const char *path) {
   return (Record){{fixes, count}, lines};
 }
 
-static void quit_if_wild(const char *path, Record record, double distance) {
+static void quit_if_wild(const char *path, Record record, double distance, bool has_travel) {
   // The spare byte is for an empty record, since realloc may give NULL for no bytes.
   homerange_MutableBytes marks = {resize(NULL, record.fixes.size + 1, 1), record.fixes.size};
   homerange_IntOrProblem wild = homerange_mark_wild_fixes(record.fixes, distance, marks);
@@ -106,7 +113,7 @@ static void quit_if_wild(const char *path, Record record, double distance) {
     if (marks.data[at]) fprintf(stderr, "map_elk: %s: line %zu is a wild fix\n", path, record.lines[at]);
   if (wild.ok > 0)
     quit("a fix is wild if it's further than %.15g m from the middle of the five around it; "
-         "the fifth argument changes that distance", distance);
+         "the fifth argument changes that distance%s", distance, has_travel ? ", not counting --travel and its numbers" : "");
   free(marks.data);
 }
 
@@ -197,51 +204,154 @@ static void write_mask(const char *prefix, const char *name, const homerange_Gri
          (double)marked.ok.microseconds / homerange_microseconds_per_second / 3600);
 }
 
+static void print_ledger(homerange_Ledger ledger) {
+  printf("seconds: %" PRId64 " recorded, %" PRId64 " used, %" PRId64 " omitted", ledger.record_seconds,
+         ledger.used_seconds, ledger.omitted_seconds);
+  printf(" (%" PRId64 " in gaps, %" PRId64 " off the grid, %" PRId64 " blocked)\n", ledger.gap_seconds,
+         ledger.off_grid_seconds, ledger.blocked_seconds);
+}
+
+static homerange_Motion estimate_whole(homerange_FixSlice fixes, int64_t max_gap) {
+  homerange_MotionOrProblem motion = homerange_estimate_motion(fixes, max_gap);
+  if (motion.kind == homerange_MotionOrProblem_failed) quit_with(&motion.failed);
+  return motion.ok;
+}
+
+static void map_whole(homerange_FixSlice fixes, int64_t max_gap, const homerange_Grid *grid, const char *prefix) {
+  size_t cells = grid->impassable.size;
+  homerange_Motion motion = estimate_whole(fixes, max_gap);
+  printf("motion variance: %.2f m2/s, from %" PRId64 " withheld fixes\n", motion.variance, motion.withheld_fixes);
+
+  homerange_MutableIntSlice spent = {resize(NULL, cells, sizeof(int64_t)), cells};
+  homerange_LedgerOrProblem filled = homerange_fill_time_grid(fixes, max_gap, motion.variance, grid, spent);
+  if (filled.kind == homerange_LedgerOrProblem_failed) quit_with(&filled.failed);
+  print_ledger(filled.ok);
+  write_raster(prefix, "seconds", grid, spent.data, print_seconds);
+
+  homerange_IntSlice times = {spent.data, cells};
+  homerange_MutableBytes mask = {resize(NULL, cells, 1), cells};
+  write_mask(prefix, "core", grid, mask.data, homerange_fill_range_mask(times, CORE_PERCENT, mask));
+  write_mask(prefix, "home", grid, mask.data, homerange_fill_range_mask(times, HOME_PERCENT, mask));
+  write_mask(prefix, "corridors", grid, mask.data,
+             homerange_fill_corridor_mask(times, CORE_PERCENT, OUTER_PERCENT, mask));
+  free(mask.data);
+  free(spent.data);
+}
+
+// Prints the variance of one kind of step, and returns it.
+static double estimate_kind(homerange_FixSlice fixes, int64_t max_gap, homerange_Bytes marks, int kind) {
+  const char *name = kind == homerange_staying ? "staying" : "travelling";
+  homerange_MotionOrProblem motion = homerange_estimate_motion_of_kind(fixes, max_gap, marks, kind);
+  if (motion.kind == homerange_MotionOrProblem_ok) {
+    printf("%s variance: %.2f m2/s, from %" PRId64 " withheld fixes\n", name, motion.ok.variance, motion.ok.withheld_fixes);
+    return motion.ok.variance;
+  }
+
+  if (motion.failed.kind != homerange_Problem_too_few_of_kind) quit_with(&motion.failed);
+  double variance = estimate_whole(fixes, max_gap).variance;
+  printf("%s variance: %.2f m2/s, borrowed from the whole record\n", name, variance);
+  return variance;
+}
+
+// Maps one kind of step with its own variance, on a new grid that the caller frees.
+static Layer map_kind(homerange_FixSlice fixes, int64_t max_gap, homerange_Bytes marks, int kind,
+                      const homerange_Grid *grid) {
+  double variance = estimate_kind(fixes, max_gap, marks, kind);
+  homerange_MutableIntSlice spent = {resize(NULL, grid->impassable.size, sizeof(int64_t)), grid->impassable.size};
+  homerange_LedgerOrProblem filled = homerange_fill_time_grid_of_kind(fixes, max_gap, marks, kind, variance, grid, spent);
+  if (filled.kind == homerange_LedgerOrProblem_failed) quit_with(&filled.failed);
+  return (Layer){{spent.data, spent.size}, filled.ok};
+}
+
+// Each kind's ledger has all of the gaps, and omits the other kind's time.
+static homerange_Ledger together(homerange_Ledger staying, homerange_Ledger travelling) {
+  int64_t used = staying.used_seconds + travelling.used_seconds;
+  return (homerange_Ledger){.record_seconds = staying.record_seconds,
+                            .used_seconds = used,
+                            .omitted_seconds = staying.record_seconds - used,
+                            .gap_seconds = staying.gap_seconds,
+                            .off_grid_seconds = staying.off_grid_seconds + travelling.off_grid_seconds,
+                            .blocked_seconds = staying.blocked_seconds + travelling.blocked_seconds};
+}
+
+static void print_journeys(homerange_FixSlice fixes, homerange_Bytes marks) {
+  for (size_t at = 0; at < marks.size; at++) {
+    if (marks.data[at] != homerange_travelling) continue;
+    homerange_Fix first = fixes.data[at];
+    while (at + 1 < marks.size && marks.data[at + 1] == homerange_travelling) at++;
+    homerange_Fix last = fixes.data[at + 1];
+    printf("journey: %" PRId64 " to %" PRId64 ", %.1f hours, %.2f km\n", first.time, last.time,
+           (double)(last.time - first.time) / 3600, hypot(last.x - first.x, last.y - first.y) / 1000);
+  }
+}
+
+static void map_by_kind(homerange_FixSlice fixes, int64_t max_gap, double pace, int64_t margin,
+                        const homerange_Grid *grid, const char *prefix) {
+  size_t cells = grid->impassable.size, steps = fixes.size ? fixes.size - 1 : 0;
+  uint8_t *kinds = resize(NULL, steps + 1, 1);  // The spare byte is for a record with no steps.
+  homerange_TallyOrProblem tally = homerange_mark_steps(fixes, max_gap, pace, margin, (homerange_MutableBytes){kinds, steps});
+  if (tally.kind == homerange_TallyOrProblem_failed) quit_with(&tally.failed);
+
+  homerange_Bytes marks = {kinds, steps};
+  Layer staying = map_kind(fixes, max_gap, marks, homerange_staying, grid);
+  Layer travelling = map_kind(fixes, max_gap, marks, homerange_travelling, grid);
+  print_ledger(together(staying.ledger, travelling.ledger));
+  printf("used: %" PRId64 " staying, %" PRId64 " travelling\n", staying.ledger.used_seconds, travelling.ledger.used_seconds);
+  print_journeys(fixes, marks);
+
+  int64_t *both = resize(NULL, cells, sizeof *both);
+  for (size_t cell = 0; cell < cells; cell++) both[cell] = staying.times.data[cell] + travelling.times.data[cell];
+  write_raster(prefix, "seconds", grid, both, print_seconds);
+  write_raster(prefix, "staying", grid, staying.times.data, print_seconds);
+  write_raster(prefix, "travelling", grid, travelling.times.data, print_seconds);
+  free(both);
+
+  homerange_MutableBytes mask = {resize(NULL, cells, 1), cells};
+  write_mask(prefix, "core", grid, mask.data, homerange_fill_range_mask(staying.times, CORE_PERCENT, mask));
+  write_mask(prefix, "home", grid, mask.data, homerange_fill_range_mask(staying.times, HOME_PERCENT, mask));
+  write_mask(prefix, "corridors", grid, mask.data, homerange_fill_range_mask(travelling.times, OUTER_PERCENT, mask));
+  free(mask.data);
+  free((void *)travelling.times.data);
+  free((void *)staying.times.data);
+  free(kinds);
+}
+
 static bool parse_number(const char *text, double *number) {
   char *end;
   *number = strtod(text, &end);
   return end != text && *end == '\0';
 }
 
-int main(int count, char **arguments) {
-  int64_t max_gap;
-  double wild_distance = DEFAULT_WILD_METRES;
+static bool parse_seconds(const char *text, int64_t *seconds) {
   char extra;
-  if (count < 5 || count > 6 || sscanf(arguments[3], "%" SCNd64 "%c", &max_gap, &extra) != 1 ||
+  return sscanf(text, "%" SCNd64 "%c", seconds, &extra) == 1;
+}
+
+int main(int count, char **arguments) {
+  static const char usage[] = "usage: map_elk [--travel METRES_AN_HOUR MARGIN_SECONDS] "
+                              "FIXES.csv TERRAIN.asc MAX_GAP_SECONDS OUTPUT_PREFIX [WILD_DISTANCE_METRES]";
+  int64_t max_gap, margin = 0;
+  double wild_distance = DEFAULT_WILD_METRES, pace = 0;
+  bool has_travel = count > 1 && strcmp(arguments[1], "--travel") == 0;
+  if (has_travel) {
+    if (count < 4 || !parse_number(arguments[2], &pace) || !parse_seconds(arguments[3], &margin)) quit("%s", usage);
+    count -= 3;
+    arguments += 3;
+  }
+
+  if (count < 5 || count > 6 || !parse_seconds(arguments[3], &max_gap) ||
       (count == 6 && !parse_number(arguments[5], &wild_distance)))
-    quit("usage: map_elk FIXES.csv TERRAIN.asc MAX_GAP_SECONDS OUTPUT_PREFIX [WILD_DISTANCE_METRES]");
+    quit("%s", usage);
   Record record = read_record(arguments[1]);
-  homerange_FixSlice fixes = record.fixes;
   homerange_Grid grid = read_terrain(arguments[2]);
   const char *prefix = arguments[4];
-  size_t cells = grid.impassable.size;
 
-  quit_if_wild(arguments[1], record, wild_distance);
-  homerange_MotionOrProblem motion = homerange_estimate_motion(fixes, max_gap);
-  if (motion.kind == homerange_MotionOrProblem_failed) quit_with(&motion.failed);
-  printf("motion variance: %.2f m2/s, from %" PRId64 " withheld fixes\n", motion.ok.variance, motion.ok.withheld_fixes);
-
-  homerange_MutableIntSlice spent = {resize(NULL, cells, sizeof(int64_t)), cells};
-  homerange_LedgerOrProblem filled = homerange_fill_time_grid(fixes, max_gap, motion.ok.variance, &grid, spent);
-  if (filled.kind == homerange_LedgerOrProblem_failed) quit_with(&filled.failed);
-  homerange_Ledger ledger = filled.ok;
-  printf("seconds: %" PRId64 " recorded, %" PRId64 " used, %" PRId64 " omitted", ledger.record_seconds,
-         ledger.used_seconds, ledger.omitted_seconds);
-  printf(" (%" PRId64 " in gaps, %" PRId64 " off the grid, %" PRId64 " blocked)\n", ledger.gap_seconds,
-         ledger.off_grid_seconds, ledger.blocked_seconds);
-  write_raster(prefix, "seconds", &grid, spent.data, print_seconds);
-
-  homerange_IntSlice times = {spent.data, cells};
-  homerange_MutableBytes mask = {resize(NULL, cells, 1), cells};
-  write_mask(prefix, "core", &grid, mask.data, homerange_fill_range_mask(times, CORE_PERCENT, mask));
-  write_mask(prefix, "home", &grid, mask.data, homerange_fill_range_mask(times, HOME_PERCENT, mask));
-  write_mask(prefix, "corridors", &grid, mask.data,
-             homerange_fill_corridor_mask(times, CORE_PERCENT, OUTER_PERCENT, mask));
+  quit_if_wild(arguments[1], record, wild_distance, has_travel);
+  if (has_travel) map_by_kind(record.fixes, max_gap, pace, margin, &grid, prefix);
+  else map_whole(record.fixes, max_gap, &grid, prefix);
   close_output(stdout, "standard output");
 
-  free(mask.data);
-  free(spent.data);
   free((void *)grid.impassable.data);
-  free((void *)fixes.data);
+  free((void *)record.fixes.data);
   free(record.lines);
 }

@@ -1,4 +1,6 @@
 """Runs the mapping job that's named on the command line, and checks the rasters that it writes."""
+import itertools
+import math
 import random
 import re
 import statistics
@@ -56,6 +58,19 @@ def plain_wild(places, distance):
     return [at for at, miss in enumerate(misses) if miss > distance**2]
 
 
+def plain_marks(fixes, max_gap, pace, margin):
+    """Marks each step of fixes that are in whole numbers, so that nothing is rounded."""
+    gaps = [b[0] - a[0] > max_gap for a, b in zip(fixes, fixes[1:])]
+    marks = []
+    for at, is_gap in enumerate(gaps):
+        first = next(fixes[k] for k in range(at + 1) if fixes[at][0] - fixes[k][0] <= margin and not any(gaps[k:at]))
+        last = [fixes[k] for k in range(at + 1, len(fixes))
+                if fixes[k][0] - fixes[at + 1][0] <= margin and not any(gaps[at + 1:k])][-1]
+        seconds, east, north = (b - a for a, b in zip(first[:3], last))
+        marks.append(2 if is_gap else int(3600**2 * (east**2 + north**2) > (pace * seconds) ** 2))
+    return marks
+
+
 def plain_range(seconds, percent):
     """Takes the busiest cells until they hold the percentage, and then any that tie with the last."""
     held, total = 0, sum(seconds)
@@ -71,10 +86,11 @@ class MapElk(unittest.TestCase):
         self.addCleanup(folder.cleanup)
         self.folder = Path(folder.name)
 
-    def run_job(self, fixes=FIXES, terrain=TERRAIN, max_gap=MAX_GAP, distance=None, report=subprocess.PIPE):
+    def run_job(self, fixes=FIXES, terrain=TERRAIN, max_gap=MAX_GAP, distance=None, travel=None, report=subprocess.PIPE):
         (self.folder / "fixes").write_text(fixes, "utf-8")
         (self.folder / "terrain").write_text(terrain, "utf-8")
-        command = [PROGRAM, self.folder / "fixes", self.folder / "terrain", str(max_gap), self.folder / "elk"]
+        command = [PROGRAM] + ([] if travel is None else ["--travel", *map(str, travel)])
+        command += [self.folder / "fixes", self.folder / "terrain", str(max_gap), self.folder / "elk"]
         command += [] if distance is None else [str(distance)]
         return subprocess.run(command, stdout=report, stderr=subprocess.PIPE, text=True)
 
@@ -306,6 +322,109 @@ class MapElk(unittest.TestCase):
                 else:
                     code, errors, _, rasters = self.outputs(fixes, strip(0, 0), distance=distance)
                     self.assertEqual((code, errors, len(rasters)), (0, "", 4))
+
+    def test_travel_gives_six_rasters_and_the_report_that_the_readme_shows(self):
+        code, errors, report, rasters = self.outputs(travel=(150, 10800))
+        self.assertEqual((code, errors, len(rasters)), (0, "", 6))
+        self.assertEqual(report.splitlines(), [
+            "staying variance: 2.48 m2/s, from 63 withheld fixes",
+            "travelling variance: 3.37 m2/s, from 5 withheld fixes",
+            "seconds: 864000 recorded, 788400 used, 75600 omitted (75600 in gaps, 0 off the grid, 0 blocked)",
+            "used: 723600 staying, 64800 travelling",
+            "journey: 1780704000 to 1780768800, 18.0 hours, 4.51 km",
+            "core: 0.35 km2, 101.5 hours",
+            "home: 1.21 km2, 191.2 hours",
+            "corridors: 2.30 km2, 17.8 hours",
+        ])
+        self.assertIn(f"```text\n{report}```", Path("README.md").read_text())
+
+    def test_with_travel_the_ranges_are_of_staying_and_the_corridors_of_travelling(self):
+        self.run_job(travel=(150, 10800))
+        staying, travelling = self.raster("staying"), self.raster("travelling")
+        self.assertEqual((sum(staying), sum(travelling)), (723600, 64800))
+        self.assertEqual(self.raster("seconds"), [a + b for a, b in zip(staying, travelling)])
+        self.assertEqual(self.mask("core"), plain_range(staying, 50))
+        self.assertEqual(self.mask("home"), plain_range(staying, 95))
+        self.assertEqual(self.mask("corridors"), plain_range(travelling, 99))
+        self.assertTrue(self.mask("core") & self.mask("corridors"))
+
+    def test_journeys_of_one_step_borrow_the_whole_records_variance(self):
+        lines = self.run_job(travel=(300, 0)).stdout.splitlines()
+        self.assertEqual(lines[1], "travelling variance: 2.89 m2/s, borrowed from the whole record")
+        self.assertEqual(lines[4:-3], [
+            "journey: 1780704000 to 1780714800, 3.0 hours, 0.98 km",
+            "journey: 1780736400 to 1780747200, 3.0 hours, 0.93 km",
+        ])
+        self.assertEqual(lines[-1], "corridors: 0.86 km2, 5.9 hours")
+
+    def test_with_no_journey_the_ranges_are_as_without_travel(self):
+        plain = self.outputs()[3]
+        code, _, report, rasters = self.outputs(travel=(200, 43200))
+        self.assertEqual((code, report.splitlines()[-1]), (0, "corridors: 0.00 km2, 0.0 hours"))
+        self.assertNotIn("journey", report)
+        for name in ["elk-seconds.asc", "elk-core.asc", "elk-home.asc"]:
+            self.assertEqual(rasters[name], plain[name])
+        self.assertEqual(set(self.raster("travelling") + self.raster("corridors")), {0})
+
+    def test_with_travel_each_sort_of_omitted_time_covers_both_kinds(self):
+        # The elk stays and then travels on land, in a lake and off the grid, with a gap between places.
+        # It moves by less than the collar's error, so the variances are 0 and no time strays over an edge.
+        fixes = as_csv(*[(3600 * place + seconds * at, x + metres, 250, 5)
+                         for place, (x, seconds) in enumerate([(100, 100), (700, 10), (2000, 1)])
+                         for at, metres in enumerate([0, 0, 0, 1])])
+        self.assertEqual(self.run_job(fixes, strip(0, 1), max_gap=100, travel=(20, 0)).stdout.splitlines()[2:4], [
+            "seconds: 7203 recorded, 300 used, 6903 omitted (6870 in gaps, 3 off the grid, 30 blocked)",
+            "used: 200 staying, 100 travelling",
+        ])
+
+    def test_any_record_is_reported_as_the_plain_version_marks_it(self):
+        rng = random.Random(1)
+        one_wide_cell = "ncols 1\nnrows 1\nxllcorner -1e6\nyllcorner -1e6\ncellsize 2e6\n0\n"
+        for _ in range(300):
+            times = itertools.accumulate(rng.choice([1800, 3600, 3600, 3601]) for _ in range(rng.randrange(10)))
+            fixes = [(time, 300 * rng.randrange(4), 400 * rng.randrange(2), 10) for time in times]
+            travel = rng.choice([1, 200, 300, 500, 1000]), rng.choice([0, 1800, 3600, 2**63 - 1])
+            marks = plain_marks(fixes, 3600, *travel)
+            with self.subTest(fixes=fixes, travel=travel):
+                whole = self.outputs(as_csv(*fixes), one_wide_cell, 3600)
+                job = self.outputs(as_csv(*fixes), one_wide_cell, 3600, travel=travel)
+                if whole[0] != 0:
+                    self.assertEqual(job, whole)
+                    continue
+
+                lines, pairs = job[2].splitlines(), list(zip(marks, marks[1:]))
+                self.assertEqual(lines[2], whole[2].splitlines()[1])
+                for kind, name in enumerate(["staying", "travelling"]):
+                    count = pairs.count((kind, kind))
+                    self.assertRegex(lines[kind], f"^{name} variance: " + (
+                        f".*, from {count} withheld fixes" if count else f"{whole[2].split()[2]} m2/s, borrowed"))
+                    seconds = sum(b[0] - a[0] for a, b, mark in zip(fixes, fixes[1:], marks) if mark == kind)
+                    self.assertIn(f" {seconds} {name}", lines[3])
+                    self.assertEqual((self.folder / f"elk-{name}.asc").read_text().split()[-1].split(".")[0], str(seconds))
+
+                runs = [list(run) for mark, run in itertools.groupby(range(len(marks)), marks.__getitem__) if mark == 1]
+                self.assertEqual(lines[4:-3], [
+                    f"journey: {a[0]} to {b[0]}, {(b[0] - a[0]) / 3600:.1f} hours, {math.dist(a[1:3], b[1:3]) / 1000:.2f} km"
+                    for a, b in [(fixes[run[0]], fixes[run[-1] + 1]) for run in runs]])
+
+    def test_with_travel_wild_fixes_are_still_screened_first(self):
+        for travel in [(150, 10800), (0, -1)]:
+            self.assert_stops_at([41], east_of_line_41(5000), travel=travel)
+        self.assertEqual(self.run_job(east_of_line_41(5000), distance=5000, travel=(150, 10800)).returncode, 0)
+
+    def test_a_bad_pace_or_margin_is_explained_and_nothing_is_reported_or_written(self):
+        for travel, message in [
+            *[((pace, 3600), "the pace isn't from 1 to 1e9") for pace in (0, 0.5, 2e9, "nan")],
+            ((200, -1), "the margin is negative"),
+            *[(bad, "usage") for bad in [(200, "12h"), (200, 0.5), (200, ""), ("2km", 0), ("", 0), (200,), ()]],
+        ]:
+            with self.subTest(travel):
+                code, errors, report, rasters = self.outputs(travel=travel)
+                self.assertEqual((code, report, rasters), (1, "", {}))
+                self.assertIn(message, errors)
+        for arguments in [[], ["--travel"], ["--travel", "200"], ["--travel", "200", "0"]]:
+            job = subprocess.run([PROGRAM, *arguments], capture_output=True, text=True)
+            self.assertEqual((job.returncode, job.stderr.split()[1]), (1, "usage:"))
 
     def test_bad_input_is_explained_and_nothing_is_written(self):
         header = "time,x,y,accuracy\n"
