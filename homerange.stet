@@ -60,6 +60,32 @@ export fn mark_wild_fixes(fixes: [Fix], distance: F64, edit marks: [u8]) -> Int 
 // between those two is faster than `pace` metres an hour, and otherwise it's staying (0).
 export fn mark_steps(fixes: [Fix], max_gap: Int, pace: F64, margin: Int, edit marks: [u8]) -> Tally
     fails Problem {
+  claim succeeds
+    == (track.is_valid(fixes)
+      and max_gap >= 0
+      and is_pace(pace)
+      and margin >= 0
+      and marks.size == max(fixes.size - 1, 0))
+  claim if fails { marks == old marks }
+  claim if fails problem {
+    match problem {
+      :negative_gap => max_gap < 0
+      :bad_pace => not is_pace(pace)
+      :negative_margin => margin < 0
+      :wrong_step_count => marks.size != max(fixes.size - 1, 0)
+      else => track.is_first_fault(fixes, problem)
+    }
+  }
+
+  claim if succeeds {
+    every at, mark in marks { steps.is_right(fixes, max_gap, pace, margin, at, mark) }
+  }
+
+  claim if succeeds { result.measures(fixes, marks) }
+
+  // The calls that take marks never refuse these.
+  claim if succeeds { steps.are_valid(fixes, max_gap, marks) }
+
   track.check(fixes)
   if max_gap < 0 { fail :negative_gap }
   if not is_pace(pace) { fail :bad_pace }
@@ -115,6 +141,45 @@ export fn estimate_motion(fixes: [Fix], max_gap: Int) -> Motion fails Problem {
 // `max_gap`, and any of them may have been changed from one kind to the other.
 export fn estimate_motion_of_kind(fixes: [Fix], max_gap: Int, marks: [u8], kind: Int) -> Motion
     fails Problem {
+  claim succeeds
+    == (track.is_valid(fixes)
+      and max_gap >= 0
+      and steps.are_valid(fixes, max_gap, marks)
+      and 0 <= kind <= 1
+      and motion.inside_count(marks, kind) > 0)
+  claim if fails problem {
+    match problem {
+      :negative_gap => max_gap < 0
+      :bad_kind => kind != 0 and kind != 1
+      :too_few_of_kind => motion.inside_count(marks, kind) == 0
+      else =>
+        track.is_first_fault(fixes, problem) or steps.is_first_fault(fixes, max_gap, marks, problem)
+    }
+  }
+
+  // Each fix between two steps of the kind is predicted once, in order, from its own two
+  // neighbours, and never across a long gap.
+  claim before motion.predict(bridge, withheld) {
+    any at in 1..fixes.size - 1 {
+      motion.is_inside(marks, kind, at)
+        and motion.may_withhold(fixes, at, max_gap)
+        and motion.predict.calls.size == motion.inside_before(marks, kind, at)
+        and identical((bridge.from, withheld, bridge.to), (fixes[at - 1], fixes[at], fixes[at + 1]))
+    }
+  }
+
+  claim if succeeds {
+    motion.predict.calls.size == result.withheld_fixes == motion.inside_count(marks, kind)
+  }
+
+  claim if succeeds {
+    last motion.likeliest_variance(predictions) returned variance
+      and predictions.size == result.withheld_fixes
+      and identical(variance, result.variance)
+  }
+
+  claim if succeeds { is_motion_variance(result.variance) }
+
   track.check(fixes)
   if max_gap < 0 { fail :negative_gap }
   steps.check(fixes, max_gap, marks)
@@ -197,6 +262,52 @@ export fn fill_time_grid_of_kind(
   grid: Grid,
   edit microseconds: [Int],
 ) -> Ledger fails Problem {
+  claim succeeds
+    == (track.is_valid(fixes)
+      and max_gap >= 0
+      and steps.are_valid(fixes, max_gap, marks)
+      and 0 <= kind <= 1
+      and is_motion_variance(motion_variance)
+      and grid.is_valid()
+      and microseconds.size == grid.impassable.size)
+  claim if fails { microseconds == old microseconds }
+  claim if fails problem {
+    match problem {
+      :negative_gap => max_gap < 0
+      :bad_kind => kind != 0 and kind != 1
+      :bad_variance => not is_motion_variance(motion_variance)
+      :bad_grid => not grid.has_valid_shape()
+      :wrong_size => not microseconds.size == grid.impassable.size == grid.columns * grid.rows
+      else =>
+        track.is_first_fault(fixes, problem) or steps.is_first_fault(fixes, max_gap, marks, problem)
+    }
+  }
+
+  // Each step of the kind is bridged once, in order, and no other step is, nor any long gap.
+  claim before sweep.paint_bridge(target, bridge, variance) {
+    identical(variance, motion_variance)
+      and identical(target.grid, grid)
+      and bridge.to.time - bridge.from.time <= max_gap
+      and any at in 0..marks.size {
+        marks[at] == kind
+          and at < fixes.size - 1
+          and identical((bridge.from, bridge.to), (fixes[at], fixes[at + 1]))
+          and sweep.paint_bridge.calls.size == marks[..at].count(mark => mark == kind)
+      }
+  }
+
+  claim if succeeds {
+    sweep.paint_bridge.calls.size == marks.count(mark => mark == kind)
+  }
+
+  claim never uses Canvas.paint except [sweep.paint_bridge]
+
+  claim if succeeds { result.adds_up(fixes) and result.follows(fixes, marks, kind) }
+  claim if succeeds { result.gap_seconds == track.time_in_gaps(fixes, max_gap) }
+  claim if succeeds {
+    time_spent.holds_exactly(microseconds, result.used_seconds, grid.impassable)
+  }
+
   track.check(fixes)
   if max_gap < 0 { fail :negative_gap }
   steps.check(fixes, max_gap, marks)

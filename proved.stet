@@ -2,7 +2,10 @@
 
 import ./homerange
 import ./src/grid { Grid }
+import ./src/motion
 import ./src/ranges
+import ./src/steps
+import ./src/time_spent { Ledger }
 import ./src/track { Fix }
 
 // Every cell in a smaller percentage range is in each larger one.
@@ -76,4 +79,83 @@ pub fn corridors_complete_the_core(
   }
 
   true
+}
+
+// Every second of a record counts exactly once in the two grids' ledgers, whichever kind each step
+// is given.
+pub fn each_second_counts_once(
+  fixes: [Fix],
+  max_gap: Int,
+  marks: [u8],
+  variances: [F64; 2],
+  grid: Grid,
+) -> Bool {
+  claim if succeeds { result }
+
+  var cells = List.filled(grid.impassable.size, 0)
+  staying =
+    homerange.fill_time_grid_of_kind(fixes, max_gap, marks, 0, variances[0], grid, edit cells)
+  travelling =
+    homerange.fill_time_grid_of_kind(fixes, max_gap, marks, 1, variances[1], grid, edit cells)
+  spread(staying) == travelling.other_kind_seconds
+    and spread(travelling) == staying.other_kind_seconds
+    and staying.gap_seconds == travelling.gap_seconds
+    and spread(staying) + spread(travelling) + staying.gap_seconds == staying.record_seconds
+}
+
+fn spread(ledger: Ledger) -> i128 {
+  i128(ledger.used_seconds) + ledger.off_grid_seconds + ledger.blocked_seconds
+}
+
+// When no step is travelling, the staying variance is exactly the whole record's.
+pub fn without_travel_the_variance_is_the_same(
+  fixes: [Fix],
+  max_gap: Int,
+  marks: [u8],
+) -> ProofOnly<Bool> {
+  require not marks.has(1)
+  claim if succeeds { result }
+  claim succeeds
+    == (track.is_valid(fixes)
+      and max_gap >= 0
+      and steps.are_valid(fixes, max_gap, marks)
+      and motion.withheld_count(fixes, max_gap) > 0)
+
+  staying = homerange.estimate_motion_of_kind(fixes, max_gap, marks, 0)
+  whole = homerange.estimate_motion(fixes, max_gap) catch _ { return proof_only(false) }
+  prove steps.all_staying(fixes, max_gap) == marks
+  proof_only(identical(staying, whole))
+}
+
+// So are the staying grid and its ledger.
+pub fn without_travel_the_grid_is_the_same(
+  fixes: [Fix],
+  max_gap: Int,
+  marks: [u8],
+  variance: F64,
+  grid: Grid,
+) -> Bool {
+  require not marks.has(1)
+  claim if succeeds { result }
+
+  var cells = List.filled(grid.impassable.size, 0)
+  var whole_cells = List.filled(grid.impassable.size, 0)
+  staying = homerange.fill_time_grid_of_kind(fixes, max_gap, marks, 0, variance, grid, edit cells)
+  whole = homerange.fill_time_grid(fixes, max_gap, variance, grid, edit whole_cells) catch _ {
+    return false
+  }
+
+  prove steps.all_staying(fixes, max_gap) == marks
+  staying == whole and cells == whole_cells
+}
+
+// Time alone never makes a journey. An animal that's in one place at every fix has none.
+pub fn resting_is_never_travel(fixes: [Fix], max_gap: Int, pace: F64, margin: Int) -> Bool {
+  require fixes.all(fix => fix.x == fixes[0].x and fix.y == fixes[0].y)
+  claim if succeeds { result }
+
+  var marks = List.filled(steps.count(fixes), u8(1))
+  tally = homerange.mark_steps(fixes, max_gap, pace, margin, edit marks)
+  prove every at in 0..marks.size { marks[at] != 1 }
+  not marks.has(1) and tally.journeys == 0
 }

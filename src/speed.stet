@@ -2,22 +2,56 @@
 
 import big { Integer }
 import ./track { Fix }
-import ./units { is_pace }
+import ./units { is_pace, is_time }
+
+spec fn rounded_metres(from: Fix, to: Fix) -> F64 {
+  (east, north) = (to.x - from.x, to.y - from.y)
+  (east * east + north * north).sqrt()
+}
+
+spec fn metres_at(pace: F64, from: Fix, to: Fix) -> F64 { pace * F64(to.time - from.time) / 3600.0 }
 
 // Whether the straight line between two fixes, over the time between them, is faster than the pace.
 pub fn is_faster(from: Fix, to: Fix, pace: F64) -> Bool {
-  proved require from.is_valid(), to.is_valid(), is_pace(pace)
+  require is_time(from.time), is_time(to.time)
+  claim if from.is_valid() and to.is_valid() and from.time < to.time and is_pace(pace) {
+    if result {
+      rounded_metres(from, to) >= 0.999_999_999 * metres_at(pace, from, to)
+    } else {
+      rounded_metres(from, to) <= 1.000_000_001 * metres_at(pace, from, to)
+    }
+  }
+
+  claim if from.is_valid()
+      and from.x == to.x
+      and from.y == to.y
+      and from.time < to.time
+      and is_pace(pace) {
+    not result
+  }
 
   (east, north) = (to.x - from.x, to.y - from.y)
   at_pace = pace * F64(to.time - from.time) / 3600.0
-  (squared, limit) = (east * east + north * north, at_pace * at_pace)
-  if (squared - limit).abs() > 1e-12 * limit { return squared > limit }
+  prove if from.is_valid() and to.is_valid() and from.time < to.time and is_pace(pace) {
+    0.0 <= east * east + north * north <= 1e20 and 1e-4 <= at_pace <= 1e18
+  }
 
-  // Rounding could decide a call this close.
-  is_exactly_faster(from, to, pace)
+  is_clearly_longer(east * east + north * north, at_pace) else is_exactly_faster(from, to, pace)
+}
+
+// Whether a line, given by its square, is longer than `metres`. It's none if rounding could decide.
+fn is_clearly_longer(squared: F64, metres: F64) -> Bool? {
+  spec is_in_range = 0.0 <= squared <= 1e20 and 1e-4 <= metres <= 1e18
+  claim if is_in_range and result != false { squared.sqrt() >= 0.999_999_999 * metres }
+  claim if is_in_range and result != true { squared.sqrt() <= 1.000_000_001 * metres }
+
+  limit = metres * metres
+  if (squared - limit).abs() > 1e-12 * limit { squared > limit } else { none }
 }
 
 fn is_exactly_faster(from: Fix, to: Fix, pace: F64) -> Bool {
+  require is_time(from.time), is_time(to.time)
+
   east = in_least_units(to.x).sub(in_least_units(from.x)).mul_int(3600)
   north = in_least_units(to.y).sub(in_least_units(from.y)).mul_int(3600)
   at_pace = in_least_units(pace).mul_int(to.time - from.time)

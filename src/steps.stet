@@ -3,7 +3,7 @@
 import ./problem { Problem }
 import ./speed { is_faster }
 import ./track { Fix, may_bridge }
-import ./units { is_pace }
+import ./units { is_pace, is_time }
 
 // A step's mark. The first two are the kinds of step that can be mapped.
 export const staying = 0
@@ -34,26 +34,138 @@ pub spec fn time_marked(fixes: [Fix], marks: [u8], mark: Int) -> Int {
   time_marked(fixes, marks[..last], mark) + seconds
 }
 
+pub spec fn is_long(fixes: [Fix], max_gap: Int, at: Int) -> Bool {
+  0 <= at < fixes.size - 1 and fixes[at + 1].time - fixes[at].time > max_gap
+}
+
+// Just the steps that are longer than `max_gap` are marked as gaps.
+pub spec fn are_valid(fixes: [Fix], max_gap: Int, marks: [u8]) -> Bool {
+  are_marks(fixes, marks) and agree_before(fixes, max_gap, marks, marks.size)
+}
+
+spec fn agree_before(fixes: [Fix], max_gap: Int, marks: [u8], end: Int) -> Bool {
+  0 <= end <= marks.size and every at in 0..end {
+    marks[at] <= 2 and (marks[at] == 2) == is_long(fixes, max_gap, at)
+  }
+}
+
+// The problem names the first mark that can't be used, and what really is wrong with it.
+pub spec fn is_first_fault(fixes: [Fix], max_gap: Int, marks: [u8], problem: Problem) -> Bool {
+  match problem {
+    :wrong_step_count => marks.size != max(fixes.size - 1, 0)
+    :bad_mark(at) => at < marks.size and agree_before(fixes, max_gap, marks, at) and marks[at] > 2
+    :wrong_gap_mark(at) => at < marks.size
+      and agree_before(fixes, max_gap, marks, at)
+      and (marks[at] == 2) != is_long(fixes, max_gap, at)
+    else => false
+  }
+}
+
+// The fixes `early` and `late` are at most the margin apart, with no gap between them.
+spec fn are_near(fixes: [Fix], max_gap: Int, margin: Int, early: Int, late: Int) -> Bool {
+  0 <= early <= late < fixes.size
+    and fixes[late].time - fixes[early].time <= margin
+    and every at in early..late { not is_long(fixes, max_gap, at) }
+}
+
+// The rule, for one step. `is_faster` has a claim of its own.
+pub spec fn is_right(
+  fixes: [Fix],
+  max_gap: Int,
+  pace: F64,
+  margin: Int,
+  at: Int,
+  mark: Int,
+) -> Bool {
+  if is_long(fixes, max_gap, at) { return mark == 2 }
+  any first in 0..fixes.size {
+    any last in 0..fixes.size {
+      is_widened(fixes, max_gap, margin, at, first, last)
+        and is_time(fixes[first].time)
+        and is_time(fixes[last].time)
+        and mark == if is_faster(fixes[first], fixes[last], pace) { 1 } else { 0 }
+    }
+  }
+}
+
+// `first` is the earliest fix that's near the step's start, and `last` the latest that's near its
+// end.
+spec fn is_widened(
+  fixes: [Fix],
+  max_gap: Int,
+  margin: Int,
+  at: Int,
+  first: Int,
+  last: Int,
+) -> Bool {
+  are_near(fixes, max_gap, margin, first, at)
+    and are_near(fixes, max_gap, margin, at + 1, last)
+    and every earlier in 0..first { not are_near(fixes, max_gap, margin, earlier, at) }
+    and every later in last + 1..fixes.size { not are_near(fixes, max_gap, margin, at + 1, later) }
+}
+
+// How many travelling steps don't follow another.
+spec fn journey_count(marks: [u8], end: Int) -> Int {
+  range_list(0, end).count(at => marks.get(at) == 1 and marks.get(at - 1) != 1)
+}
+
+pub spec fn Tally.measures(self, fixes: [Fix], marks: [u8]) -> Bool {
+  @staying_seconds == time_marked(fixes, marks, 0)
+    and @travelling_seconds == time_marked(fixes, marks, 1)
+    and @gap_seconds == time_marked(fixes, marks, 2)
+    and @staying_seconds >= 0
+    and @travelling_seconds >= 0
+    and @gap_seconds >= 0
+    and @staying_seconds + @travelling_seconds + @gap_seconds == track.length(fixes)
+    and @journeys == journey_count(marks, marks.size)
+}
+
 pub fn mark(fixes: [Fix], max_gap: Int, pace: F64, margin: Int, edit marks: [u8]) -> Tally {
   proved require track.is_valid(fixes), is_pace(pace), margin >= 0, marks.size == count(fixes)
+  claim every at in 0..marks.size { is_right(fixes, max_gap, pace, margin, at, marks[at]) }
+  claim are_valid(fixes, max_gap, marks)
+  claim result.measures(fixes, marks)
 
   // The ends of the widened step only move forward, so a wide margin takes no longer.
   var first = 0, last = 0
   for at in 0..marks.size {
+    invariant 0 <= first <= at and 0 <= last <= marks.size
+    invariant agree_before(fixes, max_gap, marks, at)
+    invariant every done in 0..at { is_right(fixes, max_gap, pace, margin, done, marks[done]) }
+    invariant every step in first..max(at, last) { not is_long(fixes, max_gap, step) }
+    invariant first == 0
+      or is_long(fixes, max_gap, first - 1)
+      or fixes[at].time - fixes[first - 1].time > margin
+    invariant last <= at or fixes[last].time - fixes[at].time <= margin
+
     if is_gap(fixes, at, max_gap) {
       marks[at] = gap
       first = at + 1
       continue
     }
 
-    while fixes[at].time - fixes[first].time > margin { first += 1 }
+    while fixes[at].time - fixes[first].time > margin {
+      decreases at - first
+      invariant 0 <= first <= at
+      invariant every step in first..at { not is_long(fixes, max_gap, step) }
+      invariant first == 0
+        or is_long(fixes, max_gap, first - 1)
+        or fixes[at].time - fixes[first - 1].time > margin
+
+      first += 1
+    }
+
     last = max(last, at + 1)
     while last < marks.size
         and not is_gap(fixes, last, max_gap)
         and fixes[last + 1].time - fixes[at + 1].time <= margin {
+      decreases marks.size - last
+      invariant are_near(fixes, max_gap, margin, at + 1, last)
+
       last += 1
     }
 
+    prove is_widened(fixes, max_gap, margin, at, first, last)
     marks[at] = if is_faster(fixes[first], fixes[last], pace) { travelling } else { staying }
   }
 
@@ -63,6 +175,7 @@ pub fn mark(fixes: [Fix], max_gap: Int, pace: F64, margin: Int, edit marks: [u8]
 // The marks that take a record as a whole, in which every step but a gap is staying.
 pub fn all_staying(fixes: [Fix], max_gap: Int) -> List<u8> {
   proved require track.is_valid(fixes)
+  claim are_valid(fixes, max_gap, result) and not result.has(1)
 
   List.filled_by(count(fixes), at => u8(if is_gap(fixes, at, max_gap) { gap } else { staying }))
 }
@@ -73,6 +186,8 @@ pub fn is_kind(kind: Int) -> Bool { kind == staying or kind == travelling }
 // steps are gaps.
 pub fn check(fixes: [Fix], max_gap: Int, marks: [u8]) fails Problem {
   proved require track.is_valid(fixes)
+  claim succeeds == are_valid(fixes, max_gap, marks)
+  claim if fails problem { is_first_fault(fixes, max_gap, marks, problem) }
 
   if marks.size != count(fixes) { fail :wrong_step_count }
   for at, mark in marks {
@@ -82,14 +197,25 @@ pub fn check(fixes: [Fix], max_gap: Int, marks: [u8]) fails Problem {
 }
 
 fn is_gap(fixes: [Fix], at: Int, max_gap: Int) -> Bool {
+  proved require track.is_valid(fixes), 0 <= at < fixes.size - 1
+
   not may_bridge(fixes[at], fixes[at + 1], max_gap)
 }
 
 pub fn tally(fixes: [Fix], marks: [u8]) -> Tally {
   proved require track.is_valid(fixes), are_marks(fixes, marks)
+  claim result.measures(fixes, marks)
 
   var seconds = [0; 3], journeys = 0
   for at, mark in marks {
+    invariant every kind in 0..3 {
+      seconds[kind] >= 0 and seconds[kind] == time_marked(fixes, marks[..at], kind)
+    }
+
+    invariant seconds[0] + seconds[1] + seconds[2]
+      == if at == 0 { 0 } else { fixes[at].time - fixes[0].time }
+    invariant journeys == journey_count(marks, at) and 0 <= journeys <= at
+
     seconds[mark] += fixes[at + 1].time - fixes[at].time
     if mark == travelling and (at == 0 or marks[at - 1] != travelling) { journeys += 1 }
   }
