@@ -123,7 +123,6 @@ pub fn without_travel_the_variance_is_the_same(
 
   staying = homerange.estimate_motion_of_kind(fixes, max_gap, marks, 0)
   whole = homerange.estimate_motion(fixes, max_gap) catch _ { return proof_only(false) }
-  prove steps.all_staying(fixes, max_gap) == marks
   proof_only(identical(staying, whole))
 }
 

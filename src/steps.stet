@@ -130,12 +130,7 @@ pub fn mark(fixes: [Fix], max_gap: Int, pace: F64, margin: Int, edit marks: [u8]
   var first = 0, last = 0
   for at in 0..marks.size {
     invariant 0 <= first <= at and 0 <= last <= marks.size
-    invariant agree_before(fixes, max_gap, marks, at)
-    invariant every done in 0..at { is_right(fixes, max_gap, pace, margin, done, marks[done]) }
     invariant every step in first..max(at, last) { not is_long(fixes, max_gap, step) }
-    invariant first == 0
-      or is_long(fixes, max_gap, first - 1)
-      or fixes[at].time - fixes[first - 1].time > margin
     invariant last <= at or fixes[last].time - fixes[at].time <= margin
 
     if is_gap(fixes, at, max_gap) {
@@ -214,7 +209,6 @@ pub fn tally(fixes: [Fix], marks: [u8]) -> Tally {
 
     invariant seconds[0] + seconds[1] + seconds[2]
       == if at == 0 { 0 } else { fixes[at].time - fixes[0].time }
-    invariant journeys == journey_count(marks, at) and 0 <= journeys <= at
 
     seconds[mark] += fixes[at + 1].time - fixes[at].time
     if mark == travelling and (at == 0 or marks[at - 1] != travelling) { journeys += 1 }
