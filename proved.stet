@@ -81,6 +81,29 @@ pub fn corridors_complete_the_core(
   true
 }
 
+// Any grid of one kind can be outlined too, and then no impassable cell is in a range.
+pub fn ranges_of_a_kind_avoid_impassable_cells(
+  fixes: [Fix],
+  max_gap: Int,
+  marks: [u8],
+  kind: Int,
+  variance: F64,
+  grid: Grid,
+  percent: Int,
+) -> Bool {
+  require 1 <= percent <= 100
+  claim if succeeds { result }
+
+  var cells = List.filled(grid.impassable.size, 0), range = List.filled(grid.impassable.size, u8(1))
+  _ = homerange.fill_time_grid_of_kind(fixes, max_gap, marks, kind, variance, grid, edit cells)
+  _ = homerange.fill_range_mask(cells, percent, edit range) catch _ { return false }
+  for at, mark in grid.impassable {
+    if mark != 0 and range[at] != 0 { return false }
+  }
+
+  true
+}
+
 // Every second of a record counts exactly once in the two grids' ledgers, whichever kind each step
 // is given.
 pub fn each_second_counts_once(
