@@ -1,7 +1,7 @@
 # Notes
 
 ## Open questions about the spec
-None.
+- **What should `--skip-wild` do when skipping makes another fix wild?** If lines 10, 12 and 14 of the sample have failed, just 10 and 14 are wild, and mapping the rest would give a home range of 30 km2 in place of 2. That would break rule 9, so the job names line 12 and exits with 1. It could go on skipping instead, but that can eat a whole real journey at the end of a record, one fix at a time.
 
 ## Rules that must always hold
 1. Fixes that are further apart than the allowed gap are never bridged, and the motion estimate never predicts one of them from the other.
@@ -12,10 +12,12 @@ None.
 6. Bad input is refused with a true reason. It never stops the mapping job, and never leaves a grid half written.
 7. Every call ends, and what one call returns is accepted by the next: the marks of the steps by the calls that take them, an estimate by the time grids, and a time grid by the masks.
 8. A fix is marked wild exactly when README.md's rule says so, and the count is that of the marks.
-9. The mapping job never maps a record that has a wild fix. Screening changes nothing in the report or the rasters of any other.
+9. The mapping job never maps a record that has a wild fix. With `--skip-wild`, the record that it maps is the fixes that are left. Screening changes nothing in the report or the rasters of a record with no wild fix, with that option or without it.
 10. A step is marked exactly as README.md's rule says.
 11. Every second of the record counts exactly once: as staying, travelling or a gap. Neither kind's grid gets time from the other kind's steps.
 12. When no step is travelling, the staying variance and grid are exactly those of the whole record.
+13. A skipped fix plays no part in any variance, journey or raster.
+14. The report names every fix that was left out, and no other.
 
 ## Other rules
 - A fix's distance from the middle of its five is judged without rounding, on the floats that were passed. A decimal such as 0.1 has already been rounded by then, which can tip a fix that's at exactly the distance on paper.
@@ -36,10 +38,12 @@ None.
 - A range's percentage is of the time that's in the grid, and not of the record's length. Cells that tie at its edge are all in it, and a cell with no time never is. A tie is to the microsecond, so the grid's rounding can part two cells that mirror each other.
 - `fill_corridor_mask`, which the job uses without `--travel`, gives the outer range without the core. Speed plays no part, so even an animal that never travels has one.
 - The 100% range is every cell with at least a microsecond, so its faint edge is speckled by that rounding.
-- No fix is dropped as an outlier, sorted or merged. One that's out of range or out of order has the whole record refused, by the index of the first such fix.
+- No fix is sorted or merged, and only the job's `--skip-wild` drops one. One that's out of range or out of order has the whole record refused, by the index of the first such fix, even if it's also wild.
 - The mapping job takes any terrain value but 0 as impassable, including the one for no data. The terrain has to be an ESRI ASCII raster that's placed, along each axis, by its south-west corner or by the centre of the cell there. The job's own rasters are always placed by their corner.
 - The mapping job's fixes are a CSV file with just the header `time,x,y,accuracy`. Any other line that's neither blank nor four numbers has the file refused.
 - The mapping job names a wild fix by its line in the file, counting the header and blank lines. Rasters from an earlier run are then left as they were.
+- Skipping the first or the last fix shortens the record, so the seconds up to its neighbour are neither recorded nor omitted.
+- If the fixes that are left after skipping have none to withhold, the job refuses with no report, so the skipped ones aren't listed.
 - The mapping job lists a journey even if it's off the grid or blocked, so the journeys' hours can be more than the travelling time that's used.
 - Without `--travel`, the mapping job leaves an earlier run's staying and travelling rasters as they were.
 - The mapping job ignores one UTF-8 byte order mark at the very start of either file.
