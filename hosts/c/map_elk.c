@@ -204,6 +204,12 @@ static void write_mask(const char *prefix, const char *name, const homerange_Gri
          (double)marked.ok.microseconds / homerange_microseconds_per_second / 3600);
 }
 
+static void print_variance(const char *name, homerange_Motion motion) {
+  printf("%s variance: %.2f m2/s, ", name, motion.variance);
+  if (motion.withheld_fixes == 0) puts("borrowed from the whole record");
+  else printf("from %" PRId64 " withheld fixes\n", motion.withheld_fixes);
+}
+
 static void print_ledger(homerange_Ledger ledger) {
   printf("seconds: %" PRId64 " recorded, %" PRId64 " used, %" PRId64 " omitted", ledger.record_seconds,
          ledger.used_seconds, ledger.omitted_seconds);
@@ -220,7 +226,7 @@ static homerange_Motion estimate_whole(homerange_FixSlice fixes, int64_t max_gap
 static void map_whole(homerange_FixSlice fixes, int64_t max_gap, const homerange_Grid *grid, const char *prefix) {
   size_t cells = grid->impassable.size;
   homerange_Motion motion = estimate_whole(fixes, max_gap);
-  printf("motion variance: %.2f m2/s, from %" PRId64 " withheld fixes\n", motion.variance, motion.withheld_fixes);
+  print_variance("motion", motion);
 
   homerange_MutableIntSlice spent = {resize(NULL, cells, sizeof(int64_t)), cells};
   homerange_LedgerOrProblem filled = homerange_fill_time_grid(fixes, max_gap, motion.variance, grid, spent);
@@ -238,27 +244,21 @@ static void map_whole(homerange_FixSlice fixes, int64_t max_gap, const homerange
   free(spent.data);
 }
 
-// Prints the variance of one kind of step, and returns it.
-static double estimate_kind(homerange_FixSlice fixes, int64_t max_gap, homerange_Bytes marks, int kind) {
-  const char *name = kind == homerange_staying ? "staying" : "travelling";
+// A kind of step with no fix to withhold borrows the whole record's variance.
+static homerange_Motion estimate_kind(homerange_FixSlice fixes, int64_t max_gap, homerange_Bytes marks, int kind) {
   homerange_MotionOrProblem motion = homerange_estimate_motion_of_kind(fixes, max_gap, marks, kind);
-  if (motion.kind == homerange_MotionOrProblem_ok) {
-    printf("%s variance: %.2f m2/s, from %" PRId64 " withheld fixes\n", name, motion.ok.variance, motion.ok.withheld_fixes);
-    return motion.ok.variance;
-  }
-
+  if (motion.kind == homerange_MotionOrProblem_ok) return motion.ok;
   if (motion.failed.kind != homerange_Problem_too_few_of_kind) quit_with(&motion.failed);
-  double variance = estimate_whole(fixes, max_gap).variance;
-  printf("%s variance: %.2f m2/s, borrowed from the whole record\n", name, variance);
-  return variance;
+  return (homerange_Motion){.variance = estimate_whole(fixes, max_gap).variance, .withheld_fixes = 0};
 }
 
-// Maps one kind of step with its own variance, on a new grid that the caller frees.
+// Prints the variance of one kind of step, and maps that kind on a new grid that the caller frees.
 static Layer map_kind(homerange_FixSlice fixes, int64_t max_gap, homerange_Bytes marks, int kind,
-                      const homerange_Grid *grid) {
-  double variance = estimate_kind(fixes, max_gap, marks, kind);
+                      homerange_Motion motion, const homerange_Grid *grid) {
+  print_variance(kind == homerange_staying ? "staying" : "travelling", motion);
   homerange_MutableIntSlice spent = {resize(NULL, grid->impassable.size, sizeof(int64_t)), grid->impassable.size};
-  homerange_LedgerOrProblem filled = homerange_fill_time_grid_of_kind(fixes, max_gap, marks, kind, variance, grid, spent);
+  homerange_LedgerOrProblem filled =
+      homerange_fill_time_grid_of_kind(fixes, max_gap, marks, kind, motion.variance, grid, spent);
   if (filled.kind == homerange_LedgerOrProblem_failed) quit_with(&filled.failed);
   return (Layer){{spent.data, spent.size}, filled.ok};
 }
@@ -293,8 +293,10 @@ static void map_by_kind(homerange_FixSlice fixes, int64_t max_gap, double pace, 
   if (tally.kind == homerange_TallyOrProblem_failed) quit_with(&tally.failed);
 
   homerange_Bytes marks = {kinds, steps};
-  Layer staying = map_kind(fixes, max_gap, marks, homerange_staying, grid);
-  Layer travelling = map_kind(fixes, max_gap, marks, homerange_travelling, grid);
+  homerange_Motion staying_motion = estimate_kind(fixes, max_gap, marks, homerange_staying);
+  homerange_Motion travelling_motion = estimate_kind(fixes, max_gap, marks, homerange_travelling);
+  Layer staying = map_kind(fixes, max_gap, marks, homerange_staying, staying_motion, grid);
+  Layer travelling = map_kind(fixes, max_gap, marks, homerange_travelling, travelling_motion, grid);
   print_ledger(together(staying.ledger, travelling.ledger));
   printf("used: %" PRId64 " staying, %" PRId64 " travelling\n", staying.ledger.used_seconds, travelling.ledger.used_seconds);
   print_journeys(fixes, marks);
