@@ -21,6 +21,21 @@ corridors: 2.60 km2, 106.4 hours
 
 The job first screens the record for [wild fixes](#wild-fixes), at a distance of 3000 m unless a fifth argument gives another. If it finds any, it names each one's line on standard error and exits with 1, with no report and no raster written. Mend or remove those lines, or give a larger distance if the fixes are real.
 
+To have the job leave them out and map the rest, put `--skip-wild` before the other arguments, on either side of `--travel`. Here the fix on line 12 has failed:
+```sh
+sed '12s/521438,4831665/0,0/' sample/elk.csv > dist/failed.csv
+dist/map_elk --skip-wild dist/failed.csv sample/terrain.asc 28800 dist/elk
+```
+```text
+skipped: line 12, time 1780380000
+motion variance: 2.93 m2/s, from 69 withheld fixes
+seconds: 864000 recorded, 788400 used, 75600 omitted (75600 in gaps, 0 off the grid, 0 blocked)
+core: 0.42 km2, 110.8 hours
+home: 2.01 km2, 208.2 hours
+corridors: 2.63 km2, 106.0 hours
+```
+**A real foray can be skipped too, so the list is worth reading.** The map is the one you'd get by deleting those lines, and your file isn't changed. The fixes on either side of a skipped one are joined directly, unless they're further apart than the allowed gap. If skipping leaves another fix wild, as it can with three failed fixes among five or a record that ends in a fast journey, the job names that one and stops as above.
+
 To draw the corridors from the time [spent travelling](#staying-and-travelling), put `--travel PACE MARGIN` before the other arguments:
 ```sh
 dist/map_elk --travel 150 10800 sample/elk.csv sample/terrain.asc 28800 dist/elk
@@ -134,4 +149,4 @@ A million fixes are marked in under a second, whatever the margin.
 - Which passable cells the time goes to, and how much is off the grid or blocked. That's compared with worked cases, the formula for a bridge's width, simulated walkers and a plain version. Single bridges and whole records differ from the plain version by less than 0.3% of their time in those tests, which put single bridges on terrain from open to wholly impassable.
 - A kind's variance and cells, which are compared with those of a record that has gaps in place of the other kind.
 - The sentences that `describe` returns.
-- The C header, the mapping job with its percentages, its reading of files, its stop at a wild fix, its borrowed variances, its sums of the two kinds and its list of journeys, and the examples on this page, by test/hosts.sh, which needs cc and python3.
+- The C header, the mapping job with its percentages, its reading of files, its stop at a wild fix, its skipping and listing of them, its borrowed variances, its sums of the two kinds and its list of journeys, and the examples on this page, by test/hosts.sh, which needs cc and python3.

@@ -104,17 +104,52 @@ static Record read_record(const char *path) {
   return (Record){{fixes, count}, lines};
 }
 
-static void quit_if_wild(const char *path, Record record, double distance, bool has_travel) {
+static void free_record(Record record) {
+  free((void *)record.fixes.data);
+  free(record.lines);
+}
+
+// Marks the wild fixes in a new array that the caller frees, and returns how many there are.
+static size_t mark_wild(homerange_FixSlice fixes, double distance, uint8_t **marks) {
   // The spare byte is for an empty record, since realloc may give NULL for no bytes.
-  homerange_MutableBytes marks = {resize(NULL, record.fixes.size + 1, 1), record.fixes.size};
-  homerange_IntOrProblem wild = homerange_mark_wild_fixes(record.fixes, distance, marks);
+  *marks = resize(NULL, fixes.size + 1, 1);
+  homerange_IntOrProblem wild = homerange_mark_wild_fixes(fixes, distance, (homerange_MutableBytes){*marks, fixes.size});
   if (wild.kind == homerange_IntOrProblem_failed) quit_with(&wild.failed);
-  for (size_t at = 0; at < marks.size; at++)
-    if (marks.data[at]) fprintf(stderr, "map_elk: %s: line %zu is a wild fix\n", path, record.lines[at]);
-  if (wild.ok > 0)
+  return (size_t)wild.ok;
+}
+
+// Moves the wild fixes out of a record, and returns them. Both keep their order and their lines.
+static Record take_wild(Record *record, double distance) {
+  uint8_t *marks;
+  size_t room = mark_wild(record->fixes, distance, &marks) + 1, kept = 0, taken = 0;
+  homerange_Fix *fixes = (homerange_Fix *)record->fixes.data, *wild = resize(NULL, room, sizeof *wild);
+  size_t *wild_lines = resize(NULL, room, sizeof *wild_lines);
+  for (size_t at = 0; at < record->fixes.size; at++) {
+    if (marks[at]) {
+      wild_lines[taken] = record->lines[at];
+      wild[taken++] = fixes[at];
+    } else {
+      record->lines[kept] = record->lines[at];
+      fixes[kept++] = fixes[at];
+    }
+  }
+
+  free(marks);
+  record->fixes.size = kept;
+  return (Record){{wild, taken}, wild_lines};
+}
+
+static void quit_if_wild(const char *path, Record record, double distance, bool has_travel, bool has_skip) {
+  uint8_t *marks;
+  size_t wild = mark_wild(record.fixes, distance, &marks);
+  const char *among = has_skip ? " among those that --skip-wild leaves" : "";
+  const char *uncounted = has_skip ? ", not counting the options" : has_travel ? ", not counting --travel and its numbers" : "";
+  for (size_t at = 0; at < record.fixes.size; at++)
+    if (marks[at]) fprintf(stderr, "map_elk: %s: line %zu is a wild fix%s\n", path, record.lines[at], among);
+  if (wild > 0)
     quit("a fix is wild if it's further than %.15g m from the middle of the five around it; "
-         "the fifth argument changes that distance%s", distance, has_travel ? ", not counting --travel and its numbers" : "");
-  free(marks.data);
+         "the fifth argument changes that distance%s", distance, uncounted);
+  free(marks);
 }
 
 // A raster's keywords may be in either case.
@@ -204,6 +239,12 @@ static void write_mask(const char *prefix, const char *name, const homerange_Gri
          (double)marked.ok.microseconds / homerange_microseconds_per_second / 3600);
 }
 
+// This begins the report, so it waits for the estimates, whose refusal leaves no report.
+static void print_skipped(Record skipped) {
+  for (size_t at = 0; at < skipped.fixes.size; at++)
+    printf("skipped: line %zu, time %" PRId64 "\n", skipped.lines[at], skipped.fixes.data[at].time);
+}
+
 static void print_variance(const char *name, homerange_Motion motion) {
   printf("%s variance: %.2f m2/s, ", name, motion.variance);
   if (motion.withheld_fixes == 0) puts("borrowed from the whole record");
@@ -223,9 +264,11 @@ static homerange_Motion estimate_whole(homerange_FixSlice fixes, int64_t max_gap
   return motion.ok;
 }
 
-static void map_whole(homerange_FixSlice fixes, int64_t max_gap, const homerange_Grid *grid, const char *prefix) {
+static void map_whole(homerange_FixSlice fixes, Record skipped, int64_t max_gap, const homerange_Grid *grid,
+                      const char *prefix) {
   size_t cells = grid->impassable.size;
   homerange_Motion motion = estimate_whole(fixes, max_gap);
+  print_skipped(skipped);
   print_variance("motion", motion);
 
   homerange_MutableIntSlice spent = {resize(NULL, cells, sizeof(int64_t)), cells};
@@ -285,7 +328,7 @@ static void print_journeys(homerange_FixSlice fixes, homerange_Bytes marks) {
   }
 }
 
-static void map_by_kind(homerange_FixSlice fixes, int64_t max_gap, double pace, int64_t margin,
+static void map_by_kind(homerange_FixSlice fixes, Record skipped, int64_t max_gap, double pace, int64_t margin,
                         const homerange_Grid *grid, const char *prefix) {
   size_t cells = grid->impassable.size, steps = fixes.size ? fixes.size - 1 : 0;
   uint8_t *kinds = resize(NULL, steps + 1, 1);  // The spare byte is for a record with no steps.
@@ -295,6 +338,7 @@ static void map_by_kind(homerange_FixSlice fixes, int64_t max_gap, double pace, 
   homerange_Bytes marks = {kinds, steps};
   homerange_Motion staying_motion = estimate_kind(fixes, max_gap, marks, homerange_staying);
   homerange_Motion travelling_motion = estimate_kind(fixes, max_gap, marks, homerange_travelling);
+  print_skipped(skipped);
   Layer staying = map_kind(fixes, max_gap, marks, homerange_staying, staying_motion, grid);
   Layer travelling = map_kind(fixes, max_gap, marks, homerange_travelling, travelling_motion, grid);
   print_ledger(together(staying.ledger, travelling.ledger));
@@ -330,15 +374,24 @@ static bool parse_seconds(const char *text, int64_t *seconds) {
 }
 
 int main(int count, char **arguments) {
-  static const char usage[] = "usage: map_elk [--travel METRES_AN_HOUR MARGIN_SECONDS] "
+  static const char usage[] = "usage: map_elk [--skip-wild] [--travel METRES_AN_HOUR MARGIN_SECONDS] "
                               "FIXES.csv TERRAIN.asc MAX_GAP_SECONDS OUTPUT_PREFIX [WILD_DISTANCE_METRES]";
   int64_t max_gap, margin = 0;
   double wild_distance = DEFAULT_WILD_METRES, pace = 0;
-  bool has_travel = count > 1 && strcmp(arguments[1], "--travel") == 0;
-  if (has_travel) {
-    if (count < 4 || !parse_number(arguments[2], &pace) || !parse_seconds(arguments[3], &margin)) quit("%s", usage);
-    count -= 3;
-    arguments += 3;
+  bool has_travel = false, has_skip = false;
+  for (; count > 1; count--, arguments++) {
+    if (strcmp(arguments[1], "--skip-wild") == 0) {
+      if (has_skip) quit("%s", usage);
+      has_skip = true;
+    } else if (strcmp(arguments[1], "--travel") == 0) {
+      if (has_travel || count < 4 || !parse_number(arguments[2], &pace) || !parse_seconds(arguments[3], &margin))
+        quit("%s", usage);
+      has_travel = true;
+      count -= 2;
+      arguments += 2;
+    } else {
+      break;
+    }
   }
 
   if (count < 5 || count > 6 || !parse_seconds(arguments[3], &max_gap) ||
@@ -348,12 +401,14 @@ int main(int count, char **arguments) {
   homerange_Grid grid = read_terrain(arguments[2]);
   const char *prefix = arguments[4];
 
-  quit_if_wild(arguments[1], record, wild_distance, has_travel);
-  if (has_travel) map_by_kind(record.fixes, max_gap, pace, margin, &grid, prefix);
-  else map_whole(record.fixes, max_gap, &grid, prefix);
+  // The fixes that are left are screened too, since one wild fix can hide behind others.
+  Record skipped = has_skip ? take_wild(&record, wild_distance) : (Record){0};
+  quit_if_wild(arguments[1], record, wild_distance, has_travel, has_skip);
+  if (has_travel) map_by_kind(record.fixes, skipped, max_gap, pace, margin, &grid, prefix);
+  else map_whole(record.fixes, skipped, max_gap, &grid, prefix);
   close_output(stdout, "standard output");
 
   free((void *)grid.impassable.data);
-  free((void *)record.fixes.data);
-  free(record.lines);
+  free_record(skipped);
+  free_record(record);
 }

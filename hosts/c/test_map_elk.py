@@ -16,6 +16,8 @@ FIXES = Path("sample/elk.csv").read_text()
 TERRAIN = Path("sample/terrain.asc").read_text()
 MAX_GAP = 28800
 BYTE_ORDER_MARK = "\ufeff"
+SKIP = ["--skip-wild"]
+TRAVEL = ["--travel", "150", "10800"]
 
 
 def as_csv(*fixes):
@@ -28,6 +30,14 @@ def sample_with(places):
     for line, place in places.items():
         rows[line - 2][1:3] = place
     return as_csv(*rows)
+
+
+def failed_at(*lines):
+    return sample_with({line: (0, 0) for line in lines})
+
+
+def without(lines, fixes=FIXES):
+    return "\n".join(row for line, row in enumerate(fixes.split("\n"), 1) if line not in lines)
 
 
 def east_of_line_41(metres):
@@ -86,10 +96,11 @@ class MapElk(unittest.TestCase):
         self.addCleanup(folder.cleanup)
         self.folder = Path(folder.name)
 
-    def run_job(self, fixes=FIXES, terrain=TERRAIN, max_gap=MAX_GAP, distance=None, travel=None, report=subprocess.PIPE):
+    def run_job(self, fixes=FIXES, terrain=TERRAIN, max_gap=MAX_GAP, distance=None, travel=None, options=(),
+                report=subprocess.PIPE):
         (self.folder / "fixes").write_text(fixes, "utf-8")
         (self.folder / "terrain").write_text(terrain, "utf-8")
-        command = [PROGRAM] + ([] if travel is None else ["--travel", *map(str, travel)])
+        command = [PROGRAM, *options] + ([] if travel is None else ["--travel", *map(str, travel)])
         command += [self.folder / "fixes", self.folder / "terrain", str(max_gap), self.folder / "elk"]
         command += [] if distance is None else [str(distance)]
         return subprocess.run(command, stdout=report, stderr=subprocess.PIPE, text=True)
@@ -425,6 +436,95 @@ class MapElk(unittest.TestCase):
         for arguments in [[], ["--travel"], ["--travel", "200"], ["--travel", "200", "0"]]:
             job = subprocess.run([PROGRAM, *arguments], capture_output=True, text=True)
             self.assertEqual((job.returncode, job.stderr.split()[1]), (1, "usage:"))
+
+    def test_a_skipped_fix_is_listed_and_the_rest_are_mapped(self):
+        code, errors, report, rasters = self.outputs(failed_at(12), options=SKIP)
+        self.assertEqual((code, errors, len(rasters)), (0, "", 4))
+        self.assertEqual(report.splitlines(), [
+            "skipped: line 12, time 1780380000",
+            "motion variance: 2.93 m2/s, from 69 withheld fixes",
+            "seconds: 864000 recorded, 788400 used, 75600 omitted (75600 in gaps, 0 off the grid, 0 blocked)",
+            "core: 0.42 km2, 110.8 hours",
+            "home: 2.01 km2, 208.2 hours",
+            "corridors: 2.63 km2, 106.0 hours",
+        ])
+        self.assertIn(f"```text\n{report}```", Path("README.md").read_text())
+        self.assertEqual((self.folder / "fixes").read_text(), failed_at(12))
+        self.assertEqual(rasters, self.outputs(without([12]))[3])
+        self.assert_stops_at([12], failed_at(12))
+
+    def test_skipped_fixes_are_listed_by_their_lines_in_the_file(self):
+        rows = failed_at(12, 60).splitlines()
+        lines = self.run_job("\n".join(rows[:30] + [""] + rows[30:]), options=SKIP).stdout.splitlines()
+        self.assertEqual(lines[:3], [
+            "skipped: line 12, time 1780380000",
+            "skipped: line 61, time 1780974000",
+            "motion variance: 2.98 m2/s, from 68 withheld fixes",
+        ])
+        self.assertIn("home: 2.02 km2, 208.1 hours", lines)
+
+    def test_a_fix_is_skipped_in_mid_journey_with_the_options_in_either_order(self):
+        by_hand = self.outputs(without([39]), options=TRAVEL)[3]
+        for options in [SKIP + TRAVEL, TRAVEL + SKIP]:
+            code, errors, report, rasters = self.outputs(failed_at(39), options=options)
+            self.assertEqual((code, errors, len(rasters), rasters), (0, "", 6, by_hand))
+            self.assertEqual(report.splitlines(), [
+                "skipped: line 39, time 1780736400",
+                "staying variance: 2.48 m2/s, from 63 withheld fixes",
+                "travelling variance: 3.71 m2/s, from 4 withheld fixes",
+                "seconds: 864000 recorded, 788400 used, 75600 omitted (75600 in gaps, 0 off the grid, 0 blocked)",
+                "used: 723600 staying, 64800 travelling",
+                "journey: 1780704000 to 1780768800, 18.0 hours, 4.51 km",
+                "core: 0.35 km2, 101.5 hours",
+                "home: 1.21 km2, 191.2 hours",
+                "corridors: 2.50 km2, 17.8 hours",
+            ])
+
+    def test_the_fifth_argument_sets_the_distance_for_skipping(self):
+        fixes = sample_with({12: (523438, 4831665)})
+        report = self.run_job(fixes, options=SKIP).stdout
+        self.assertEqual(report.splitlines()[0], "motion variance: 10.99 m2/s, from 70 withheld fixes")
+        self.assertEqual(self.outputs(fixes, distance=1500, options=SKIP), self.outputs(failed_at(12), options=SKIP))
+
+    def test_with_no_wild_fix_skipping_changes_nothing(self):
+        for travel in [[], TRAVEL]:
+            self.assertEqual(self.outputs(options=SKIP + travel), self.outputs(options=travel))
+
+    def test_skipping_never_bridges_more_than_the_allowed_gap(self):
+        # Lines 54 and 56 are 32400 seconds apart, and the sample's own gap is 75600.
+        for travel, (max_gap, in_gaps) in itertools.product([[], TRAVEL], [(32400, 75600), (32399, 108000)]):
+            job = self.run_job(failed_at(55), max_gap=max_gap, options=SKIP + travel)
+            self.assertIn(f"864000 recorded, {864000 - in_gaps} used, {in_gaps} omitted ({in_gaps} in gaps,", job.stdout)
+
+    def test_a_failed_fix_that_hid_among_skipped_ones_is_never_mapped(self):
+        fixes = failed_at(10, 12, 14)
+        self.assert_stops_at([10, 14], fixes)
+        for travel in [[], TRAVEL]:
+            self.assert_stops_at([12], fixes, options=SKIP + travel)
+        self.assertIn("line 12 is a wild fix among those that --skip-wild leaves", self.run_job(fixes, options=SKIP).stderr)
+        self.assertEqual(self.run_job(without([12], fixes), options=SKIP).returncode, 0)
+
+    def test_with_skipping_bad_input_is_still_refused_with_no_report(self):
+        sparse = as_csv((0, 521300, 4831400, 10), (3600, 0, 0, 10), (7200, 521400, 4831500, 10),
+                        (20000, 521300, 4831500, 10), (40000, 521400, 4831400, 10))
+        for travel, (change, message) in itertools.product([None, (150, 10800)], [
+            ({"fixes": sample_with({12: ("2e9", 4831665)})}, "the position of fix 10 isn't"),
+            ({"fixes": failed_at(12).replace("1780380000", "1780369200")}, "fix 10 isn't later than the one before it"),
+            ({"fixes": sparse, "max_gap": 7200}, "no fix has a neighbour on each side within the allowed gap"),
+            ({"fixes": as_csv()}, "no fix has a neighbour"),
+            ({"fixes": failed_at(12), "max_gap": -1}, "the allowed gap is negative"),
+            ({"distance": 0}, "isn't from 1 to 1e10 metres"),
+        ]):
+            with self.subTest(message, travel=travel):
+                code, errors, report, rasters = self.outputs(**change, travel=travel, options=SKIP)
+                self.assertEqual((code, report, rasters), (1, "", {}))
+                self.assertIn(message, errors)
+
+    def test_an_option_that_is_given_twice_is_a_usage_error(self):
+        for options in [SKIP * 2, TRAVEL * 2, SKIP + TRAVEL + SKIP, TRAVEL + SKIP + TRAVEL]:
+            code, errors, report, rasters = self.outputs(options=options)
+            self.assertEqual((code, report, rasters), (1, "", {}))
+            self.assertIn("usage: map_elk [--skip-wild] [--travel", errors)
 
     def test_bad_input_is_explained_and_nothing_is_written(self):
         header = "time,x,y,accuracy\n"
