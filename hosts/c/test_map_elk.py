@@ -504,6 +504,47 @@ class MapElk(unittest.TestCase):
         self.assertIn("line 12 is a wild fix among those that --skip-wild leaves", self.run_job(fixes, options=SKIP).stderr)
         self.assertEqual(self.run_job(without([12], fixes), options=SKIP).returncode, 0)
 
+    def test_skipping_is_the_same_as_deleting_the_wild_lines_by_hand(self):
+        rng = random.Random(1)
+        strays = [(0, 3000), (0, 3001), (1800, -2400), (6000, 0), (-520000, -4830000)]
+        outcomes = set()
+        for _ in range(400):
+            rows, fixes, time = ["time,x,y,accuracy"], [], -3600
+            for _ in range(rng.randrange(13)):
+                time += rng.choice([1800, 1800, 1801, 3600])
+                x, y = rng.choice(strays) if rng.random() < 0.25 else (300 * rng.randrange(4), 0)
+                rows += rng.choice([[], [], [""], [" ", "\r"]]) + [f"{time},{x},{y},{rng.choice([5, 50])}"]
+                fixes.append({"line": len(rows), "time": time, "place": (x, y)})
+
+            inputs = {"terrain": strip(0, 1, 0), "max_gap": 3600, "distance": rng.choice([None, None, 300, 5000])}
+            travel = rng.choice([[], TRAVEL, ["--travel", "500", "0"]])
+            options = rng.choice([SKIP + travel, travel + SKIP])
+
+            def wild_among(some):
+                return [some[at] for at in plain_wild([fix["place"] for fix in some], inputs["distance"] or 3000)]
+
+            text, wild = "\n".join(rows), wild_among(fixes)
+            uncovered = wild_among([fix for fix in fixes if fix not in wild])
+            with self.subTest(text, options=options, **inputs):
+                if uncovered:
+                    self.assert_stops_at([fix["line"] for fix in uncovered], text, options=options, **inputs)
+                    outcomes.add("stopped")
+                    continue
+
+                by_hand = without([fix["line"] for fix in wild], text)
+                code, errors, report, rasters = self.outputs(by_hand, options=travel, **inputs)
+                listed = "".join(f"skipped: line {fix['line']}, time {fix['time']}\n" for fix in wild if code == 0)
+                self.assertEqual(self.outputs(text, options=options, **inputs), (code, errors, listed + report, rasters))
+                self.assertEqual((self.folder / "fixes").read_bytes(), text.encode())
+                outcomes.add((code, bool(wild)))
+        self.assertEqual(outcomes, {"stopped", (0, False), (0, True), (1, False), (1, True)})
+
+    def test_a_long_record_has_every_failed_fix_skipped_even_at_its_ends(self):
+        fixes = as_csv(*[(10 * at, 250, 250 if at % 5 else -4830000, 5) for at in range(100_001)])
+        lines = self.run_job(fixes, strip(0), max_gap=20, options=SKIP).stdout.splitlines()
+        self.assertEqual(lines[:-5], [f"skipped: line {at + 2}, time {10 * at}" for at in range(0, 100_001, 5)])
+        self.assertIn("999980 recorded, 999980 used, 0 omitted", lines[-4])
+
     def test_with_skipping_bad_input_is_still_refused_with_no_report(self):
         sparse = as_csv((0, 521300, 4831400, 10), (3600, 0, 0, 10), (7200, 521400, 4831500, 10),
                         (20000, 521300, 4831500, 10), (40000, 521400, 4831400, 10))
