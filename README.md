@@ -126,25 +126,34 @@ The rule has limits. It can pad a journey by the margin, miss a slow or looping 
 A million fixes are marked in under a second, whatever the margin.
 
 ## How sure it is
-**Proved, for every input:**
-- **Wild fixes.** Each fix is judged among the right five, against their true medians, and the count is that of the marks. The mark is the rule's whenever the fix is more than a part in a billion nearer or further than the distance. Closer calls than that are only tested. A fix is never wild if the animal doesn't turn back along either axis, from two fixes before it to two after.
-- **Steps.** Just the steps that are longer than the allowed gap are marked as gaps, and each other one is widened to the right two fixes. Its mark is the rule's whenever their speed is more than a part in a billion from the pace. Closer calls than that are only tested. The seconds and the number of journeys are those of the marks, and the seconds add up to the record's length. An animal that's in one place at every fix never travels.
-- **Kinds.** A kind's estimate predicts just the fixes whose two steps are marked as that kind, once each. A kind's grid bridges just its own steps, once each. The other kind's time and the gaps are omitted in full, so the two grids' ledgers count every second once. When no step is travelling, the staying variance, grid and ledger are exactly the whole record's.
-- **Gaps.** A time grid never bridges two fixes that are further apart than the allowed gap, and all the time between them is reported as omitted. `fill_time_grid` bridges every other two in a row once, with the fixes, the variance and the grid just as you gave them.
-- **The whole record's estimate** predicts just the fixes that are within the allowed gap of both neighbours, once each, from those neighbours, and reports how many there were. The two neighbours may be up to twice the gap apart (see NOTES.md). Its variance, like a kind's, is always one that the time grids accept.
-- **Impassable cells** get exactly zero. A grid that `fill_time_grid` has filled can always be outlined, and no impassable cell is then in a range or a corridor. Nor is any other cell with no time. The same goes for a kind's grid and its ranges.
+**Proved of the library, for every input:**
+- **Wild fixes.** Each fix is marked by [the rule](#wild-fixes), apart from close calls (see below), and the count is the number marked. A fix with two others on each side is never wild if the animal doesn't turn back along either axis during those five. A record's first two and last two fixes can be wild even in steady travel.
+- **Steps.** Each step is marked by [the rule](#staying-and-travelling), apart from close calls. The reported seconds and number of journeys match the marks, and the seconds add up to the record's length. An animal that's in the same place at every fix never travels.
+- **Gaps.** A time grid never bridges two fixes that are further apart than the allowed gap, and reports all the time between them as omitted. `fill_time_grid` bridges each of the remaining steps once, with the fixes, the variance and the grid that you gave it.
+- **Estimates.** `estimate_motion` withholds just the fixes that are within the allowed gap of both neighbours, predicts each once from those two, and reports how many there were. The neighbours may be up to twice the gap from each other. Every estimate is a variance that the time grids accept.
+- **Kinds.** A kind's estimate withholds just the fixes that have a step of that kind on each side, and its grid bridges just that kind's steps, once each. The staying time, the travelling time and the gaps count every second once between them. When no step is travelling, the staying variance, grid and seconds are exactly the whole record's.
 - **Seconds.** Used and omitted seconds add up to the record's length, and the cells add up to exactly the used time.
-- **Ranges.** Every cell in a smaller percentage range of a grid is in each larger one. A range holds at least its percentage of the grid's time, and has a cell exactly when the busier cells aren't enough. `fill_corridor_mask` gives exactly the outer range without the core. The cells and the time that are reported are those of the mask.
-- **Refusals.** A call refuses just the input that's invalid, by the limits above, and an estimate is also refused if there's no fix to withhold. Then nothing is written, the reason is true, and a fix or a step that it names is the first bad one. The marks from `mark_steps` are never refused with the same record and allowed gap.
+- **Impassable cells** get exactly zero time, and a cell with no time is never in a range or a corridor.
+- **Ranges.** Every cell in a smaller percentage range of a grid is in each larger one. A range takes the busiest cells until it holds its percentage, and then only those that tie with the last. That percentage is of the time in the grid, so omitted time doesn't count. `fill_corridor_mask` gives exactly the outer range without the core. The reported cells and time match the mask.
+- **Refusals.** A refused call writes nothing and gives a true reason, and any fix or step that it names is the first bad one. The marks from `mark_steps` are never refused with the same record and allowed gap, and a filled time grid is never refused by the masks. A call refuses these, and nothing else:
+  - input that breaks the limits above, a bad mark or kind, or an array of the wrong length
+  - an estimate with no fix to withhold
+  - a grid with no cells, or with its north-west corner out of range
+  - a core percentage above the outer one
+  - a time grid of your own with a negative cell, or a total beyond 64 bits
 - **Every call ends,** no index in the library's own code is out of range, and none of its integers overflows.
 
-**Where the proofs stop.** For the estimates and the time grids, they follow your input as far as the floating-point work, and take over again once that's turned into whole numbers. So they don't say that the variance is the best fit, or that the time lands in the right passable cells. They don't cover how long a call takes, running out of memory, any C code, or a caller that passes a wrong size or overlapping arrays.
+**Where the proofs stop:**
+- **Nothing about the mapping job is proved.** That includes `--skip-wild`, the report and the reasons that it gives for refusing a file.
+- **A fix that isn't wild can still be false.** Where three of five fixes have failed, the rule can name the good ones and pass the failed ones. `--skip-wild` can then give a false map and exit with 0, so look at the variance.
+- **The variance's value, and where the time goes, are only tested.** The proofs don't say that the variance is the best fit, that time lands in the right passable cells, or how much of it is off the grid or blocked.
+- **Close calls are only tested.** Those are a fix within a part in a billion of the distance, and a step within a part in a billion of the pace.
+- The proofs don't cover how long a call takes, running out of memory, or a caller whose arrays overlap or are shorter than it says.
 
 **Checked on every call that fills a time grid:** the time that was spread matches the time that was bridged, to one part in a million, before it's rounded. A mismatch would be a bug, and aborts the process. That it never happens is only tested, on records at the ends of every range.
 
 **Only tested:**
-- Whether a fix is wild at exactly the distance, or within a part in a billion of it, against worked cases and a plain version in whole numbers.
-- Whether a step is travelling at exactly the pace, or within a part in a billion of it, in the same way.
+- Close calls, including exactly the distance and exactly the pace, against worked cases and a plain version in whole numbers.
 - The estimate's value, against cases worked by hand, simulated walks and a plain version of the likelihood.
 - Which passable cells the time goes to, and how much is off the grid or blocked. That's compared with worked cases, the formula for a bridge's width, simulated walkers and a plain version. Single bridges and whole records differ from the plain version by less than 0.3% of their time in those tests, which put single bridges on terrain from open to wholly impassable.
 - A kind's variance and cells, which are compared with those of a record that has gaps in place of the other kind.
