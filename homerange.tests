@@ -275,6 +275,13 @@ test "rounding doesn't decide whether a fix is wild" (scale: u32) {
   expect marks_of(one_stray(25 * k, 1), F64(25 * k))[0] == 1
 }
 
+test "a fix that's beyond the distance by the least that a float can hold is wild" {
+  var fixes = hourly([(0, 0), (0, 0), (3000, 0), (0, 0), (0, 0)])
+  expect marks_of(fixes, 3000.0) == [0, 0, 0, 0, 0]
+  fixes[2].y = each(1e-200, 5e-324)
+  expect marks_of(fixes, 3000.0) == [0, 0, 1, 0, 0]
+}
+
 test "a record of fewer than five fixes has no wild fix" {
   count = each(0..5)
   expect marks_of(one_stray(100_000, 0)[..count], each(1.0, 3000.0)) == List.filled(count, u8(0))
