@@ -282,6 +282,30 @@ test "a fix that's beyond the distance by the least that a float can hold is wil
   expect marks_of(fixes, 3000.0) == [0, 0, 1, 0, 0]
 }
 
+// Lines that are exactly 3000 m long.
+const spokes = [(3000, 0), (0, 3000), (-3000, 0), (0, -3000), (1800, -2400), (-2400, 1800)]
+
+test "a nudge of any size decides a call at exactly the distance or the pace" (seed: u32) {
+  var rng = random.new(seed)
+  for _ in 0..20 {
+    // The nudge is below a metre, with any exponent. It moves the line's end that's at (0, 0).
+    size = F64.from_bits(u64(rng.between(1, 1 << 52)) + (u64(rng.below(1022)) << 52))
+    (sign, is_along_x) = (2 * rng.below(2) - 1, rng.below(2) == 0)
+    (x, y) = spokes[rng.below(spokes.size)]
+    var line = hourly([(0, 0), (x, y)])
+    if is_along_x { line[0].x = F64(sign) * size } else { line[0].y = F64(sign) * size }
+
+    // Only a nudge toward the other end shortens it.
+    toward = sign * if is_along_x { x } else { y }
+    mark = u8(if toward > 0 { 0 } else { 1 })
+    expect step_marks(line, 3000.0, 0).0 == [mark]
+    for (stray, rest) in [(line[0], line[1]), (line[1], line[0])] {
+      fixes = List.filled_by(5, time => Fix { ..if time == 2 { stray } else { rest }, time })
+      expect marks_of(fixes, 3000.0) == [0, 0, mark, 0, 0]
+    }
+  }
+}
+
 test "a record of fewer than five fixes has no wild fix" {
   count = each(0..5)
   expect marks_of(one_stray(100_000, 0)[..count], each(1.0, 3000.0)) == List.filled(count, u8(0))
