@@ -1,6 +1,6 @@
 // Compares the speed between two fixes with a pace, in metres an hour.
 
-import big { Integer }
+import ./exact
 import ./track { Fix }
 import ./units { is_pace, is_time }
 
@@ -36,7 +36,13 @@ pub fn is_faster(from: Fix, to: Fix, pace: F64) -> Bool {
     0.0 <= east * east + north * north <= 1e20 and 1e-4 <= at_pace <= 1e18
   }
 
-  is_clearly_longer(east * east + north * north, at_pace) else is_exactly_faster(from, to, pace)
+  is_clearly_longer(east * east + north * north, at_pace) else exact.is_longer(
+    (from.x, from.y),
+    (to.x, to.y),
+    pace,
+    times: to.time - from.time,
+    over: 3600,
+  )
 }
 
 // Whether a line, given by its square, is longer than `metres`. It's none if rounding could decide.
@@ -47,21 +53,4 @@ fn is_clearly_longer(squared: F64, metres: F64) -> Bool? {
 
   limit = metres * metres
   if (squared - limit).abs() > 1e-12 * limit { squared > limit } else { none }
-}
-
-fn is_exactly_faster(from: Fix, to: Fix, pace: F64) -> Bool {
-  require is_time(from.time), is_time(to.time)
-
-  east = in_least_units(to.x).sub(in_least_units(from.x)).mul_int(3600)
-  north = in_least_units(to.y).sub(in_least_units(from.y)).mul_int(3600)
-  at_pace = in_least_units(pace).mul_int(to.time - from.time)
-  east.mul(east).add(north.mul(north)).compare(at_pace.mul(at_pace)) > 0
-}
-
-// Every finite float is a whole number of 2^-1074.
-fn in_least_units(value: F64) -> Integer {
-  bits = value.bits()
-  (exponent, fraction) = (Int((bits >> 52) & 0x7ff), Int(bits & ((1 << 52) - 1)))
-  digits = if exponent == 0 { fraction } else { fraction + (1 << 52) }
-  Integer.from_int(if value < 0.0 { -digits } else { digits }).shl(max(exponent - 1, 0))
 }

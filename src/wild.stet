@@ -1,7 +1,7 @@
 // Screens a record for wild fixes. Each fix is judged among five in a row, and is wild if it's too
 // far from their middle. That's a median, so one or two bad fixes can't drag it along with them.
 
-import math
+import ./exact
 import ./track { Fix }
 import ./units { is_coordinate, is_wild_distance }
 
@@ -104,11 +104,8 @@ fn is_further(fix: Fix, place: (F64, F64), distance: F64) -> Bool {
   (squared, limit) = (east * east + north * north, distance * distance)
   if (squared - limit).abs() > 1e-12 * limit { return squared > limit }
 
-  // Rounding could decide a call this close, so the squares are multiplied out and added exactly.
-  math.exact_dot(
-    [fix.x, -2.0 * fix.x, x, fix.y, -2.0 * fix.y, y, -distance],
-    [fix.x, x, x, fix.y, y, y, distance],
-  ) > 0.0
+  // Rounding could decide a call this close.
+  exact.is_longer(place, (fix.x, fix.y), distance)
 }
 
 // A failed fix can't hide among good ones. It's wild if it's too far south of three of the five
