@@ -128,6 +128,12 @@ class MapElk(unittest.TestCase):
         self.assertEqual([int(line) for line in re.findall(r"line (\d+) is a wild fix", errors)], lines)
         self.assertRegex(errors, f"further than {inputs.get('distance') or 3000} m .* the fifth argument changes")
 
+    def assert_stops_at_leaps(self, leaps, fixes, **inputs):
+        code, errors, report, rasters = self.outputs(fixes, **inputs)
+        self.assertEqual((code, report, list(rasters)), (1, "", []))
+        self.assertEqual([(int(a), int(b)) for a, b in re.findall(r"lines (\d+) and (\d+) are a leap", errors)], leaps)
+        self.assertRegex(errors, f"longer than {inputs.get('distance') or 3000} m and faster than 50 km an hour")
+
     def test_the_sample_keeps_the_rules(self):
         job = self.run_job()
         self.assertEqual((job.returncode, job.stderr), (0, ""))
@@ -560,6 +566,29 @@ class MapElk(unittest.TestCase):
                 code, errors, report, rasters = self.outputs(**change, travel=travel, options=SKIP)
                 self.assertEqual((code, report, rasters), (1, "", {}))
                 self.assertIn(message, errors)
+
+    def test_failed_fixes_that_skipping_leaves_are_named_as_leaps(self):
+        fixes = failed_at(10, 12, 13, 15, 16)
+        self.assert_stops_at_leaps([(9, 12), (15, 17)], fixes, options=SKIP)
+        self.assert_stops_at([10, 11, 14, 16], fixes)
+
+    def test_three_failed_fixes_in_a_row_are_named_as_leaps(self):
+        fixes = failed_at(10, 11, 12)
+        for options in [[], SKIP, TRAVEL, SKIP + TRAVEL]:
+            self.assert_stops_at_leaps([(9, 10), (12, 13)], fixes, options=options)
+        code, errors, report, rasters = self.outputs(fixes, distance=5000000)
+        self.assertEqual((code, errors, len(rasters)), (0, "", 4))
+        self.assertIn("motion variance: 31239761.65 m2/s", report)
+
+    def test_exactly_the_distance_or_50_km_an_hour_is_not_a_leap(self):
+        def ending_at(x, time):
+            return as_csv((0, 521000, 4834000, 10), (3600, 521000, 4834000, 10), (time, x, 4834000, 10))
+
+        for x, time in [(526000, 3960), (524000, 3610)]:
+            code, errors, _, rasters = self.outputs(ending_at(x, time))
+            self.assertEqual((code, errors, len(rasters)), (0, "", 4))
+        for x, time in [(526000, 3959), (524001, 3610)]:
+            self.assert_stops_at_leaps([(3, 4)], ending_at(x, time))
 
     def test_an_option_that_is_given_twice_is_a_usage_error(self):
         for options in [SKIP * 2, TRAVEL * 2, SKIP + TRAVEL + SKIP, TRAVEL + SKIP + TRAVEL]:
