@@ -68,6 +68,13 @@ def plain_wild(places, distance):
     return [at for at, miss in enumerate(misses) if miss > distance**2]
 
 
+def plain_leaps(fixes, distance):
+    """Gives the index of each leap's first fix. The fixes are in whole numbers, so nothing is rounded."""
+    steps = [(b[0] - a[0], (b[1] - a[1]) ** 2 + (b[2] - a[2]) ** 2) for a, b in zip(fixes, fixes[1:])]
+    return [at for at, (seconds, squared) in enumerate(steps)
+            if squared > distance**2 and 3600**2 * squared > (50_000 * seconds) ** 2]
+
+
 def plain_marks(fixes, max_gap, pace, margin):
     """Marks each step of fixes that are in whole numbers, so that nothing is rounded."""
     gaps = [b[0] - a[0] > max_gap for a, b in zip(fixes, fixes[1:])]
@@ -589,6 +596,40 @@ class MapElk(unittest.TestCase):
             self.assertEqual((code, errors, len(rasters)), (0, "", 4))
         for x, time in [(526000, 3959), (524001, 3610)]:
             self.assert_stops_at_leaps([(3, 4)], ending_at(x, time))
+
+    def test_a_record_with_no_wild_fix_is_mapped_exactly_when_it_has_no_leap(self):
+        # 3000 m take 216 seconds at 50 km an hour, and 5000 m take 360.
+        rng = random.Random(1)
+        places = [(0, 0), (0, 0), (1800, 2400), (0, -3001), (-3000, 4000), (-520000, -4830000)]
+        outcomes = set()
+        for _ in range(400):
+            rows, fixes = ["time,x,y,accuracy", "-2,0,0,5", "-1,0,0,5"], [(-2, 0, 0, 2), (-1, 0, 0, 3)]
+            for place in [(0, 0)] + rng.choices(places, k=rng.randrange(4)):
+                for _ in range(rng.choice([1, 2, 3, 3, 3])):
+                    time = fixes[-1][0] + (1 if len(fixes) == 2 else rng.choice([1, 215, 216, 359, 360, 3600, 400_000]))
+                    rows += rng.choice([[], [], [""]]) + [f"{time},{place[0]},{place[1]},5"]
+                    fixes.append((time, *place, len(rows)))
+
+            inputs = {"terrain": strip(0), "max_gap": rng.choice([1, 360, 10**6]),
+                      "distance": rng.choice([None, None, 2999, 5000, 10**10]),
+                      "options": rng.choice([[], SKIP]) + rng.choice([[], TRAVEL])}
+            text, distance = "\n".join(rows), inputs["distance"] or 3000
+            if SKIP[0] in inputs["options"]:
+                skipped = plain_wild([fix[1:3] for fix in fixes], distance)
+                fixes = [fix for at, fix in enumerate(fixes) if at not in skipped]
+
+            wild = [fixes[at][3] for at in plain_wild([fix[1:3] for fix in fixes], distance)]
+            leaps = [(fixes[at][3], fixes[at + 1][3]) for at in plain_leaps(fixes, distance)]
+            outcomes.add((bool(wild), bool(leaps)))
+            with self.subTest(text, **inputs):
+                if wild:
+                    self.assert_stops_at(wild, text, **inputs)
+                    self.assertNotIn("leap", self.run_job(text, **inputs).stderr)
+                elif leaps:
+                    self.assert_stops_at_leaps(leaps, text, **inputs)
+                else:
+                    self.assertEqual(self.outputs(text, **inputs)[:2], (0, ""))
+        self.assertEqual(len(outcomes), 4)
 
     def test_an_option_that_is_given_twice_is_a_usage_error(self):
         for options in [SKIP * 2, TRAVEL * 2, SKIP + TRAVEL + SKIP, TRAVEL + SKIP + TRAVEL]:
