@@ -58,6 +58,7 @@ dist/c/homerange.h describes each function and field. Every name begins with `ho
 | Function | What it does |
 |-|-|
 | `mark_wild_fixes` | Marks each fix that's far from those around it, and returns how many there are |
+| `mark_leaps` | Marks each step that's both longer than a distance and faster than a pace, and returns how many there are |
 | `estimate_motion` | Estimates the motion variance, by predicting withheld fixes from their neighbours |
 | `fill_time_grid` | Fills your grid with microseconds in each cell, and returns the used and omitted seconds |
 | `mark_steps` | Marks each step as staying, travelling or a gap, and returns the seconds of each and the number of journeys |

@@ -11,6 +11,7 @@ must terminate
 
 import ./src/canvas { Canvas }
 import ./src/grid { Grid }
+import ./src/leaps
 import ./src/motion { Motion }
 import ./src/problem { Problem }
 import ./src/ranges { Coverage }
@@ -52,6 +53,41 @@ export fn mark_wild_fixes(fixes: [Fix], distance: F64, edit marks: [u8]) -> Int 
   if not is_wild_distance(distance) { fail :bad_distance }
   if marks.size != fixes.size { fail :wrong_mark_count }
   wild.mark(fixes, distance, edit marks)
+}
+
+// Overwrites `marks` with 1 for each leap and 0 for each other step, and returns how many are
+// leaps. A step is two fixes in a row, and it's a leap if its straight line is both longer than
+// `distance` metres and faster than `pace` metres an hour. Call this once a record has no wild fix.
+export fn mark_leaps(fixes: [Fix], distance: F64, pace: F64, edit marks: [u8]) -> Int
+    fails Problem {
+  claim succeeds
+    == (track.is_valid(fixes)
+      and is_wild_distance(distance)
+      and is_pace(pace)
+      and marks.size == max(fixes.size - 1, 0))
+  claim if fails { marks == old marks }
+  claim if fails problem {
+    match problem {
+      :bad_distance => not is_wild_distance(distance)
+      :bad_pace => not is_pace(pace)
+      :wrong_step_count => marks.size != max(fixes.size - 1, 0)
+      else => track.is_first_fault(fixes, problem)
+    }
+  }
+
+  claim if succeeds {
+    every at, mark in marks {
+      mark == if leaps.is_leap(fixes, at, distance, pace) { 1 } else { 0 }
+    }
+  }
+
+  claim if succeeds { result == marks.count(mark => mark == 1) }
+
+  track.check(fixes)
+  if not is_wild_distance(distance) { fail :bad_distance }
+  if not is_pace(pace) { fail :bad_pace }
+  if marks.size != steps.count(fixes) { fail :wrong_step_count }
+  leaps.mark(fixes, distance, pace, edit marks)
 }
 
 // Overwrites `marks` with a mark for each step, which is two fixes in a row. A step that's longer

@@ -299,6 +299,7 @@ test "a nudge of any size decides a call at exactly the distance or the pace" (s
     toward = sign * if is_along_x { x } else { y }
     mark = u8(if toward > 0 { 0 } else { 1 })
     expect step_marks(line, 3000.0, 0).0 == [mark]
+    expect leap_marks(line, 3000.0, 1.0) == [mark] and leap_marks(line, 1.0, 3000.0) == [mark]
     for (stray, rest) in [(line[0], line[1]), (line[1], line[0])] {
       fixes = List.filled_by(5, time => Fix { ..if time == 2 { stray } else { rest }, time })
       expect marks_of(fixes, 3000.0) == [0, 0, mark, 0, 0]
@@ -361,6 +362,36 @@ test "a call that's refused leaves the marks alone" {
   expect mark_wild_fixes(repeated[..3], 3000.0, edit marks[..3]) fails :out_of_order(2)
   expect marks == [9; 6]
   expect marks_of(fixes, 1e10) == [0; 5]
+}
+
+fn leap_marks(fixes: [Fix], distance: F64, pace: F64) -> List<u8> {
+  var marks = List.filled(max(fixes.size - 1, 0), u8(9))
+  count = mark_leaps(fixes, distance, pace, edit marks)
+  expect count == marks.count(mark => mark == 1)
+  marks
+}
+
+test "a leap is beyond both the distance and the pace" {
+  fixes = hourly([(0, 0), (0, 0), (1800, -2400), (1800, -2400), (0, 0)])
+  short = just_short_of(3000.0)
+  expect leap_marks(fixes, each(1.0, short), each(1.0, short)) == [0, 1, 0, 1]
+  expect leap_marks(fixes, 3000.0, 1.0) == [0; 4]
+  expect leap_marks(fixes, 1.0, 3000.0) == [0; 4]
+  expect leap_marks(fixes[..each(0, 1)], 1.0, 1.0) == []
+}
+
+test "a call that's refused leaves the leaps' marks alone" {
+  fixes = one_stray(9000, 0)
+  var marks = [u8(9); 5], repeated = copy fixes
+  repeated[2].time = fixes[1].time
+  for bad in [0.0, F64.nan(), just_short_of(1.0), just_beyond(1e10)] {
+    expect mark_leaps(fixes, bad, 1.0, edit marks[..4]) fails :bad_distance
+    expect mark_leaps(fixes, 1.0, bad, edit marks[..4]) fails :bad_pace
+  }
+
+  expect mark_leaps(fixes, 1.0, 1.0, edit marks[..each(0, 3, 5)]) fails :wrong_step_count
+  expect mark_leaps(repeated, 1.0, 1.0, edit marks[..4]) fails :out_of_order(2)
+  expect marks == [9; 5]
 }
 
 fn step_marks(fixes: [Fix], pace: F64, margin: Int, max_gap: Int = 3600) -> (List<u8>, Tally) {

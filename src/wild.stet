@@ -87,7 +87,7 @@ fn median(five: [F64]) -> F64 {
 }
 
 // Whether a fix is further than `distance` from a place, in a straight line.
-fn is_further(fix: Fix, place: (F64, F64), distance: F64) -> Bool {
+pub fn is_further(fix: Fix, place: (F64, F64), distance: F64) -> Bool {
   claim if fix.is_valid()
       and is_coordinate(place.0)
       and is_coordinate(place.1)
