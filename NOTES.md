@@ -12,16 +12,17 @@
 6. Bad input is refused with a true reason. It never stops the mapping job, and never leaves a grid half written.
 7. Every call ends, and what one call returns is accepted by the next: the marks of the steps by the calls that take them, an estimate by the time grids, and a time grid by the masks.
 8. A fix is marked wild exactly when README.md's rule says so, and the count is that of the marks.
-9. The mapping job never maps a record that has a wild fix. With `--skip-wild`, the record that it maps is the fixes that are left. Screening changes nothing in the report or the rasters of a record with no wild fix, with that option or without it.
+9. The mapping job never maps a record that has a wild fix. With `--skip-wild`, the record that it maps is the fixes that are left. Screening changes nothing in the report or the rasters of a record with no wild fix and no leap, with that option or without it.
 10. A step is marked exactly as README.md's rule says.
 11. Every second of the record counts exactly once: as staying, travelling or a gap. Neither kind's grid gets time from the other kind's steps.
 12. When no step is travelling, the staying variance and grid are exactly those of the whole record.
 13. A skipped fix plays no part in any variance, journey or raster.
 14. The report names every fix that was left out, and no other.
+15. The mapping job never maps a record that has a leap. With `--skip-wild`, that's judged on the fixes that are left.
 
 ## Other rules
 - A fix's distance from the middle of its five is judged without rounding, on the floats that were passed. A decimal such as 0.1 has already been rounded by then, which can tip a fix that's at exactly the distance on paper.
-- A step's speed is compared with the pace in the same way, without rounding.
+- A step's speed is compared with the pace in the same way, without rounding, and so are a leap's length and speed.
 - Two fixes that are exactly the allowed gap apart are bridged.
 - A fix is withheld when each of its two neighbours is within the allowed gap of it, though they may be further than that from each other.
 - A fix between a staying step and a travelling one counts toward neither kind's variance.
@@ -41,7 +42,7 @@
 - No fix is sorted or merged, and only the job's `--skip-wild` drops one. One that's out of range or out of order has the whole record refused, by the index of the first such fix, even if it's also wild.
 - The mapping job takes any terrain value but 0 as impassable, including the one for no data. The terrain has to be an ESRI ASCII raster that's placed, along each axis, by its south-west corner or by the centre of the cell there. The job's own rasters are always placed by their corner.
 - The mapping job's fixes are a CSV file with just the header `time,x,y,accuracy`. Any other line that's neither blank nor four numbers has the file refused.
-- The mapping job names a wild fix by its line in the file, counting the header and blank lines. Rasters from an earlier run are then left as they were.
+- The mapping job names a wild fix or a leap by its lines in the file, counting the header and blank lines. Rasters from an earlier run are then left as they were.
 - Skipping the first or the last fix shortens the record, so the seconds up to its neighbour are neither recorded nor omitted.
 - If the fixes that are left after skipping have none to withhold, the job refuses with no report, so the skipped ones aren't listed.
 - The mapping job lists a journey even if it's off the grid or blocked, so the journeys' hours can be more than the travelling time that's used.

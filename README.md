@@ -19,9 +19,9 @@ corridors: 2.60 km2, 106.4 hours
 ```
 28800 is the allowed gap in seconds. The job writes four ESRI ASCII rasters: dist/elk-seconds.asc, and the masks elk-core.asc (50%), elk-home.asc (95%) and elk-corridors.asc (99% without the core). To ship the library, write `release` in place of `build`.
 
-The job first screens the record for [wild fixes](#wild-fixes), at a distance of 3000 m unless a fifth argument gives another. If it finds any, it names each one's line on standard error and exits with 1, with no report and no raster written. Mend or remove those lines, or give a larger distance if the fixes are real.
+The job first screens the record for [wild fixes](#wild-fixes), at a distance of 3000 m unless a fifth argument gives another. If it finds any, it names each one's line on standard error and exits with 1, with no report and no raster written. Mend or remove those lines, or give a larger distance if the fixes are real. If there's no wild fix, it stops in the same way at any [leap](#leaps), and names each one's two lines.
 
-To have the job leave them out and map the rest, put `--skip-wild` before the other arguments, on either side of `--travel`. Here the fix on line 12 has failed:
+To have the job leave wild fixes out and map the rest, put `--skip-wild` before the other arguments, on either side of `--travel`. Here the fix on line 12 has failed:
 ```sh
 sed '12s/521438,4831665/0,0/' sample/elk.csv > dist/failed.csv
 dist/map_elk --skip-wild dist/failed.csv sample/terrain.asc 28800 dist/elk
@@ -34,7 +34,7 @@ core: 0.42 km2, 110.8 hours
 home: 2.01 km2, 208.2 hours
 corridors: 2.63 km2, 106.0 hours
 ```
-**A real foray can be skipped too, so the list is worth reading.** The map is the one you'd get by deleting those lines, and your file isn't changed. The fixes on either side of a skipped one are joined directly, unless they're further apart than the allowed gap. If skipping leaves another fix wild, as it can with three failed fixes among five or a record that ends in a fast journey, the job names that one and stops as above.
+**A real foray can be skipped too, so the list is worth reading.** The map is the one you'd get by deleting those lines, and your file isn't changed. The fixes on either side of a skipped one are joined directly, unless they're further apart than the allowed gap. If skipping leaves another fix wild, as it can with three failed fixes among five or a record that ends in a fast journey, the job names that one and stops as above. It also stops if the fixes that are left have a leap.
 
 To draw the corridors from the time [spent travelling](#staying-and-travelling), put `--travel PACE MARGIN` before the other arguments:
 ```sh
@@ -101,10 +101,10 @@ int main(void) {
 ```
 - Times are whole seconds, in strictly rising order, and within 1e12 of 0. Positions are projected metres, not degrees, and within 1e9 of 0.
 - A fix's accuracy is the standard deviation of its error along each axis. It and the cell size are from 0.001 to 1e9 metres.
-- The allowed gap is 0 seconds or more, the motion variance is from 0 to 1e20 square metres per second, a percentage is from 1 to 100, and the distance for a wild fix is from 1 to 1e10 metres. A pace is from 1 to 1e9 metres an hour, and a margin is 0 seconds or more.
+- The allowed gap is 0 seconds or more, the motion variance is from 0 to 1e20 square metres per second, a percentage is from 1 to 100, and the distance for a wild fix or a leap is from 1 to 1e10 metres. A pace is from 1 to 1e9 metres an hour, and a margin is 0 seconds or more.
 - Cells go row by row from the north-west corner. You own every array. They mustn't overlap, or the call aborts. The library keeps nothing between calls.
 - **Impassable cells don't block a route, so a fence doesn't hold an animal in.** It's never in such a cell, but its path isn't led around one, and time can land on the far side. That's 17% of it for an elk that rests 50 m from a fence.
-- **Call `mark_wild_fixes` first.** The other calls believe every fix, so a single failed one at (0, 0) can raise the variance a millionfold. Every bridge then covers the whole grid, which is wrong and slow.
+- **Call `mark_wild_fixes` first, and then `mark_leaps`.** The other calls believe every fix, so a single failed one at (0, 0) can raise the variance a millionfold. Every bridge then covers the whole grid, which is wrong and slow.
 
 Ten years of three-hourly fixes on 3,000 × 3,000 cells of 30 m take about 3 seconds on one core. That becomes about a minute if nearly every cell is impassable, with specks of land among them. While they run, a time grid borrows 8 bytes a cell, and a mask up to about 24. Running out of memory aborts the process, unless you make the call inside `homerange_TRY`.
 
@@ -112,8 +112,13 @@ Ten years of three-hourly fixes on 3,000 × 3,000 cells of 30 m take about 3 sec
 A record can't prove that a fix is false, so this is one simple rule, with a distance that you choose. Each fix is judged among five in a row: itself, the two before and the two after. The first two fixes use the record's first five, and the last two use its last five. The middle of the five is their median x and their median y, and the fix is wild if it's further than the distance from there, in a straight line. Exactly the distance isn't wild. Times, gaps and accuracies play no part, and a record of fewer than five fixes has no wild fix.
 
 The rule has limits:
-- It can miss an error that's smaller than the distance, or three bad fixes in a row. So still look at the variance before you pass it on.
+- It can miss an error that's smaller than the distance, or three bad fixes in a row. So look for leaps too.
 - It can name a real foray, or the end of a record that's cut in mid-journey. In fast travel, a bad fix shifts the middle, so good ones beside it can be named too.
+
+## Leaps
+A leap is two fixes in a row whose straight line is both longer than the wild distance and faster than 50 km an hour. Exactly either limit isn't a leap, and the allowed gap plays no part. `mark_leaps` takes the speed as a pace, so pass 50000 to match the job. Its marks are one fewer than the fixes, and an empty record has none.
+
+**A slower error still passes,** and so does a shorter one. Between three-hourly fixes, that's a run of bad ones up to 150 km out. So still look at the variance before you pass it on.
 
 ## Staying and travelling
 A step is two fixes in a row, so a record has one step fewer than it has fixes, and an empty one has none. You choose a pace and a margin. **For migrating elk, try 200 metres an hour and 43200 seconds.**
@@ -129,6 +134,7 @@ A million fixes are marked in under a second, whatever the margin.
 ## How sure it is
 **Proved of the library, for every input:**
 - **Wild fixes.** Each fix is marked by [the rule](#wild-fixes), apart from close calls (see below), and the count is the number marked. A fix with two others on each side is never wild if the animal doesn't turn back along either axis during those five. A record's first two and last two fixes can be wild even in steady travel.
+- **Leaps.** Each step is marked by [the rule](#leaps), apart from close calls, and the count is the number marked. At 3000 m and 50 km an hour, a step that goes at least 1,300 km north or south within a day is always a leap.
 - **Steps.** Each step is marked by [the rule](#staying-and-travelling), apart from close calls. The reported seconds and number of journeys match the marks, and the seconds add up to the record's length. An animal that's in the same place at every fix never travels.
 - **Gaps.** A time grid never bridges two fixes that are further apart than the allowed gap, and reports all the time between them as omitted. `fill_time_grid` bridges each of the remaining steps once, with the fixes, the variance and the grid that you gave it.
 - **Estimates.** `estimate_motion` withholds just the fixes that are within the allowed gap of both neighbours, predicts each once from those two, and reports how many there were. The neighbours may be up to twice the gap from each other. Every estimate is a variance that the time grids accept.
@@ -146,17 +152,17 @@ A million fixes are marked in under a second, whatever the margin.
 
 **Where the proofs stop:**
 - **Nothing about the mapping job is proved.** That includes `--skip-wild`, the report and the reasons that it gives for refusing a file.
-- **A fix that isn't wild can still be false.** Where three of five fixes have failed, the rule can name the good ones and pass the failed ones. `--skip-wild` can then give a false map and exit with 0, so look at the variance.
+- **A fix that isn't wild can still be false.** Where three of five fixes have failed, the rule can name the good ones and pass the failed ones. Unless they make a leap, the job then gives a false map and exits with 0, so look at the variance.
 - **The variance's value, and where the time goes, are only tested.** The proofs don't say that the variance is the best fit, that time lands in the right passable cells, or how much of it is off the grid or blocked.
-- **Close calls are only tested.** Those are a fix within a part in a billion of the distance, and a step within a part in a billion of the pace.
+- **Close calls are only tested.** Those are a fix or a step within a part in a billion of the distance, and a step within a part in a billion of the pace.
 - The proofs don't cover how long a call takes, running out of memory, or a caller whose arrays overlap or are shorter than it says.
 
 **Checked on every call that fills a time grid:** the time that was spread matches the time that was bridged, to one part in a million, before it's rounded. A mismatch would be a bug, and aborts the process. That it never happens is only tested, on records at the ends of every range.
 
 **Only tested:**
-- Close calls, including exactly the distance and exactly the pace, against worked cases and a plain version in whole numbers.
+- Close calls, including exactly the distance and exactly the pace, against worked cases, nudges of every size and a plain version in whole numbers.
 - The estimate's value, against cases worked by hand, simulated walks and a plain version of the likelihood.
 - Which passable cells the time goes to, and how much is off the grid or blocked. That's compared with worked cases, the formula for a bridge's width, simulated walkers and a plain version. Single bridges and whole records differ from the plain version by less than 0.3% of their time in those tests, which put single bridges on terrain from open to wholly impassable.
 - A kind's variance and cells, which are compared with those of a record that has gaps in place of the other kind.
 - The sentences that `describe` returns.
-- The C header, the mapping job with its percentages, its reading of files, its stop at a wild fix, its skipping and listing of them, its borrowed variances, its sums of the two kinds and its list of journeys, and the examples on this page, by test/hosts.sh, which needs cc and python3.
+- The C header, the mapping job with its percentages, its reading of files, its stop at a wild fix or a leap, its skipping and listing of wild fixes, its borrowed variances, its sums of the two kinds and its list of journeys, and the examples on this page, by test/hosts.sh, which needs cc and python3.

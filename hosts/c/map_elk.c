@@ -12,7 +12,7 @@
 
 #include "homerange.h"
 
-enum { CORE_PERCENT = 50, HOME_PERCENT = 95, OUTER_PERCENT = 99, DEFAULT_WILD_METRES = 3000 };
+enum { CORE_PERCENT = 50, HOME_PERCENT = 95, OUTER_PERCENT = 99, DEFAULT_WILD_METRES = 3000, LEAP_KM_AN_HOUR = 50 };
 
 // A file's fixes, and the line that each is on, counted from 1.
 typedef struct {
@@ -149,6 +149,22 @@ static void quit_if_wild(const char *path, Record record, double distance, bool 
   if (wild > 0)
     quit("a fix is wild if it's further than %.15g m from the middle of the five around it; "
          "the fifth argument changes that distance%s", distance, uncounted);
+  free(marks);
+}
+
+static void quit_if_leaping(const char *path, Record record, double distance, bool has_skipped_any) {
+  size_t steps = record.fixes.size ? record.fixes.size - 1 : 0;
+  uint8_t *marks = resize(NULL, steps + 1, 1);  // The spare byte is for a record with no steps.
+  homerange_IntOrProblem leaps =
+      homerange_mark_leaps(record.fixes, distance, 1000.0 * LEAP_KM_AN_HOUR, (homerange_MutableBytes){marks, steps});
+  if (leaps.kind == homerange_IntOrProblem_failed) quit_with(&leaps.failed);
+  const char *among = has_skipped_any ? " among the fixes that --skip-wild leaves" : "";
+  for (size_t at = 0; at < steps; at++)
+    if (marks[at])
+      fprintf(stderr, "map_elk: %s: lines %zu and %zu are a leap%s\n", path, record.lines[at], record.lines[at + 1], among);
+  if (leaps.ok > 0)
+    quit("two fixes in a row are a leap if the straight line between them is both longer than %.15g m and "
+         "faster than %d km an hour", distance, LEAP_KM_AN_HOUR);
   free(marks);
 }
 
@@ -404,6 +420,7 @@ int main(int count, char **arguments) {
   // The fixes that are left are screened too, since one wild fix can hide behind others.
   Record skipped = has_skip ? take_wild(&record, wild_distance) : (Record){0};
   quit_if_wild(arguments[1], record, wild_distance, has_travel, has_skip);
+  quit_if_leaping(arguments[1], record, wild_distance, skipped.fixes.size > 0);
   if (has_travel) map_by_kind(record.fixes, skipped, max_gap, pace, margin, &grid, prefix);
   else map_whole(record.fixes, skipped, max_gap, &grid, prefix);
   close_output(stdout, "standard output");

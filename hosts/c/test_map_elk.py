@@ -327,7 +327,7 @@ class MapElk(unittest.TestCase):
         self.assert_stops_at([41, 42], fixes)
         self.assert_stops_at([42, 43], fixes.replace("\n", "\n\n", 1))
 
-    def test_a_record_is_mapped_exactly_when_it_has_no_wild_fix(self):
+    def test_a_record_is_mapped_exactly_when_it_has_no_wild_fix_and_no_leap(self):
         rng = random.Random(1)
         strays = [(0, 3000), (0, 3001), (1800, -2400), (-1801, 2400), (2200, 2200), (1500, 0), (-520000, -4830000)]
         for _ in range(300):
@@ -340,9 +340,13 @@ class MapElk(unittest.TestCase):
 
             distance = rng.choice([None, None, 1, 2999, 3001, 10**10])
             fixes, wild = "\n".join(rows), plain_wild(places, distance or 3000)
+            leaps = plain_leaps([(600 * at, *place) for at, place in enumerate(places)], distance or 3000)
             with self.subTest(fixes):
                 if wild:
                     self.assert_stops_at([lines[at] for at in wild], fixes, terrain=strip(0, 0), distance=distance)
+                elif leaps:
+                    pairs = [(lines[at], lines[at + 1]) for at in leaps]
+                    self.assert_stops_at_leaps(pairs, fixes, terrain=strip(0, 0), distance=distance)
                 else:
                     code, errors, _, rasters = self.outputs(fixes, strip(0, 0), distance=distance)
                     self.assertEqual((code, errors, len(rasters)), (0, "", 4))
