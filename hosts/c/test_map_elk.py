@@ -51,6 +51,17 @@ def strip(*marks):
     return header + " ".join(map(str, marks)) + "\n"
 
 
+def clipped_terrain():
+    """The sample's terrain, with no data in its last 17 columns."""
+    lines = TERRAIN.splitlines()
+    rows = [" ".join(line.split()[:-17] + ["-9999"] * 17) for line in lines[5:]]
+    return "\n".join(lines[:5] + ["NODATA_value -9999"] + rows) + "\n"
+
+
+def warning(count, total, line):
+    return f"map_elk: warning: fixes on impassable cells: {count} of {total}, first on line {line}\n"
+
+
 def plain_fixes(text):
     """Reads a file of fixes in whole numbers, or gives None unless every byte of it is understood."""
     header, *lines = (line.rstrip(" \r") for line in text.split("\n"))
@@ -634,6 +645,15 @@ class MapElk(unittest.TestCase):
                 else:
                     self.assertEqual(self.outputs(text, **inputs)[:2], (0, ""))
         self.assertEqual(len(outcomes), 4)
+
+    def test_fixes_on_no_data_are_mapped_with_a_warning(self):
+        terrain = clipped_terrain()
+        code, errors, report, rasters = self.outputs(terrain=terrain)
+        self.assertEqual((code, errors, len(rasters)), (0, warning(21, 74, 45), 4))
+        self.assertRegex(report, r"55029 blocked\)\ncore: 0\.21 km2")
+        self.assertEqual(self.outputs(terrain=terrain, options=TRAVEL)[:2], (0, warning(21, 74, 45)))
+        self.assertEqual(self.outputs(sample_with({43: (526300, 4832874)}), terrain)[:2], (0, warning(22, 74, 43)))
+        self.assertEqual(self.outputs(failed_at(12), terrain, options=SKIP)[:2], (0, warning(21, 73, 45)))
 
     def test_an_option_that_is_given_twice_is_a_usage_error(self):
         for options in [SKIP * 2, TRAVEL * 2, SKIP + TRAVEL + SKIP, TRAVEL + SKIP + TRAVEL]:
