@@ -655,6 +655,42 @@ class MapElk(unittest.TestCase):
         self.assertEqual(self.outputs(sample_with({43: (526300, 4832874)}), terrain)[:2], (0, warning(22, 74, 43)))
         self.assertEqual(self.outputs(failed_at(12), terrain, options=SKIP)[:2], (0, warning(21, 73, 45)))
 
+    def test_the_warning_counts_just_the_mapped_fixes_that_are_on_impassable_cells(self):
+        rng = random.Random(1)
+        outcomes = set()
+        for _ in range(300):
+            # Each fix is on an edge, a quarter of a metre from one or in between, and may be off the grid.
+            columns, rows, size = rng.randint(1, 3), rng.randint(1, 3), rng.choice([1, 7.5, 30, 100])
+            west, south = rng.choice([(0, 0), (-30, -100.5), (520000.25, 4830000)])
+            cells = {(row, column): rng.choice([0, 0, 1, -9999, "nan"]) for row in range(rows) for column in range(columns)}
+            terrain = f"ncols {columns}\nnrows {rows}\nxllcorner {west}\nyllcorner {south}\ncellsize {size}\n"
+            terrain += "NODATA_value -9999\n" + " ".join(map(str, cells.values()))
+
+            lines, fixes = ["time,x,y,accuracy"], []
+            for at in range(rng.randrange(2, 9)):
+                x, y = (start + size * rng.randint(0, count) + rng.choice([0, 0, -0.25, 0.25, size / 2])
+                        for start, count in [(west, columns), (south, rows)])
+                lines += rng.choice([[], [], [""]]) + [f"{600 * at},{x},{y},5"]
+                fixes.append((x, y, len(lines)))
+
+            options, distance = rng.choice([[], TRAVEL]), None
+            if rng.random() < 0.5:
+                options, distance = options + SKIP, 2 * size
+                skipped = plain_wild([fix[:2] for fix in fixes], distance)
+                fixes = [fix for at, fix in enumerate(fixes) if at not in skipped]
+
+            # A cell has its western and northern edges.
+            blocked = [line for x, y, line in fixes for (row, column), value in cells.items() if value != 0
+                       and 0 <= x - (west + column * size) < size and 0 <= south + (rows - row) * size - y < size]
+            code, errors, _, _ = self.outputs("\n".join(lines), terrain, distance=distance, options=options)
+            outcomes.add((code, bool(blocked)))
+            with self.subTest(lines, terrain=terrain, options=options):
+                if len(fixes) < 3 or plain_wild([fix[:2] for fix in fixes], distance or 3000):
+                    self.assertEqual((code, "warning" in errors), (1, False))
+                else:
+                    self.assertEqual((code, errors), (0, warning(len(blocked), len(fixes), blocked[0]) if blocked else ""))
+        self.assertEqual(len(outcomes), 4)
+
     def test_an_option_that_is_given_twice_is_a_usage_error(self):
         for options in [SKIP * 2, TRAVEL * 2, SKIP + TRAVEL + SKIP, TRAVEL + SKIP + TRAVEL]:
             code, errors, report, rasters = self.outputs(options=options)
