@@ -43,6 +43,7 @@
 - The mapping job takes any terrain value but 0 as impassable, including the one for no data. The terrain has to be an ESRI ASCII raster that's placed, along each axis, by its south-west corner or by the centre of the cell there. The job's own rasters are always placed by their corner.
 - The mapping job's fixes are a CSV file with just the header `time,x,y,accuracy`. Any other line that's neither blank nor four numbers has the file refused.
 - The mapping job names a wild fix or a leap by its lines in the file, counting the header and blank lines. Rasters from an earlier run are then left as they were.
+- The mapping job finds a fix's cell in floats, as the time grid does. So a corner or a cell size such as 0.1 can tip a fix that's on an edge on paper. A run that exits with 1 has no warning of impassable cells.
 - Skipping the first or the last fix shortens the record, so the seconds up to its neighbour are neither recorded nor omitted.
 - If the fixes that are left after skipping have none to withhold, the job refuses with no report, so the skipped ones aren't listed.
 - The mapping job lists a journey even if it's off the grid or blocked, so the journeys' hours can be more than the travelling time that's used.

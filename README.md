@@ -52,6 +52,12 @@ corridors: 2.30 km2, 17.8 hours
 ```
 Each kind of step is mapped with its own variance, or borrows the whole record's if it has no fix to withhold. The job also writes elk-staying.asc and elk-travelling.asc, in seconds, and elk-seconds.asc is their sum. The core and home range are then 50% and 95% of the staying grid, and the corridors are 99% of the travelling grid, even where that overlaps the core. A journey's line has its first and last fix's times, its hours, and the straight distance between those fixes.
 
+If any of the fixes that it maps are on impassable cells, which includes no data, the job still exits with 0, but ends with a line like this on standard error:
+```text
+map_elk: warning: fixes on impassable cells: 21 of 74, first on line 45
+```
+**Such fixes bend the map.** Their time piles up on the nearest passable cells, such as those along a boundary where the terrain was clipped, or is omitted as blocked if none is in reach. With no data in the sample's last 17 columns, the core halves, from 0.41 to 0.21 km2. They're slow too, and can make the job take [many times as long](#call-it). So check the terrain, or use one that covers the whole record. Skipped fixes count toward neither number. A fix on a cell's edge is in the cell east or south of it, and one off the grid is on no cell.
+
 ## Call it
 dist/c/homerange.h describes each function and field. Every name begins with `homerange_`.
 
@@ -106,7 +112,7 @@ int main(void) {
 - **Impassable cells don't block a route, so a fence doesn't hold an animal in.** It's never in such a cell, but its path isn't led around one, and time can land on the far side. That's 17% of it for an elk that rests 50 m from a fence.
 - **Call `mark_wild_fixes` first, and then `mark_leaps`.** The other calls believe every fix, so a single failed one at (0, 0) can raise the variance a millionfold. Every bridge then covers the whole grid, which is wrong and slow.
 
-Ten years of three-hourly fixes on 3,000 × 3,000 cells of 30 m take about 3 seconds on one core. That becomes about a minute if nearly every cell is impassable, with specks of land among them. While they run, a time grid borrows 8 bytes a cell, and a mask up to about 24. Running out of memory aborts the process, unless you make the call inside `homerange_TRY`.
+Ten years of three-hourly fixes on 3,000 × 3,000 cells of 30 m take about 3 seconds on one core. That becomes half a minute to a minute if many fixes are on impassable cells, as with half of the range in no data, a wide lake in the middle of it, or just specks of land. While they run, a time grid borrows 8 bytes a cell, and a mask up to about 24. Running out of memory aborts the process, unless you make the call inside `homerange_TRY`.
 
 ## Wild fixes
 A record can't prove that a fix is false, so this is one simple rule, with a distance that you choose. Each fix is judged among five in a row: itself, the two before and the two after. The first two fixes use the record's first five, and the last two use its last five. The middle of the five is their median x and their median y, and the fix is wild if it's further than the distance from there, in a straight line. Exactly the distance isn't wild. Times, gaps and accuracies play no part, and a record of fewer than five fixes has no wild fix.
@@ -165,4 +171,4 @@ A million fixes are marked in under a second, whatever the margin.
 - Which passable cells the time goes to, and how much is off the grid or blocked. That's compared with worked cases, the formula for a bridge's width, simulated walkers and a plain version. Single bridges and whole records differ from the plain version by less than 0.3% of their time in those tests, which put single bridges on terrain from open to wholly impassable.
 - A kind's variance and cells, which are compared with those of a record that has gaps in place of the other kind.
 - The sentences that `describe` returns.
-- The C header, the mapping job with its percentages, its reading of files, its stop at a wild fix or a leap, its skipping and listing of wild fixes, its borrowed variances, its sums of the two kinds and its list of journeys, and the examples on this page, by test/hosts.sh, which needs cc and python3.
+- The C header, the mapping job with its percentages, its reading of files, its stop at a wild fix or a leap, its skipping and listing of wild fixes, its warning of impassable cells, its borrowed variances, its sums of the two kinds and its list of journeys, and the examples on this page, by test/hosts.sh, which needs cc and python3.

@@ -378,6 +378,23 @@ static void map_by_kind(homerange_FixSlice fixes, Record skipped, int64_t max_ga
   free(kinds);
 }
 
+// A fix on a cell's edge is in the cell east or south of it, and one off the grid is on no cell.
+static bool is_on_impassable_cell(homerange_Fix fix, const homerange_Grid *grid) {
+  if (fix.x < grid->west || fix.y > grid->north) return false;
+  double column = (fix.x - grid->west) / grid->cell_size, row = (grid->north - fix.y) / grid->cell_size;
+  return column < (double)grid->columns && row < (double)grid->rows &&
+         grid->impassable.data[(int64_t)row * grid->columns + (int64_t)column];
+}
+
+static void warn_of_impassable_cells(Record record, const homerange_Grid *grid) {
+  size_t count = 0, first_line = 0;
+  for (size_t at = 0; at < record.fixes.size; at++)
+    if (is_on_impassable_cell(record.fixes.data[at], grid) && count++ == 0) first_line = record.lines[at];
+  if (count > 0)
+    fprintf(stderr, "map_elk: warning: fixes on impassable cells: %zu of %zu, first on line %zu\n", count,
+            record.fixes.size, first_line);
+}
+
 static bool parse_number(const char *text, double *number) {
   char *end;
   *number = strtod(text, &end);
@@ -424,6 +441,7 @@ int main(int count, char **arguments) {
   if (has_travel) map_by_kind(record.fixes, skipped, max_gap, pace, margin, &grid, prefix);
   else map_whole(record.fixes, skipped, max_gap, &grid, prefix);
   close_output(stdout, "standard output");
+  warn_of_impassable_cells(record, &grid);
 
   free((void *)grid.impassable.data);
   free_record(skipped);

@@ -293,7 +293,8 @@ class MapElk(unittest.TestCase):
             spelled = [rng.choice([str, str.lower, str.upper, str.title])(word) for word in words]
             job = self.run_job(fixes, "".join(word + rng.choice([" ", "\t ", "\n", "\r\n"]) for word in spelled))
             tidy = self.run_job(fixes, strip(*[int(float(mark) != 0) for mark in marks]))
-            self.assertEqual((job.stderr, job.stdout), ("", tidy.stdout), spelled)
+            errors = warning(3, 3, 2) if float(marks[1]) != 0 else ""
+            self.assertEqual((job.stderr, job.stdout), (errors, tidy.stdout), spelled)
 
     def test_a_download_that_is_partly_zero_bytes_is_refused(self):
         # A crash or an unfinished download can leave a file of the right size that ends in zeros.
