@@ -1,6 +1,7 @@
 """Runs the mapping job that's named on the command line, and checks the rasters that it writes."""
 import itertools
 import math
+import os
 import random
 import re
 import statistics
@@ -11,7 +12,7 @@ import unittest
 from decimal import Decimal
 from pathlib import Path
 
-PROGRAM = sys.argv.pop()
+PROGRAM = Path(sys.argv.pop()).resolve()
 FIXES = Path("sample/elk.csv").read_text()
 TERRAIN = Path("sample/terrain.asc").read_text()
 MAX_GAP = 28800
@@ -129,6 +130,26 @@ class MapElk(unittest.TestCase):
             path.unlink()
         job = self.run_job(*inputs, **named_inputs)
         return job.returncode, job.stderr, job.stdout, {path.name: path.read_text() for path in self.folder.glob("elk-*")}
+
+    def run_in_folder(self, fixes, terrain, options=(), prefix="p", report=subprocess.PIPE):
+        """Runs the job on files that are already in the folder, by the names that are given."""
+        command = [PROGRAM, *options, fixes, terrain, str(MAX_GAP), prefix]
+        return subprocess.run(command, cwd=self.folder, stdout=report, stderr=subprocess.PIPE, text=True)
+
+    def files(self):
+        return {path.name: path.read_bytes() for path in self.folder.iterdir()}
+
+    def keep_only(self, files):
+        for path in self.folder.iterdir():
+            path.unlink()
+        for name, text in files.items():
+            (self.folder / name).write_text(text)
+
+    def assert_will_not_write(self, raster, *arguments):
+        files, job = self.files(), self.run_in_folder(*arguments)
+        self.assertEqual((job.returncode, job.stdout), (1, ""))
+        self.assertIn(raster, job.stderr)
+        self.assertEqual(self.files(), files)
 
     def raster(self, name):
         lines = [line.split() for line in (self.folder / f"elk-{name}.asc").read_text().splitlines()]
@@ -691,6 +712,25 @@ class MapElk(unittest.TestCase):
                 else:
                     self.assertEqual((code, errors), (0, warning(len(blocked), len(fixes), blocked[0]) if blocked else ""))
         self.assertEqual(len(outcomes), 4)
+
+    def test_an_input_with_a_rasters_name_is_not_written_over(self):
+        self.keep_only({"fixes": FIXES, "p-home.asc": TERRAIN})
+        self.assert_will_not_write("p-home.asc", "fixes", "p-home.asc")
+        self.keep_only({"p-core.asc": FIXES, "terrain": TERRAIN})
+        self.assert_will_not_write("p-core.asc", "./p-core.asc", "terrain")
+
+    def test_an_input_is_not_written_over_through_a_link(self):
+        for link in [os.symlink, os.link]:
+            self.keep_only({"fixes": FIXES, "terrain": TERRAIN})
+            link(self.folder / "terrain", self.folder / "p-corridors.asc")
+            self.assert_will_not_write("p-corridors.asc", "fixes", "terrain")
+
+    def test_an_input_may_have_the_name_of_a_raster_that_this_run_does_not_write(self):
+        usual = self.run_job().stdout
+        self.keep_only({"fixes": FIXES, "p-staying.asc": TERRAIN})
+        self.assert_will_not_write("p-staying.asc", "fixes", "p-staying.asc", TRAVEL)
+        job = self.run_in_folder("fixes", "p-staying.asc")
+        self.assertEqual((job.returncode, job.stdout, self.files()["p-staying.asc"]), (0, usual, TERRAIN.encode()))
 
     def test_an_option_that_is_given_twice_is_a_usage_error(self):
         for options in [SKIP * 2, TRAVEL * 2, SKIP + TRAVEL + SKIP, TRAVEL + SKIP + TRAVEL]:
