@@ -732,6 +732,33 @@ class MapElk(unittest.TestCase):
         job = self.run_in_folder("fixes", "p-staying.asc")
         self.assertEqual((job.returncode, job.stdout, self.files()["p-staying.asc"]), (0, usual, TERRAIN.encode()))
 
+    def test_nothing_that_the_job_writes_can_change_an_input(self):
+        inputs = {"fixes": FIXES, "terrain": TERRAIN}
+        for options, name in itertools.product([[], SKIP, TRAVEL, SKIP + TRAVEL], inputs):
+            # The rasters are whichever ones a run leaves, so one that's added later is tried too.
+            self.keep_only(inputs)
+            self.run_in_folder(*inputs, options)
+            written = self.files()
+            rasters = written.keys() - inputs.keys()
+            self.assertGreaterEqual(len(rasters), 4)
+
+            source = self.folder / name
+            for raster, link, is_given_as_raster in itertools.product(rasters, [os.symlink, os.link], [False, True]):
+                with self.subTest(raster, options=options, input=name, link=link, is_given_as_raster=is_given_as_raster):
+                    self.keep_only(inputs)
+                    link(source, self.folder / raster)
+                    given = [raster if each == name and is_given_as_raster else each for each in inputs]
+                    self.assert_will_not_write(raster, *given, options, f"../{self.folder.name}/p")
+
+            # A mere copy of an input is written over, as an earlier run's raster is.
+            self.keep_only(inputs | {raster: inputs[name] for raster in rasters})
+            self.assertEqual((self.run_in_folder(*inputs, options).returncode, self.files()), (0, written))
+
+            with self.subTest("the report", options=options, input=name), open(source, "a") as report:
+                job = self.run_in_folder(*inputs, options, report=report)
+                self.assertEqual((job.returncode, self.files()), (1, written))
+                self.assertIn("standard output", job.stderr)
+
     def test_an_option_that_is_given_twice_is_a_usage_error(self):
         for options in [SKIP * 2, TRAVEL * 2, SKIP + TRAVEL + SKIP, TRAVEL + SKIP + TRAVEL]:
             code, errors, report, rasters = self.outputs(options=options)
