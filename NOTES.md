@@ -19,6 +19,7 @@
 13. A skipped fix plays no part in any variance, journey or raster.
 14. The report names every fix that was left out, and no other.
 15. The mapping job never maps a record that has a leap. With `--skip-wild`, that's judged on the fixes that are left.
+16. The mapping job never changes either file that it reads.
 
 ## Other rules
 - A fix's distance from the middle of its five is judged without rounding, on the floats that were passed. A decimal such as 0.1 has already been rounded by then, which can tip a fix that's at exactly the distance on paper.
@@ -47,5 +48,6 @@
 - Skipping the first or the last fix shortens the record, so the seconds up to its neighbour are neither recorded nor omitted.
 - If the fixes that are left after skipping have none to withhold, the job refuses with no report, so the skipped ones aren't listed.
 - The mapping job lists a journey even if it's off the grid or blocked, so the journeys' hours can be more than the travelling time that's used.
+- The mapping job also refuses if its standard output is an input file, as with `>>`. It looks for its inputs among its outputs once, before it maps, and doesn't look at where standard error goes.
 - Without `--travel`, the mapping job leaves an earlier run's staying and travelling rasters as they were.
 - The mapping job ignores one UTF-8 byte order mark at the very start of either file.

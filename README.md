@@ -17,7 +17,7 @@ core: 0.41 km2, 110.5 hours
 home: 1.99 km2, 208.1 hours
 corridors: 2.60 km2, 106.4 hours
 ```
-28800 is the allowed gap in seconds. The job writes four ESRI ASCII rasters: dist/elk-seconds.asc, and the masks elk-core.asc (50%), elk-home.asc (95%) and elk-corridors.asc (99% without the core). To ship the library, write `release` in place of `build`.
+28800 is the allowed gap in seconds. The job writes four ESRI ASCII rasters: dist/elk-seconds.asc, and the masks elk-core.asc (50%), elk-home.asc (95%) and elk-corridors.asc (99% without the core). If a raster that the run would write is either input file, under any name or link, the job names it and exits with 1, with no report and no raster written. To ship the library, write `release` in place of `build`.
 
 The job first screens the record for [wild fixes](#wild-fixes), at a distance of 3000 m unless a fifth argument gives another. If it finds any, it names each one's line on standard error and exits with 1, with no report and no raster written. Mend or remove those lines, or give a larger distance if the fixes are real. If there's no wild fix, it stops in the same way at any [leap](#leaps), and names each one's two lines.
 
@@ -171,4 +171,4 @@ A million fixes are marked in under a second, whatever the margin.
 - Which passable cells the time goes to, and how much is off the grid or blocked. That's compared with worked cases, the formula for a bridge's width, simulated walkers and a plain version. Single bridges and whole records differ from the plain version by less than 0.3% of their time in those tests, which put single bridges on terrain from open to wholly impassable.
 - A kind's variance and cells, which are compared with those of a record that has gaps in place of the other kind.
 - The sentences that `describe` returns.
-- The C header, the mapping job with its percentages, its reading of files, its stop at a wild fix or a leap, its skipping and listing of wild fixes, its warning of impassable cells, its borrowed variances, its sums of the two kinds and its list of journeys, and the examples on this page, by test/hosts.sh, which needs cc and python3.
+- The C header, the mapping job with its percentages, its reading of files, its refusal to write over them, its stop at a wild fix or a leap, its skipping and listing of wild fixes, its warning of impassable cells, its borrowed variances, its sums of the two kinds and its list of journeys, and the examples on this page, by test/hosts.sh, which needs cc and python3.

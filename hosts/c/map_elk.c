@@ -9,6 +9,7 @@
 #include <stdlib.h>
 #include <string.h>
 #include <strings.h>
+#include <sys/stat.h>
 
 #include "homerange.h"
 
@@ -231,10 +232,40 @@ static void print_seconds(FILE *file, const void *cells, size_t cell) {
 
 static void print_mark(FILE *file, const void *cells, size_t cell) { fputc('0' + ((const uint8_t *)cells)[cell], file); }
 
-static void write_raster(const char *prefix, const char *name, const homerange_Grid *grid, const void *cells,
-                         void (*print)(FILE *, const void *, size_t)) {
+// The caller frees it.
+static char *raster_path(const char *prefix, const char *name) {
   char *path = resize(NULL, strlen(prefix) + strlen(name) + sizeof "-.asc", 1);
   sprintf(path, "%s-%s.asc", prefix, name);
+  return path;
+}
+
+static bool is_same_file(const struct stat *a, const struct stat *b) { return a->st_dev == b->st_dev && a->st_ino == b->st_ino; }
+
+// Goes by the files themselves, since one file can have many names.
+static void quit_if_output(const char *input_path, const char *prefix, bool has_travel) {
+  static const struct {
+    const char *name;
+    bool needs_travel;
+  } rasters[] = {{"seconds", false}, {"staying", true}, {"travelling", true},
+                 {"core", false},    {"home", false},   {"corridors", false}};
+  struct stat input, output;
+  if (stat(input_path, &input) != 0) quit("%s: %s", input_path, strerror(errno));
+  for (size_t at = 0; at < sizeof rasters / sizeof *rasters; at++) {
+    if (rasters[at].needs_travel && !has_travel) continue;
+    char *path = raster_path(prefix, rasters[at].name);
+    if (stat(path, &output) == 0 && is_same_file(&input, &output))
+      quit("the raster %s would be written over the input %s; give another prefix", path, input_path);
+    free(path);
+  }
+
+  // A terminal can be both read and written with no harm.
+  if (S_ISREG(input.st_mode) && fstat(fileno(stdout), &output) == 0 && is_same_file(&input, &output))
+    quit("standard output is the input %s, so the report would change it", input_path);
+}
+
+static void write_raster(const char *prefix, const char *name, const homerange_Grid *grid, const void *cells,
+                         void (*print)(FILE *, const void *, size_t)) {
+  char *path = raster_path(prefix, name);
   FILE *file = open_file(path, "w");
   fprintf(file, "ncols %" PRId64 "\nnrows %" PRId64 "\nxllcorner %.15g\nyllcorner %.15g\ncellsize %.15g\n",
           grid->columns, grid->rows, grid->west, grid->north - (double)grid->rows * grid->cell_size, grid->cell_size);
@@ -433,6 +464,8 @@ int main(int count, char **arguments) {
   Record record = read_record(arguments[1]);
   homerange_Grid grid = read_terrain(arguments[2]);
   const char *prefix = arguments[4];
+  quit_if_output(arguments[1], prefix, has_travel);
+  quit_if_output(arguments[2], prefix, has_travel);
 
   // The fixes that are left are screened too, since one wild fix can hide behind others.
   Record skipped = has_skip ? take_wild(&record, wild_distance) : (Record){0};
