@@ -117,8 +117,8 @@ class MapElk(unittest.TestCase):
 
     def run_job(self, fixes=FIXES, terrain=TERRAIN, max_gap=MAX_GAP, distance=None, travel=None, options=(),
                 report=subprocess.PIPE):
-        (self.folder / "fixes").write_text(fixes, "utf-8")
-        (self.folder / "terrain").write_text(terrain, "utf-8")
+        for name, contents in [("fixes", fixes), ("terrain", terrain)]:
+            (self.folder / name).write_bytes(contents if isinstance(contents, bytes) else contents.encode())
         command = [PROGRAM, *options] + ([] if travel is None else ["--travel", *map(str, travel)])
         command += [self.folder / "fixes", self.folder / "terrain", str(max_gap), self.folder / "elk"]
         command += [] if distance is None else [str(distance)]
@@ -160,6 +160,11 @@ class MapElk(unittest.TestCase):
 
     def mask(self, name):
         return {cell for cell, mark in enumerate(self.raster(name)) if mark}
+
+    def assert_refuses(self, message, *inputs, **named_inputs):
+        code, errors, report, rasters = self.outputs(*inputs, **named_inputs)
+        self.assertEqual((code, report, list(rasters)), (1, "", []))
+        self.assertIn(message, errors)
 
     def assert_stops_at(self, lines, fixes, **inputs):
         code, errors, report, rasters = self.outputs(fixes, **inputs)
@@ -316,6 +321,25 @@ class MapElk(unittest.TestCase):
             tidy = self.run_job(fixes, strip(*[int(float(mark) != 0) for mark in marks]))
             errors = warning(3, 3, 2) if float(marks[1]) != 0 else ""
             self.assertEqual((job.stderr, job.stdout), (errors, tidy.stdout), spelled)
+
+    def test_a_whole_time_may_have_a_point_or_an_exponent_and_numbers_may_have_spaces(self):
+        for line in ["1780272000.0,521299,4831379,12", "1.780272e+09,521299,4831379,12", "1780272000 , 521299 , 4831379 , 12"]:
+            with self.subTest(line):
+                self.assertEqual(self.outputs(FIXES.replace("1780272000,521299,4831379,12", line)), self.outputs())
+
+    def test_a_time_that_is_not_a_whole_number_is_refused_for_a_true_reason(self):
+        self.assert_refuses("line 2's time isn't a whole number of seconds", FIXES.replace("1780272000", "1780272000.5"))
+        self.assert_refuses("line 2 isn't four numbers", FIXES.replace("1780272000", "noon"))
+
+    def test_a_carriage_return_alone_ends_a_line(self):
+        self.assertEqual(self.outputs(FIXES.replace("\n", "\r")), self.outputs())
+        self.assert_stops_at([12], failed_at(12).replace("\n", "\r"))
+
+    def test_an_input_in_utf_16_is_refused_by_its_name(self):
+        for (name, text), encoding in itertools.product([("fixes", FIXES), ("terrain", TERRAIN)], ["utf-16-le", "utf-16-be"]):
+            with self.subTest(name, encoding=encoding):
+                self.assert_refuses(f"{self.folder / name}: it's UTF-16, and has to be saved as UTF-8",
+                                    **{name: (BYTE_ORDER_MARK + text).encode(encoding)})
 
     def test_a_download_that_is_partly_zero_bytes_is_refused(self):
         # A crash or an unfinished download can leave a file of the right size that ends in zeros.
