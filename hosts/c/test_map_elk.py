@@ -10,6 +10,7 @@ import sys
 import tempfile
 import unittest
 from decimal import Decimal
+from fractions import Fraction
 from pathlib import Path
 
 PROGRAM = Path(sys.argv.pop()).resolve()
@@ -64,10 +65,30 @@ def warning(count, total, line):
 
 
 def plain_fixes(text):
-    """Reads a file of fixes in whole numbers, or gives None unless every byte of it is understood."""
-    header, *lines = (line.rstrip(" \r") for line in text.split("\n"))
-    rows = [re.fullmatch(",".join([r"[ \r]*(\d+)"] * 4), line) for line in lines if line]
-    return [row.groups() for row in rows] if header == "time,x,y,accuracy" and all(rows) else None
+    """Reads a file of fixes, or gives the reason to refuse it unless every byte of it is understood."""
+    header, *lines = (line.rstrip(" \t") for line in re.split("\r\n|\r|\n", text))
+    if header != "time,x,y,accuracy":
+        return "the first line has to be"
+    fixes = []
+    for number, line in [(number, line) for number, line in enumerate(lines, 2) if line]:
+        row = re.fullmatch(",".join([r"[ \t]*(\d+\.?\d*|\.\d+)[ \t]*"] * 4), line)
+        if not row:
+            return f"line {number} isn't four numbers"
+        if Fraction(row[1]).denominator != 1:
+            return f"line {number}'s time isn't a whole number of seconds"
+        fixes.append((Fraction(row[1]), *row.groups()[1:]))
+    return fixes
+
+
+def spelling_of(rng, digits, places=0):
+    """Writes the number digits / 10**places exactly, with its point anywhere and an exponent to match."""
+    exponent, zeros = rng.choice([0, 0, rng.randint(-30, 30), rng.randint(-500, 500)]), rng.choice([0, 0, 1, 30])
+    value = Decimal(f"{abs(digits)}{'0' * zeros}e{-places - zeros - exponent}")
+    text = rng.choice(["", "00"]) + f"{value:f}"
+    text = re.sub(r"^0+\.", rng.choice([".", "0."]), text) if "." in text else text + rng.choice(["", "."])
+    if exponent or rng.random() < 0.2:
+        text += rng.choice("eE") + format(exponent, rng.choice(["d", "+03d"]))
+    return ("-" if digits < 0 else rng.choice(["", "+"])) + text
 
 
 def plain_wild(places, distance):
@@ -263,7 +284,7 @@ class MapElk(unittest.TestCase):
 
         def saved(text):
             ending = rng.choice(["", "\n", "\n\n"])
-            return rng.choice(["", BYTE_ORDER_MARK]) + (text.rstrip() + ending).replace("\n", rng.choice(["\n", "\r\n"]))
+            return rng.choice(["", BYTE_ORDER_MARK]) + (text.rstrip() + ending).replace("\n", rng.choice(["\n", "\r\n", "\r"]))
 
         for _ in range(100):
             fixes = as_csv(*[(600 * at, rng.randrange(1000), rng.randrange(500), 25) for at in range(rng.randrange(7))])
@@ -341,6 +362,47 @@ class MapElk(unittest.TestCase):
                 self.assert_refuses(f"{self.folder / name}: it's UTF-16, and has to be saved as UTF-8",
                                     **{name: (BYTE_ORDER_MARK + text).encode(encoding)})
 
+    def test_fixes_mean_the_same_however_their_numbers_and_lines_are_written(self):
+        rng = random.Random(1)
+        spaces = ["", "", " ", "\t", " \t "]
+        for _ in range(200):
+            # One fix is skipped, so the report shows a line and a time as they were read.
+            start, wild = rng.choice([0, -1200, 1780272000, 10**12 - 3000, -10**12]), rng.randrange(6)
+            fixes = [(start + 600 * at, rng.randrange(1000), -9000 if at == wild else 250, 25) for at in range(6)]
+            tidy, text = "time,x,y,accuracy", "time,x,y,accuracy"
+            for fix in fixes:
+                ending = rng.choice(["\n", "\r", "\r\n", "\n\r", "\r\r", "\r\r\n", "\r \n"])
+                tidy += "\n" * len(ending.splitlines()) + ",".join(map(str, fix))
+                text += ending + ",".join(rng.choice(spaces) + spelling_of(rng, value) + rng.choice(spaces) for value in fix)
+            expected = self.outputs(tidy, strip(0, 0), options=SKIP)
+            self.assertIn(f"time {fixes[wild][0]}\n", expected[2])
+            self.assertEqual(self.outputs(text, strip(0, 0), options=SKIP), expected, repr(text))
+
+    def test_a_time_is_whole_by_its_digits_and_not_by_the_nearest_float(self):
+        rng = random.Random(1)
+        for _ in range(200):
+            places = rng.choice([1, 3, 7, 30, 400])
+            digits = rng.choice([0, 1780272000, -5, 10**20]) * 10**places + rng.choice([-1, 1, 5 * 10 ** (places - 1)])
+            fixes = as_csv((spelling_of(rng, digits, places), 0, 0, 5))
+            with self.subTest(fixes):
+                self.assert_refuses("line 2's time isn't a whole number of seconds", fixes)
+        for time, message in [
+            *[(time, "line 2's time isn't a whole") for time in ("1e-1", "1e-99999999999999999999")],
+            *[(time, "the time of fix 0 isn't within") for time in ("1000000000001.0", 2**63, "-1e19", "1e99999999999999999999")],
+            *[(time, "line 2 isn't four numbers") for time in ("", ".", "1e", "e1", "1.0.0", "1 0", "0x10", "nan", "inf", "0.5,x")],
+            ("0e-99999999999999999999", "no fix has a neighbour"),
+        ]:
+            with self.subTest(time):
+                self.assert_refuses(message, as_csv((time, 0, 0, 5)))
+
+    def test_only_an_input_that_begins_as_utf_16_does_is_told_that_it_is(self):
+        for name, start in itertools.product(["fixes", "terrain"], itertools.product(b"\xff\xfe\xef\0t", repeat=2)):
+            code, errors, _, _ = self.outputs(**{name: bytes(start)})
+            self.assertEqual((code, "UTF-16" in errors), (1, set(start) == {0xFF, 0xFE}), start)
+
+        # The mark of little-endian UTF-32 begins with UTF-16's.
+        self.assert_refuses("it's UTF-16 or UTF-32,", (BYTE_ORDER_MARK + FIXES).encode("utf-32-le"))
+
     def test_a_download_that_is_partly_zero_bytes_is_refused(self):
         # A crash or an unfinished download can leave a file of the right size that ends in zeros.
         lines = FIXES.splitlines(keepends=True)
@@ -356,14 +418,14 @@ class MapElk(unittest.TestCase):
     def test_a_damaged_file_of_fixes_is_read_whole_or_refused(self):
         rng = random.Random(1)
         whole = as_csv(*[(600 * at, rng.randrange(1000), rng.randrange(500), 25) for at in range(6)])
-        for _ in range(600):
+        for _ in range(800):
             start = rng.randrange(len(whole) + 1)
             end = start + rng.choice([0, 1, 20])
-            text = whole[:start] + rng.choice("\0\r\n ,#\x1a") * rng.choice([1, 20]) + whole[end:]
+            text = whole[:start] + rng.choice("\0\r\n \t,.#\x1a") * rng.choice([1, 20]) + whole[end:]
             job, fixes = self.run_job(text, strip(0, 0)), plain_fixes(text)
-            if fixes is None:
+            if isinstance(fixes, str):
                 self.assertEqual((job.returncode, job.stdout), (1, ""), repr(text))
-                self.assertRegex(job.stderr, "the first line has to be|isn't four numbers", repr(text))
+                self.assertIn(fixes, job.stderr, repr(text))
             else:
                 tidy = self.run_job(as_csv(*fixes), strip(0, 0))
                 self.assertEqual((job.returncode, job.stdout), (tidy.returncode, tidy.stdout), repr(text))
