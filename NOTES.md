@@ -42,7 +42,8 @@
 - The 100% range is every cell with at least a microsecond, so its faint edge is speckled by that rounding.
 - No fix is sorted or merged, and only the job's `--skip-wild` drops one. One that's out of range or out of order has the whole record refused, by the index of the first such fix, even if it's also wild.
 - The mapping job takes any terrain value but 0 as impassable, including the one for no data. The terrain has to be an ESRI ASCII raster that's placed, along each axis, by its south-west corner or by the centre of the cell there. The job's own rasters are always placed by their corner.
-- The mapping job's fixes are a CSV file with just the header `time,x,y,accuracy`. Any other line that's neither blank nor four numbers has the file refused.
+- The mapping job's fixes are a CSV file with just the header `time,x,y,accuracy`. A line ends in a line feed, a carriage return or both. Any other line that's neither blank nor four numbers has the file refused, and spaces and tabs around the numbers are ignored.
+- A fix's time may have a decimal point or an exponent, but has the file refused unless it's exactly whole as it's written.
 - The mapping job names a wild fix or a leap by its lines in the file, counting the header and blank lines. Rasters from an earlier run are then left as they were.
 - The mapping job finds a fix's cell in floats, as the time grid does. So a corner or a cell size such as 0.1 can tip a fix that's on an edge on paper. A run that exits with 1 has no warning of impassable cells.
 - Skipping the first or the last fix shortens the record, so the seconds up to its neighbour are neither recorded nor omitted.
@@ -50,4 +51,4 @@
 - The mapping job lists a journey even if it's off the grid or blocked, so the journeys' hours can be more than the travelling time that's used.
 - The mapping job also refuses if its standard output is an input file, as with `>>`. It looks for its inputs among its outputs once, before it maps, and doesn't look at where standard error goes.
 - Without `--travel`, the mapping job leaves an earlier run's staying and travelling rasters as they were.
-- The mapping job ignores one UTF-8 byte order mark at the very start of either file.
+- The mapping job ignores one UTF-8 byte order mark at the very start of either file. It refuses a file that begins with UTF-16's, and says that it has to be saved as UTF-8.

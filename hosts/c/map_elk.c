@@ -54,11 +54,17 @@ static FILE *open_file(const char *path, const char *mode) {
   return file;
 }
 
-// Skips the UTF-8 byte order mark that spreadsheets and editors put at the start. If a file only
-// begins like one, its first byte is put back, which is enough to have its header refused.
+// Skips the UTF-8 byte order mark that spreadsheets and editors put at the start, and refuses
+// UTF-16's. If a file only begins like a mark, its first byte is put back, which is enough to have
+// its header refused.
 static FILE *open_input(const char *path) {
   FILE *file = open_file(path, "r");
   int first = getc(file);
+  if ((first == 0xFF && getc(file) == 0xFE) || (first == 0xFE && getc(file) == 0xFF)) {
+    bool may_be_utf32 = first == 0xFF && getc(file) == 0 && getc(file) == 0;
+    quit("%s: it's UTF-16%s, and has to be saved as UTF-8", path, may_be_utf32 ? " or UTF-32" : "");
+  }
+
   if (first != 0xEF || getc(file) != 0xBB || getc(file) != 0xBF) ungetc(first, file);
   return file;
 }
@@ -67,9 +73,53 @@ static void close_output(FILE *file, const char *name) {
   if (ferror(file) || fclose(file) != 0) quit("%s: %s", name, strerror(errno));
 }
 
+// Reads a line as getline does, but without its end, which is a line feed, a carriage return or both.
+static ssize_t read_line(char **line, size_t *capacity, FILE *file) {
+  for (size_t length = 0;; length++) {
+    if (length == *capacity) *line = resize(*line, *capacity = 2 * *capacity + 128, 1);
+    int byte = getc_unlocked(file);
+    if (byte == EOF && length == 0) return -1;
+    if (byte == EOF || byte == '\n' || byte == '\r') {
+      if (byte == '\r' && (byte = getc(file)) != '\n') ungetc(byte, file);
+      (*line)[length] = '\0';
+      return (ssize_t)length;
+    }
+
+    (*line)[length] = (char)byte;
+  }
+}
+
 // Goes by the line's length, since a damaged file may have zero bytes in it.
 static bool is_blank_from(const char *line, ssize_t length, size_t start) {
-  return start + strspn(line + start, " \t\r\n") == (size_t)length;
+  return start + strspn(line + start, " \t") == (size_t)length;
+}
+
+// Whether the decimal number from `start` to `end` is whole. It goes by the digits, since a float
+// would round a small fraction away.
+static bool is_whole(const char *start, const char *end) {
+  const char *point = start + strspn(start, "+-0123456789"), *last = NULL, *at;
+  for (at = start; at < end && tolower(*at) != 'e'; at++)
+    if (*at >= '1' && *at <= '9') last = at;
+  long exponent = at < end ? strtol(at + 1, NULL, 10) : 0;
+  return !last || exponent >= (last > point ? last - point : last + 1 - point);
+}
+
+static homerange_Fix parse_fix(const char *line, ssize_t length, const char *path, size_t number) {
+  homerange_Fix fix;
+  const char *start = line;
+  while (isspace((unsigned char)*start)) start++;
+  char *end;
+  double time = strtod(start, &end);
+  bool is_decimal = end > start && end <= start + strspn(start, "+-.0123456789eE");
+  int rest;
+  if (!is_decimal || sscanf(end, " ,%lf ,%lf ,%lf%n", &fix.x, &fix.y, &fix.accuracy, &rest) != 3 ||
+      !is_blank_from(line, length, (size_t)(end - line + rest)))
+    quit("%s: line %zu isn't four numbers", path, number);
+  if (!is_whole(start, end)) quit("%s: line %zu's time isn't a whole number of seconds", path, number);
+
+  // A float holds every time that the library accepts. One that's too large to convert stays too large.
+  fix.time = fabs(time) < 0x1p63 ? (int64_t)time : INT64_MAX;
+  return fix;
 }
 
 static Record read_record(const char *path) {
@@ -77,18 +127,14 @@ static Record read_record(const char *path) {
   FILE *file = open_input(path);
   char *line = NULL;
   size_t line_capacity = 0, count = 0, capacity = 0;
-  ssize_t length = getline(&line, &line_capacity, file);
+  ssize_t length = read_line(&line, &line_capacity, file);
   if (length < 0 || strncmp(line, header, strlen(header)) != 0 || !is_blank_from(line, length, strlen(header)))
     quit("%s: the first line has to be %s", path, header);
 
-  homerange_Fix *fixes = NULL, fix;
+  homerange_Fix *fixes = NULL;
   size_t *lines = NULL;
-  for (size_t number = 2; (length = getline(&line, &line_capacity, file)) >= 0; number++) {
+  for (size_t number = 2; (length = read_line(&line, &line_capacity, file)) >= 0; number++) {
     if (is_blank_from(line, length, 0)) continue;
-    int end;
-    if (sscanf(line, "%" SCNd64 ",%lf,%lf,%lf%n", &fix.time, &fix.x, &fix.y, &fix.accuracy, &end) != 4 ||
-        !is_blank_from(line, length, (size_t)end))
-      quit("%s: line %zu isn't four numbers", path, number);
     if (count == capacity) {
       capacity = 2 * capacity + 1024;
       fixes = resize(fixes, capacity, sizeof *fixes);
@@ -96,7 +142,7 @@ static Record read_record(const char *path) {
     }
 
     lines[count] = number;
-    fixes[count++] = fix;
+    fixes[count++] = parse_fix(line, length, path, number);
   }
 
   if (ferror(file)) quit("%s: %s", path, strerror(errno));
