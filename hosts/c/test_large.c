@@ -1,5 +1,5 @@
 // Maps ten years of fixes, three hours apart, on a 90 km square of 30 m cells, and prints the time
-// that each call takes. Then marks the steps of a million fixes.
+// that each call takes. Then marks the steps and the leaps of a million fixes.
 #include <math.h>
 #include <time.h>
 
@@ -35,6 +35,11 @@ static void mark_a_million_fixes(void) {
     report(pace == 1000 ? "mark_steps, at exactly the pace" : "mark_steps");
     EXPECT(tally.kind == homerange_TallyOrProblem_ok && tally.ok.journeys == (pace < 1000));
     for (int at = 0; at < STEPS; at++) EXPECT(kinds[at] == (pace < 1000 ? homerange_travelling : homerange_staying));
+
+    homerange_IntOrProblem leaps =
+        homerange_mark_leaps((homerange_FixSlice){walk, STEPS + 1}, 999, pace, (homerange_MutableBytes){kinds, STEPS});
+    report(pace == 1000 ? "mark_leaps, at exactly the pace" : "mark_leaps");
+    EXPECT(leaps.kind == homerange_IntOrProblem_ok && leaps.ok == (pace < 1000 ? STEPS : 0));
   }
 }
 

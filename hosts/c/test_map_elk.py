@@ -754,6 +754,10 @@ class MapElk(unittest.TestCase):
                     self.assertEqual(self.outputs(text, **inputs)[:2], (0, ""))
         self.assertEqual(len(outcomes), 4)
 
+    def test_a_long_record_has_every_leap_named(self):
+        fixes = as_csv(*[(f"{10 * at}.0", 250, -4830000 * (at // 3 % 2), 5) for at in range(99_999)]).replace("\n", "\r")
+        self.assert_stops_at_leaps([(at + 1, at + 2) for at in range(3, 99_999, 3)], fixes, terrain=strip(0))
+
     def test_fixes_on_no_data_are_mapped_with_a_warning(self):
         terrain = clipped_terrain()
         code, errors, report, rasters = self.outputs(terrain=terrain)
