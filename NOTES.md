@@ -1,7 +1,7 @@
 # Notes
 
 ## Open questions about the spec
-- **What should `--skip-wild` do when skipping makes another fix wild?** If lines 10, 12 and 14 of the sample have failed, just 10 and 14 are wild, and mapping the rest would give a home range of 30 km2 in place of 2. That would break rule 9, so the job names line 12 and exits with 1. It could go on skipping instead, but that can eat a whole real journey at the end of a record, one fix at a time.
+None.
 
 ## Rules that must always hold
 1. Fixes that are further apart than the allowed gap are never bridged, and the motion estimate never predicts one of them from the other.
@@ -42,13 +42,17 @@
 - The 100% range is every cell with at least a microsecond, so its faint edge is speckled by that rounding.
 - No fix is sorted or merged, and only the job's `--skip-wild` drops one. One that's out of range or out of order has the whole record refused, by the index of the first such fix, even if it's also wild.
 - The mapping job takes any terrain value but 0 as impassable, including the one for no data. The terrain has to be an ESRI ASCII raster that's placed, along each axis, by its south-west corner or by the centre of the cell there. The job's own rasters are always placed by their corner.
+- The terrain's cells are read in order, wherever its lines break, so swapped `ncols` and `nrows` go unnoticed.
+- The mapping job gives no warning for fixes that are off the grid, even if all of them are.
 - The mapping job's fixes are a CSV file with just the header `time,x,y,accuracy`. A line ends in a line feed, a carriage return or both. Any other line that's neither blank nor four numbers has the file refused, and spaces and tabs around the numbers are ignored.
 - A fix's time may have a decimal point or an exponent, but has the file refused unless it's exactly whole as it's written.
 - The mapping job names a wild fix or a leap by its lines in the file, counting the header and blank lines. Rasters from an earlier run are then left as they were.
 - The mapping job finds a fix's cell in floats, as the time grid does. So a corner or a cell size such as 0.1 can tip a fix that's on an edge on paper. A run that exits with 1 has no warning of impassable cells.
+- `--skip-wild` skips once. If that makes another fix wild, the job names it and stops, even if every fix is good. The report doesn't say which gaps the skipping opened.
 - Skipping the first or the last fix shortens the record, so the seconds up to its neighbour are neither recorded nor omitted.
 - If the fixes that are left after skipping have none to withhold, the job refuses with no report, so the skipped ones aren't listed.
 - The mapping job lists a journey even if it's off the grid or blocked, so the journeys' hours can be more than the travelling time that's used.
 - The mapping job also refuses if its standard output is an input file, as with `>>`. It looks for its inputs among its outputs once, before it maps, and doesn't look at where standard error goes.
+- If a raster can't be written, the mapping job stops there, so the ones before it are new and the rest are an earlier run's.
 - Without `--travel`, the mapping job leaves an earlier run's staying and travelling rasters as they were.
 - The mapping job ignores one UTF-8 byte order mark at the very start of either file. It refuses a file that begins with UTF-16's, and says that it has to be saved as UTF-8.

@@ -133,7 +133,7 @@ A step is two fixes in a row, so a record has one step fewer than it has fixes, 
 - The step is travelling (1) if the straight line between those two fixes, over the time between them, is faster than the pace. Otherwise it's staying (0), as it is at exactly the pace.
 - A journey is a whole unbroken run of travelling steps.
 
-The rule has limits. It can pad a journey by the margin, miss a slow or looping one, and mistake the hours around a quick foray for travel. So you may change any mark between 0 and 1 before you pass the marks on, with the same allowed gap. Any other value, or a mark that disagrees with that gap about which steps are gaps, is refused by the index of the first such step. A kind is `homerange_staying` or `homerange_travelling`.
+The rule has limits. It can pad a journey by the margin, miss a slow or looping one, and mistake the hours around a quick foray for travel. The margin stops at a gap, so a few fixes of grazing between two gaps can make a journey too. So you may change any mark between 0 and 1 before you pass the marks on, with the same allowed gap. Any other value, or a mark that disagrees with that gap about which steps are gaps, is refused by the index of the first such step. A kind is `homerange_staying` or `homerange_travelling`.
 
 A million fixes are marked in under a second, whatever the margin.
 

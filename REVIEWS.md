@@ -1,5 +1,7 @@
 # Reviews
 
+Nothing below is still open. Both bugs are fixed, and the job now stops at a leap, warns of fixes on impassable cells and won't write over an input. The owner settled the other questions as built, and README.md and NOTES.md have those rules.
+
 ## 2027-01-09, at 4be7e06
 One small bug, in the job's reading of fixes, and none in the library. The first question below matters more than the bug.
 
