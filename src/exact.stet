@@ -1,6 +1,17 @@
-// Settles the comparisons of lengths that are too close for floats, in whole numbers.
+// Compares lengths without letting rounding decide: in floats where that's safe, and otherwise in
+// whole numbers.
 
 import big { Integer }
+
+// Whether a line, given by its square, is longer than `metres`. It's none if rounding could decide.
+pub fn is_clearly_longer(squared: F64, metres: F64) -> Bool? {
+  spec is_in_range = 0.0 <= squared <= 1e20 and 1e-4 <= metres <= 1e18
+  claim if is_in_range and result != false { squared.sqrt() >= 0.999_999_999 * metres }
+  claim if is_in_range and result != true { squared.sqrt() <= 1.000_000_001 * metres }
+
+  limit = metres * metres
+  if (squared - limit).abs() > 1e-12 * limit { squared > limit } else { none }
+}
 
 // Whether the straight line between two places is longer than `metres` times a fraction.
 pub fn is_longer(

@@ -1,6 +1,6 @@
 // Compares the speed between two fixes with a pace, in metres an hour.
 
-import ./exact
+import ./exact { is_clearly_longer, is_longer }
 import ./track { Fix }
 import ./units { is_pace, is_time }
 
@@ -36,21 +36,6 @@ pub fn is_faster(from: Fix, to: Fix, pace: F64) -> Bool {
     0.0 <= east * east + north * north <= 1e20 and 1e-4 <= at_pace <= 1e18
   }
 
-  is_clearly_longer(east * east + north * north, at_pace) else exact.is_longer(
-    (from.x, from.y),
-    (to.x, to.y),
-    pace,
-    times: to.time - from.time,
-    over: 3600,
-  )
-}
-
-// Whether a line, given by its square, is longer than `metres`. It's none if rounding could decide.
-fn is_clearly_longer(squared: F64, metres: F64) -> Bool? {
-  spec is_in_range = 0.0 <= squared <= 1e20 and 1e-4 <= metres <= 1e18
-  claim if is_in_range and result != false { squared.sqrt() >= 0.999_999_999 * metres }
-  claim if is_in_range and result != true { squared.sqrt() <= 1.000_000_001 * metres }
-
-  limit = metres * metres
-  if (squared - limit).abs() > 1e-12 * limit { squared > limit } else { none }
+  is_clearly_longer(east * east + north * north, at_pace)
+    else is_longer((from.x, from.y), (to.x, to.y), pace, times: to.time - from.time, over: 3600)
 }

@@ -1,7 +1,7 @@
 // Screens a record for wild fixes. Each fix is judged among five in a row, and is wild if it's too
 // far from their middle. That's a median, so one or two bad fixes can't drag it along with them.
 
-import ./exact
+import ./exact { is_clearly_longer, is_longer }
 import ./track { Fix }
 import ./units { is_coordinate, is_wild_distance }
 
@@ -99,13 +99,13 @@ pub fn is_further(fix: Fix, place: (F64, F64), distance: F64) -> Bool {
     }
   }
 
-  (x, y) = place
-  (east, north) = (fix.x - x, fix.y - y)
-  (squared, limit) = (east * east + north * north, distance * distance)
-  if (squared - limit).abs() > 1e-12 * limit { return squared > limit }
+  (east, north) = (fix.x - place.0, fix.y - place.1)
+  prove if fix.is_valid() and is_coordinate(place.0) and is_coordinate(place.1) {
+    0.0 <= east * east + north * north <= 1e20
+  }
 
-  // Rounding could decide a call this close.
-  exact.is_longer(place, (fix.x, fix.y), distance)
+  is_clearly_longer(east * east + north * north, distance)
+    else is_longer(place, (fix.x, fix.y), distance)
 }
 
 // A failed fix can't hide among good ones. It's wild if it's too far south of three of the five
