@@ -48,20 +48,11 @@ pub proof fn a_step_to_a_failed_fix_is_a_leap(fixes: [Fix], at: Int) {
   claim is_leap(fixes, at, 3000.0, 50_000.0)
 
   (from, to) = (fixes[at], fixes[at + 1])
-  prove from.is_valid() and to.is_valid() and from.time < to.time
   at_least_as_far_as_one_axis(to.x - from.x, to.y - from.y)
   prove 1.0 <= F64(to.time - from.time) <= 86_400.0
-  a_days_reach(F64(to.time - from.time))
-  prove is_further(to, (from.x, from.y), 3000.0)
-  prove is_faster(from, to, 50_000.0)
 }
 
 proof fn at_least_as_far_as_one_axis(east: F64, north: F64) {
   require east.abs() <= 3e9, 1_300_000.0 <= north.abs() <= 3e9
   claim (east * east + north * north).sqrt() >= 1_290_000.0
-}
-
-proof fn a_days_reach(seconds: F64) {
-  require 1.0 <= seconds <= 86_400.0
-  claim 1.000_000_001 * (50_000.0 * seconds / 3600.0) <= 1_210_000.0
 }
