@@ -112,7 +112,7 @@ int main(void) {
 - **Impassable cells don't block a route, so a fence doesn't hold an animal in.** It's never in such a cell, but its path isn't led around one, and time can land on the far side. That's 17% of it for an elk that rests 50 m from a fence.
 - **Call `mark_wild_fixes` first, and then `mark_leaps`.** The other calls believe every fix, so a single failed one at (0, 0) can raise the variance a millionfold. Every bridge then covers the whole grid, which is wrong and slow.
 
-Ten years of three-hourly fixes on 3,000 × 3,000 cells of 30 m take about 3 seconds on one core. That becomes half a minute to a minute if many fixes are on impassable cells, as with half of the range in no data, a wide lake in the middle of it, or just specks of land. While they run, a time grid borrows 8 bytes a cell, and a mask up to about 24. Running out of memory aborts the process, unless you make the call inside `homerange_TRY`.
+Ten years of three-hourly fixes on 3,000 × 3,000 cells of 30 m take about 3 seconds on one core. That can become 15 seconds to a minute if many fixes are on impassable cells near a passable one, as with half of the range in no data, a wide lake in the middle of it, or just specks of land. While they run, a time grid borrows 8 bytes a cell, and a mask up to about 24. Running out of memory aborts the process, unless you make the call inside `homerange_TRY`.
 
 ## Wild fixes
 A record can't prove that a fix is false, so this is one simple rule, with a distance that you choose. Each fix is judged among five in a row: itself, the two before and the two after. The first two fixes use the record's first five, and the last two use its last five. The middle of the five is their median x and their median y, and the fix is wild if it's further than the distance from there, in a straight line. Exactly the distance isn't wild. Times, gaps and accuracies play no part, and a record of fewer than five fixes has no wild fix.
