@@ -34,7 +34,7 @@ core: 0.42 km2, 110.8 hours
 home: 2.01 km2, 208.2 hours
 corridors: 2.63 km2, 106.0 hours
 ```
-**A real foray can be skipped too, so the list is worth reading.** The map is the one you'd get by deleting those lines, and your file isn't changed. The fixes on either side of a skipped one are joined directly, unless they're further apart than the allowed gap. If skipping leaves another fix wild, as it can with three failed fixes among five or a record that ends in a fast journey, the job names that one and stops as above. It also stops if the fixes that are left have a leap.
+**A real foray can be skipped too, so the list is worth reading.** The map is the one you'd get by deleting those lines, and your file isn't changed. The fixes on either side of a skipped one are joined directly, unless they're further apart than the allowed gap. So skipping can open a gap and split a journey in two, and the report doesn't say which gaps it opened. If skipping leaves another fix wild, as it can with three failed fixes among five or a record that ends in a fast journey, the job names that one and stops as above. It also stops if the fixes that are left have a leap.
 
 To draw the corridors from the time [spent travelling](#staying-and-travelling), put `--travel PACE MARGIN` before the other arguments:
 ```sh
@@ -133,7 +133,7 @@ A step is two fixes in a row, so a record has one step fewer than it has fixes, 
 - The step is travelling (1) if the straight line between those two fixes, over the time between them, is faster than the pace. Otherwise it's staying (0), as it is at exactly the pace.
 - A journey is a whole unbroken run of travelling steps.
 
-The rule has limits. It can pad a journey by the margin, miss a slow or looping one, and mistake the hours around a quick foray for travel. The margin stops at a gap, so a few fixes of grazing between two gaps can make a journey too. So you may change any mark between 0 and 1 before you pass the marks on, with the same allowed gap. Any other value, or a mark that disagrees with that gap about which steps are gaps, is refused by the index of the first such step. A kind is `homerange_staying` or `homerange_travelling`.
+The rule has limits. It can pad a journey by the margin, miss a slow or looping one, and mistake the hours around a quick foray for travel. The margin stops at a gap, so a few fixes of grazing between two gaps can make a journey too. One bad fix that isn't wild can make a small journey on each side of it. So you may change any mark between 0 and 1 before you pass the marks on, with the same allowed gap. Any other value, or a mark that disagrees with that gap about which steps are gaps, is refused by the index of the first such step. A kind is `homerange_staying` or `homerange_travelling`.
 
 A million fixes are marked in under a second, whatever the margin.
 
