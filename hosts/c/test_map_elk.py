@@ -9,6 +9,7 @@ import subprocess
 import sys
 import tempfile
 import unittest
+from dataclasses import dataclass, replace
 from decimal import Decimal
 from fractions import Fraction
 from pathlib import Path
@@ -18,8 +19,14 @@ FIXES = Path("sample/elk.csv").read_text()
 TERRAIN = Path("sample/terrain.asc").read_text()
 MAX_GAP = 28800
 BYTE_ORDER_MARK = "\ufeff"
+
+
+def travel(*numbers):
+    return ["--travel", *map(str, numbers)]
+
+
 SKIP = ["--skip-wild"]
-TRAVEL = ["--travel", "150", "10800"]
+TRAVEL = travel(150, 10800)
 
 
 def as_csv(*fixes):
@@ -130,35 +137,53 @@ def plain_range(seconds, percent):
             return {cell for cell, time in enumerate(seconds) if time >= cutoff}
 
 
+class InFolder(str):
+    """The name of an input that's already in the test's folder."""
+
+
+@dataclass
+class Run:
+    """All that one run of the job printed and wrote."""
+    code: int
+    errors: str
+    report: str
+    written: dict  # The text of each file that the run made or changed, by its name.
+
+    @property
+    def lines(self):
+        return self.report.splitlines()
+
+
 class MapElk(unittest.TestCase):
     def setUp(self):
         folder = tempfile.TemporaryDirectory()
         self.addCleanup(folder.cleanup)
         self.folder = Path(folder.name)
 
-    def run_job(self, fixes=FIXES, terrain=TERRAIN, max_gap=MAX_GAP, distance=None, travel=None, options=(),
+    def run_job(self, fixes=FIXES, terrain=TERRAIN, max_gap=MAX_GAP, distance=None, options=(), prefix="p",
                 report=subprocess.PIPE):
-        for name, contents in [("fixes", fixes), ("terrain", terrain)]:
-            (self.folder / name).write_bytes(contents if isinstance(contents, bytes) else contents.encode())
-        command = [PROGRAM, *options] + ([] if travel is None else ["--travel", *map(str, travel)])
-        command += [self.folder / "fixes", self.folder / "terrain", str(max_gap), self.folder / "elk"]
-        command += [] if distance is None else [str(distance)]
-        return subprocess.run(command, stdout=report, stderr=subprocess.PIPE, text=True)
+        """Runs the job in the test's folder. Each input is a file's contents, unless it's InFolder."""
+        inputs = [self.input_path("fixes", fixes), self.input_path("terrain", terrain)]
+        command = [PROGRAM, *options, *inputs, str(max_gap), prefix] + ([] if distance is None else [str(distance)])
 
-    def outputs(self, *inputs, **named_inputs):
-        """Runs the job in a folder with no rasters, and gives all that it printed and wrote."""
-        for path in self.folder.glob("elk-*"):
-            path.unlink()
-        job = self.run_job(*inputs, **named_inputs)
-        return job.returncode, job.stderr, job.stdout, {path.name: path.read_text() for path in self.folder.glob("elk-*")}
+        # Backdating shows which files the run writes, even if it writes what they already held.
+        for path in self.file_paths():
+            os.utime(path, (0, 0))
+        job = subprocess.run(command, cwd=self.folder, stdout=report, stderr=subprocess.PIPE, text=True)
+        written = {path.name: path.read_text() for path in self.file_paths() if path.stat().st_mtime != 0}
+        return Run(job.returncode, job.stderr, job.stdout or "", written)
 
-    def run_in_folder(self, fixes, terrain, options=(), prefix="p", report=subprocess.PIPE):
-        """Runs the job on files that are already in the folder, by the names that are given."""
-        command = [PROGRAM, *options, fixes, terrain, str(MAX_GAP), prefix]
-        return subprocess.run(command, cwd=self.folder, stdout=report, stderr=subprocess.PIPE, text=True)
+    def input_path(self, name, contents):
+        if isinstance(contents, InFolder):
+            return contents
+        (self.folder / name).write_bytes(contents if isinstance(contents, bytes) else contents.encode())
+        return name
+
+    def file_paths(self):
+        return [path for path in self.folder.iterdir() if path.is_file()]
 
     def files(self):
-        return {path.name: path.read_bytes() for path in self.folder.iterdir()}
+        return {path.name: path.read_bytes() for path in self.file_paths()}
 
     def keep_only(self, files):
         for path in self.folder.iterdir():
@@ -166,52 +191,57 @@ class MapElk(unittest.TestCase):
         for name, text in files.items():
             (self.folder / name).write_text(text)
 
-    def assert_will_not_write(self, raster, *arguments):
-        files, job = self.files(), self.run_in_folder(*arguments)
-        self.assertEqual((job.returncode, job.stdout), (1, ""))
-        self.assertIn(raster, job.stderr)
-        self.assertEqual(self.files(), files)
-
-    def raster(self, name):
-        lines = [line.split() for line in (self.folder / f"elk-{name}.asc").read_text().splitlines()]
+    def raster(self, job, name):
+        lines = [line.split() for line in job.written[f"p-{name}.asc"].splitlines()]
         self.assertEqual(sum(lines[:5], []), (self.folder / "terrain").read_text().split()[:10])
         columns, rows = int(lines[0][1]), int(lines[1][1])
         self.assertEqual([len(line) for line in lines[5:]], [columns] * rows)
         return [Decimal(word) for line in lines[5:] for word in line]
 
-    def mask(self, name):
-        return {cell for cell, mark in enumerate(self.raster(name)) if mark}
+    def mask(self, job, name):
+        return {cell for cell, mark in enumerate(self.raster(job, name)) if mark}
+
+    def assert_maps(self, *inputs, errors="", **named_inputs):
+        job = self.run_job(*inputs, **named_inputs)
+        rasters = 6 if "--travel" in named_inputs.get("options", []) else 4
+        self.assertEqual((job.code, job.errors, len(job.written)), (0, errors, rasters))
+        return job
 
     def assert_refuses(self, message, *inputs, **named_inputs):
-        code, errors, report, rasters = self.outputs(*inputs, **named_inputs)
-        self.assertEqual((code, report, list(rasters)), (1, "", []))
-        self.assertIn(message, errors)
+        job = self.run_job(*inputs, **named_inputs)
+        self.assertEqual((job.code, job.report, list(job.written)), (1, "", []))
+        self.assertIn(message, job.errors)
+        return job
 
     def assert_stops_at(self, lines, fixes, **inputs):
-        code, errors, report, rasters = self.outputs(fixes, **inputs)
-        self.assertEqual((code, report, list(rasters)), (1, "", []))
-        self.assertEqual([int(line) for line in re.findall(r"line (\d+) is a wild fix", errors)], lines)
-        self.assertRegex(errors, f"further than {inputs.get('distance') or 3000} m .* the fifth argument changes")
+        job = self.assert_refuses("is a wild fix", fixes, **inputs)
+        self.assertEqual([int(line) for line in re.findall(r"line (\d+) is a wild fix", job.errors)], lines)
+        self.assertRegex(job.errors, f"further than {inputs.get('distance') or 3000} m .* the fifth argument changes")
+        return job
 
     def assert_stops_at_leaps(self, leaps, fixes, **inputs):
-        code, errors, report, rasters = self.outputs(fixes, **inputs)
-        self.assertEqual((code, report, list(rasters)), (1, "", []))
-        self.assertEqual([(int(a), int(b)) for a, b in re.findall(r"lines (\d+) and (\d+) are a leap", errors)], leaps)
-        self.assertRegex(errors, f"longer than {inputs.get('distance') or 3000} m and faster than 50 km an hour")
+        job = self.assert_refuses(f"longer than {inputs.get('distance') or 3000} m and faster than 50 km an hour", fixes, **inputs)
+        self.assertEqual([(int(a), int(b)) for a, b in re.findall(r"lines (\d+) and (\d+) are a leap", job.errors)], leaps)
+        return job
+
+    def assert_will_not_write(self, output, fixes, terrain, **inputs):
+        """The inputs are the names of files that are already in the folder."""
+        files = self.files()
+        self.assert_refuses(output, InFolder(fixes), InFolder(terrain), **inputs)
+        self.assertEqual(self.files(), files)
 
     def test_the_sample_keeps_the_rules(self):
-        job = self.run_job()
-        self.assertEqual((job.returncode, job.stderr), (0, ""))
-        record, used, omitted, gaps, _, _ = map(int, re.findall(r"\d+", job.stdout.splitlines()[1]))
+        job = self.assert_maps()
+        record, used, omitted, gaps, _, _ = map(int, re.findall(r"\d+", job.lines[1]))
         times = [int(line.split(",")[0]) for line in FIXES.splitlines()[1:]]
         self.assertEqual((record, used + omitted), (times[-1] - times[0],) * 2)
         self.assertEqual(gaps, sum(b - a for a, b in zip(times, times[1:]) if b - a > MAX_GAP))
 
-        seconds = self.raster("seconds")
+        seconds = self.raster(job, "seconds")
         self.assertEqual(sum(seconds), used)
         self.assertEqual({seconds[cell] for cell, mark in enumerate(TERRAIN.split()[10:]) if mark == "1"}, {0})
 
-        core, home, corridors = self.mask("core"), self.mask("home"), self.mask("corridors")
+        core, home, corridors = self.mask(job, "core"), self.mask(job, "home"), self.mask(job, "corridors")
         self.assertTrue(core < home < core | corridors and not core & corridors)
 
         # The elk stays at each end of the big lake, and walks along its northern shore.
@@ -220,16 +250,16 @@ class MapElk(unittest.TestCase):
 
     def test_the_sample_prints_what_the_readme_shows(self):
         shown = re.search(r"```text\n(.*?)```", Path("README.md").read_text(), re.DOTALL)[1]
-        self.assertEqual(self.run_job().stdout, shown)
+        self.assertEqual(self.run_job().report, shown)
 
     def test_the_masks_are_the_50_95_and_99_percent_ranges_of_the_seconds(self):
-        lines = self.run_job().stdout.splitlines()
-        seconds = self.raster("seconds")
+        job = self.run_job()
+        seconds = self.raster(job, "seconds")
         core, home, outer = (plain_range(seconds, percent) for percent in (50, 95, 99))
         for name, cells in [("core", core), ("home", home), ("corridors", outer - core)]:
-            self.assertEqual(self.mask(name), cells)
+            self.assertEqual(self.mask(job, name), cells)
             hours = sum(seconds[cell] for cell in cells) / 3600
-            self.assertIn(f"{name}: {len(cells) / 100:.2f} km2, {hours:.1f} hours", lines)
+            self.assertIn(f"{name}: {len(cells) / 100:.2f} km2, {hours:.1f} hours", job.lines)
 
     def test_a_long_record_has_each_kind_of_time_reported(self):
         # The elk stays on land, in a lake and off the grid, with a gap of an hour between stays.
@@ -241,43 +271,43 @@ class MapElk(unittest.TestCase):
         # The last stay is 8,250 m away, and too short to be told from two wild fixes.
         self.assert_stops_at([3606, 3607], fixes, terrain=strip(0, 1), max_gap=10)
         job = self.run_job(fixes, strip(0, 1), max_gap=10, distance=8250)
-        self.assertEqual(job.stdout.splitlines(), [
+        self.assertEqual(job.lines, [
             "motion variance: 0.00 m2/s, from 3600 withheld fixes",
             "seconds: 43230 recorded, 36000 used, 7230 omitted (7200 in gaps, 10 off the grid, 20 blocked)",
             "core: 0.25 km2, 10.0 hours",
             "home: 0.25 km2, 10.0 hours",
             "corridors: 0.00 km2, 0.0 hours",
         ])
-        self.assertEqual(self.raster("seconds"), [36000, 0])
+        self.assertEqual(self.raster(job, "seconds"), [36000, 0])
 
     def test_any_terrain_value_but_0_is_impassable(self):
         on_the_edge = as_csv(*[(time, 500, 250, 5) for time in (0, 30, 60)])
         for mark, expected in [(0, [30, 30])] + [(mark, [60, 0]) for mark in (1, -1, 0.5, 256, -9999, "nan")]:
             with self.subTest(mark):
-                self.assertEqual(self.run_job(on_the_edge, strip(0, mark)).returncode, 0)
-                self.assertEqual(self.raster("seconds"), expected)
+                job = self.run_job(on_the_edge, strip(0, mark))
+                self.assertEqual((job.code, self.raster(job, "seconds")), (0, expected))
 
     @unittest.skipUnless(Path("/dev/full").exists(), "needs a device that's always full")
     def test_a_raster_that_cannot_be_written_fails_the_job(self):
-        (self.folder / "elk-home.asc").symlink_to("/dev/full")
+        (self.folder / "p-home.asc").symlink_to("/dev/full")
         job = self.run_job()
-        self.assertEqual(job.returncode, 1)
-        self.assertIn("elk-home.asc: No space left", job.stderr)
+        self.assertEqual(job.code, 1)
+        self.assertIn("p-home.asc: No space left", job.errors)
 
     @unittest.skipUnless(Path("/dev/full").exists(), "needs a device that's always full")
     def test_a_report_that_cannot_be_written_fails_the_job(self):
         with open("/dev/full", "w") as full:
             job = self.run_job(report=full)
-        self.assertEqual(job.returncode, 1)
-        self.assertIn("standard output: No space left", job.stderr)
+        self.assertEqual(job.code, 1)
+        self.assertIn("standard output: No space left", job.errors)
 
     def test_windows_line_ends_and_a_no_data_line_change_nothing(self):
         terrain = TERRAIN.replace("cellsize 100\n", "cellsize 100\nNODATA_value -9999\n")
         job = self.run_job(FIXES.replace("\n", "\r\n") + "\r\n", terrain.replace("\n", "\r\n"))
-        self.assertEqual(job.stdout, self.run_job().stdout)
+        self.assertEqual(job.report, self.run_job().report)
 
     def test_a_spreadsheets_byte_order_mark_changes_nothing(self):
-        self.assertEqual(self.outputs(BYTE_ORDER_MARK + FIXES), self.outputs())
+        self.assertEqual(self.run_job(BYTE_ORDER_MARK + FIXES), self.run_job())
 
     def test_files_mean_the_same_however_an_editor_saves_them(self):
         rng = random.Random(1)
@@ -289,24 +319,25 @@ class MapElk(unittest.TestCase):
         for _ in range(100):
             fixes = as_csv(*[(600 * at, rng.randrange(1000), rng.randrange(500), 25) for at in range(rng.randrange(7))])
             files = saved(fixes), saved(strip(0, 0))
-            self.assertEqual(self.outputs(*files), self.outputs(fixes, strip(0, 0)), files)
+            self.assertEqual(self.run_job(*files), self.run_job(fixes, strip(0, 0)), files)
 
     def test_only_one_whole_byte_order_mark_at_the_very_start_is_ignored(self):
         # U+FEFE and U+FF01 begin with the mark's first two bytes and its first.
         for name, text in [("fixes", FIXES), ("terrain", TERRAIN)]:
             changed = [start + text for start in (2 * BYTE_ORDER_MARK, " " + BYTE_ORDER_MARK, "\ufefe", "\uff01")]
             for text in changed + [text.replace("\n", "\n" + BYTE_ORDER_MARK, 1)]:
-                code, _, report, rasters = self.outputs(**{name: text})
-                self.assertEqual((code, report, rasters), (1, "", {}), repr(text[:30]))
+                with self.subTest(text[:30]):
+                    self.assert_refuses(f"map_elk: {name}: ", **{name: text})
 
     def test_a_terrain_header_may_be_in_capitals(self):
         job = self.run_job(terrain=TERRAIN.upper())
-        self.assertEqual((job.stderr, job.stdout), ("", self.run_job().stdout))
+        self.assertEqual((job.errors, job.report), ("", self.run_job().report))
 
     def test_a_terrain_may_be_placed_by_a_cells_centre(self):
         terrain = TERRAIN.replace("xllcorner 520000\nyllcorner 4830000", "xllcenter 520050\nYLLCENTER 4830050")
-        self.assertEqual(self.outputs(terrain=terrain), self.outputs())
-        self.assertIn("xllcorner 520000\nyllcorner 4830000\n", (self.folder / "elk-home.asc").read_text())
+        job = self.run_job(terrain=terrain)
+        self.assertEqual(job, self.run_job())
+        self.assertIn("xllcorner 520000\nyllcorner 4830000\n", job.written["p-home.asc"])
 
     def test_a_terrain_lies_in_the_same_place_however_each_axis_is_given(self):
         rng = random.Random(1)
@@ -322,12 +353,12 @@ class MapElk(unittest.TestCase):
             x_lines = [f"xllcorner {west}", f"xllcenter {west + size / 2}"]
             y_lines = [f"yllcorner {south}", f"yllcenter {south + size / 2}"]
             drawn = terrain(*[rng.choice([str, str.upper])(rng.choice(lines)) for lines in (x_lines, y_lines)])
-            expected = self.outputs(fixes, terrain(x_lines[0], y_lines[0]))
-            self.assertEqual(expected[0], 0)
-            self.assertEqual(self.outputs(fixes, drawn), expected, drawn)
+            expected = self.run_job(fixes, terrain(x_lines[0], y_lines[0]))
+            self.assertEqual(expected.code, 0)
+            self.assertEqual(self.run_job(fixes, drawn), expected, drawn)
 
     def test_the_first_cell_may_be_nan_without_a_no_data_line(self):
-        self.assertEqual(self.run_job(terrain=TERRAIN.replace("cellsize 100\n0", "cellsize 100\nNaN")).stderr, "")
+        self.assertEqual(self.run_job(terrain=TERRAIN.replace("cellsize 100\n0", "cellsize 100\nNaN")).errors, "")
 
     def test_a_terrain_means_the_same_however_it_is_spelled(self):
         rng = random.Random(1)
@@ -341,25 +372,25 @@ class MapElk(unittest.TestCase):
             job = self.run_job(fixes, "".join(word + rng.choice([" ", "\t ", "\n", "\r\n"]) for word in spelled))
             tidy = self.run_job(fixes, strip(*[int(float(mark) != 0) for mark in marks]))
             errors = warning(3, 3, 2) if float(marks[1]) != 0 else ""
-            self.assertEqual((job.stderr, job.stdout), (errors, tidy.stdout), spelled)
+            self.assertEqual((job.errors, job.report), (errors, tidy.report), spelled)
 
     def test_a_whole_time_may_have_a_point_or_an_exponent_and_numbers_may_have_spaces(self):
         for line in ["1780272000.0,521299,4831379,12", "1.780272e+09,521299,4831379,12", "1780272000 , 521299 , 4831379 , 12"]:
             with self.subTest(line):
-                self.assertEqual(self.outputs(FIXES.replace("1780272000,521299,4831379,12", line)), self.outputs())
+                self.assertEqual(self.run_job(FIXES.replace("1780272000,521299,4831379,12", line)), self.run_job())
 
     def test_a_time_that_is_not_a_whole_number_is_refused_for_a_true_reason(self):
         self.assert_refuses("line 2's time isn't a whole number of seconds", FIXES.replace("1780272000", "1780272000.5"))
         self.assert_refuses("line 2 isn't four numbers", FIXES.replace("1780272000", "noon"))
 
     def test_a_carriage_return_alone_ends_a_line(self):
-        self.assertEqual(self.outputs(FIXES.replace("\n", "\r")), self.outputs())
+        self.assertEqual(self.run_job(FIXES.replace("\n", "\r")), self.run_job())
         self.assert_stops_at([12], failed_at(12).replace("\n", "\r"))
 
     def test_an_input_in_utf_16_is_refused_by_its_name(self):
         for (name, text), encoding in itertools.product([("fixes", FIXES), ("terrain", TERRAIN)], ["utf-16-le", "utf-16-be"]):
             with self.subTest(name, encoding=encoding):
-                self.assert_refuses(f"{self.folder / name}: it's UTF-16, and has to be saved as UTF-8",
+                self.assert_refuses(f"map_elk: {name}: it's UTF-16, and has to be saved as UTF-8",
                                     **{name: (BYTE_ORDER_MARK + text).encode(encoding)})
 
     def test_fixes_mean_the_same_however_their_numbers_and_lines_are_written(self):
@@ -374,9 +405,9 @@ class MapElk(unittest.TestCase):
                 ending = rng.choice(["\n", "\r", "\r\n", "\n\r", "\r\r", "\r\r\n", "\r \n"])
                 tidy += "\n" * len(ending.splitlines()) + ",".join(map(str, fix))
                 text += ending + ",".join(rng.choice(spaces) + spelling_of(rng, value) + rng.choice(spaces) for value in fix)
-            expected = self.outputs(tidy, strip(0, 0), options=SKIP)
-            self.assertIn(f"time {fixes[wild][0]}\n", expected[2])
-            self.assertEqual(self.outputs(text, strip(0, 0), options=SKIP), expected, repr(text))
+            expected = self.run_job(tidy, strip(0, 0), options=SKIP)
+            self.assertIn(f"time {fixes[wild][0]}\n", expected.report)
+            self.assertEqual(self.run_job(text, strip(0, 0), options=SKIP), expected, repr(text))
 
     def test_a_time_is_whole_by_its_digits_and_not_by_the_nearest_float(self):
         rng = random.Random(1)
@@ -397,8 +428,8 @@ class MapElk(unittest.TestCase):
 
     def test_only_an_input_that_begins_as_utf_16_does_is_told_that_it_is(self):
         for name, start in itertools.product(["fixes", "terrain"], itertools.product(b"\xff\xfe\xef\0t", repeat=2)):
-            code, errors, _, _ = self.outputs(**{name: bytes(start)})
-            self.assertEqual((code, "UTF-16" in errors), (1, set(start) == {0xFF, 0xFE}), start)
+            job = self.assert_refuses(f"map_elk: {name}: ", **{name: bytes(start)})
+            self.assertEqual("UTF-16" in job.errors, set(start) == {0xFF, 0xFE}, start)
 
         # The mark of little-endian UTF-32 begins with UTF-16's.
         self.assert_refuses("it's UTF-16 or UTF-32,", (BYTE_ORDER_MARK + FIXES).encode("utf-32-le"))
@@ -406,14 +437,10 @@ class MapElk(unittest.TestCase):
     def test_a_download_that_is_partly_zero_bytes_is_refused(self):
         # A crash or an unfinished download can leave a file of the right size that ends in zeros.
         lines = FIXES.splitlines(keepends=True)
-        job = self.run_job("".join(lines[:40]).ljust(len(FIXES), "\0"))
-        self.assertEqual(job.returncode, 1)
-        self.assertIn("line 41 isn't four numbers", job.stderr)
+        self.assert_refuses("line 41 isn't four numbers", "".join(lines[:40]).ljust(len(FIXES), "\0"))
 
     def test_a_header_that_only_begins_as_it_should_is_refused(self):
-        job = self.run_job(FIXES.replace("accuracy", "accuracy_ft"))
-        self.assertEqual(job.returncode, 1)
-        self.assertIn("the first line has to be", job.stderr)
+        self.assert_refuses("the first line has to be", FIXES.replace("accuracy", "accuracy_ft"))
 
     def test_a_damaged_file_of_fixes_is_read_whole_or_refused(self):
         rng = random.Random(1)
@@ -422,13 +449,13 @@ class MapElk(unittest.TestCase):
             start = rng.randrange(len(whole) + 1)
             end = start + rng.choice([0, 1, 20])
             text = whole[:start] + rng.choice("\0\r\n \t,.#\x1a") * rng.choice([1, 20]) + whole[end:]
-            job, fixes = self.run_job(text, strip(0, 0)), plain_fixes(text)
-            if isinstance(fixes, str):
-                self.assertEqual((job.returncode, job.stdout), (1, ""), repr(text))
-                self.assertIn(fixes, job.stderr, repr(text))
-            else:
-                tidy = self.run_job(as_csv(*fixes), strip(0, 0))
-                self.assertEqual((job.returncode, job.stdout), (tidy.returncode, tidy.stdout), repr(text))
+            fixes = plain_fixes(text)
+            with self.subTest(text=text):
+                if isinstance(fixes, str):
+                    self.assert_refuses(fixes, text, strip(0, 0))
+                else:
+                    job, tidy = self.run_job(text, strip(0, 0)), self.run_job(as_csv(*fixes), strip(0, 0))
+                    self.assertEqual((job.code, job.report), (tidy.code, tidy.report))
 
     def test_a_wild_fix_is_named_and_nothing_is_mapped(self):
         self.assert_stops_at([41], sample_with({41: (0, 0)}))
@@ -436,10 +463,9 @@ class MapElk(unittest.TestCase):
 
     def test_the_fifth_argument_sets_the_distance(self):
         self.assert_stops_at([41], east_of_line_41(5000), distance=3500.25)
-        code, errors, report, _ = self.outputs(east_of_line_41(5000), distance=5000)
-        self.assertEqual((code, errors), (0, ""))
-        self.assertRegex(report, r"(?s)motion variance: 50\.28 m2/s.*home: 6\.89 km2")
-        self.assertEqual(self.outputs(distance=1e10), self.outputs())
+        job = self.assert_maps(east_of_line_41(5000), distance=5000)
+        self.assertRegex(job.report, r"(?s)motion variance: 50\.28 m2/s.*home: 6\.89 km2")
+        self.assertEqual(self.run_job(distance=1e10), self.run_job())
 
     def test_wild_fixes_are_named_by_their_lines_in_the_file(self):
         fixes = sample_with({41: (0, 0), 42: (0, 0)})
@@ -467,13 +493,11 @@ class MapElk(unittest.TestCase):
                     pairs = [(lines[at], lines[at + 1]) for at in leaps]
                     self.assert_stops_at_leaps(pairs, fixes, terrain=strip(0, 0), distance=distance)
                 else:
-                    code, errors, _, rasters = self.outputs(fixes, strip(0, 0), distance=distance)
-                    self.assertEqual((code, errors, len(rasters)), (0, "", 4))
+                    self.assert_maps(fixes, strip(0, 0), distance=distance)
 
     def test_travel_gives_six_rasters_and_the_report_that_the_readme_shows(self):
-        code, errors, report, rasters = self.outputs(travel=(150, 10800))
-        self.assertEqual((code, errors, len(rasters)), (0, "", 6))
-        self.assertEqual(report.splitlines(), [
+        job = self.assert_maps(options=TRAVEL)
+        self.assertEqual(job.lines, [
             "staying variance: 2.48 m2/s, from 63 withheld fixes",
             "travelling variance: 3.37 m2/s, from 5 withheld fixes",
             "seconds: 864000 recorded, 788400 used, 75600 omitted (75600 in gaps, 0 off the grid, 0 blocked)",
@@ -483,20 +507,20 @@ class MapElk(unittest.TestCase):
             "home: 1.21 km2, 191.2 hours",
             "corridors: 2.30 km2, 17.8 hours",
         ])
-        self.assertIn(f"```text\n{report}```", Path("README.md").read_text())
+        self.assertIn(f"```text\n{job.report}```", Path("README.md").read_text())
 
     def test_with_travel_the_ranges_are_of_staying_and_the_corridors_of_travelling(self):
-        self.run_job(travel=(150, 10800))
-        staying, travelling = self.raster("staying"), self.raster("travelling")
+        job = self.run_job(options=TRAVEL)
+        staying, travelling = self.raster(job, "staying"), self.raster(job, "travelling")
         self.assertEqual((sum(staying), sum(travelling)), (723600, 64800))
-        self.assertEqual(self.raster("seconds"), [a + b for a, b in zip(staying, travelling)])
-        self.assertEqual(self.mask("core"), plain_range(staying, 50))
-        self.assertEqual(self.mask("home"), plain_range(staying, 95))
-        self.assertEqual(self.mask("corridors"), plain_range(travelling, 99))
-        self.assertTrue(self.mask("core") & self.mask("corridors"))
+        self.assertEqual(self.raster(job, "seconds"), [a + b for a, b in zip(staying, travelling)])
+        self.assertEqual(self.mask(job, "core"), plain_range(staying, 50))
+        self.assertEqual(self.mask(job, "home"), plain_range(staying, 95))
+        self.assertEqual(self.mask(job, "corridors"), plain_range(travelling, 99))
+        self.assertTrue(self.mask(job, "core") & self.mask(job, "corridors"))
 
     def test_journeys_of_one_step_borrow_the_whole_records_variance(self):
-        lines = self.run_job(travel=(300, 0)).stdout.splitlines()
+        lines = self.run_job(options=travel(300, 0)).lines
         self.assertEqual(lines[1], "travelling variance: 2.89 m2/s, borrowed from the whole record")
         self.assertEqual(lines[4:-3], [
             "journey: 1780704000 to 1780714800, 3.0 hours, 0.98 km",
@@ -505,13 +529,12 @@ class MapElk(unittest.TestCase):
         self.assertEqual(lines[-1], "corridors: 0.86 km2, 5.9 hours")
 
     def test_with_no_journey_the_ranges_are_as_without_travel(self):
-        plain = self.outputs()[3]
-        code, _, report, rasters = self.outputs(travel=(200, 43200))
-        self.assertEqual((code, report.splitlines()[-1]), (0, "corridors: 0.00 km2, 0.0 hours"))
-        self.assertNotIn("journey", report)
-        for name in ["elk-seconds.asc", "elk-core.asc", "elk-home.asc"]:
-            self.assertEqual(rasters[name], plain[name])
-        self.assertEqual(set(self.raster("travelling") + self.raster("corridors")), {0})
+        whole, job = self.run_job(), self.assert_maps(options=travel(200, 43200))
+        self.assertEqual(job.lines[-1], "corridors: 0.00 km2, 0.0 hours")
+        self.assertNotIn("journey", job.report)
+        for name in ["p-seconds.asc", "p-core.asc", "p-home.asc"]:
+            self.assertEqual(job.written[name], whole.written[name])
+        self.assertEqual(set(self.raster(job, "travelling") + self.raster(job, "corridors")), {0})
 
     def test_with_travel_each_sort_of_omitted_time_covers_both_kinds(self):
         # The elk stays and then travels on land, in a lake and off the grid, with a gap between places.
@@ -519,7 +542,7 @@ class MapElk(unittest.TestCase):
         fixes = as_csv(*[(3600 * place + seconds * at, x + metres, 250, 5)
                          for place, (x, seconds) in enumerate([(100, 100), (700, 10), (2000, 1)])
                          for at, metres in enumerate([0, 0, 0, 1])])
-        self.assertEqual(self.run_job(fixes, strip(0, 1), max_gap=100, travel=(20, 0)).stdout.splitlines()[2:4], [
+        self.assertEqual(self.run_job(fixes, strip(0, 1), max_gap=100, options=travel(20, 0)).lines[2:4], [
             "seconds: 7203 recorded, 300 used, 6903 omitted (6870 in gaps, 3 off the grid, 30 blocked)",
             "used: 200 staying, 100 travelling",
         ])
@@ -530,24 +553,24 @@ class MapElk(unittest.TestCase):
         for _ in range(300):
             times = itertools.accumulate(rng.choice([1800, 3600, 3600, 3601]) for _ in range(rng.randrange(10)))
             fixes = [(time, 300 * rng.randrange(4), 400 * rng.randrange(2), 10) for time in times]
-            travel = rng.choice([1, 200, 300, 500, 1000]), rng.choice([0, 1800, 3600, 2**63 - 1])
-            marks = plain_marks(fixes, 3600, *travel)
-            with self.subTest(fixes=fixes, travel=travel):
-                whole = self.outputs(as_csv(*fixes), one_wide_cell, 3600)
-                job = self.outputs(as_csv(*fixes), one_wide_cell, 3600, travel=travel)
-                if whole[0] != 0:
+            pace, margin = rng.choice([1, 200, 300, 500, 1000]), rng.choice([0, 1800, 3600, 2**63 - 1])
+            marks = plain_marks(fixes, 3600, pace, margin)
+            with self.subTest(fixes=fixes, pace=pace, margin=margin):
+                whole = self.run_job(as_csv(*fixes), one_wide_cell, 3600)
+                job = self.run_job(as_csv(*fixes), one_wide_cell, 3600, options=travel(pace, margin))
+                if whole.code != 0:
                     self.assertEqual(job, whole)
                     continue
 
-                lines, pairs = job[2].splitlines(), list(zip(marks, marks[1:]))
-                self.assertEqual(lines[2], whole[2].splitlines()[1])
+                lines, pairs = job.lines, list(zip(marks, marks[1:]))
+                self.assertEqual(lines[2], whole.lines[1])
                 for kind, name in enumerate(["staying", "travelling"]):
                     count = pairs.count((kind, kind))
                     self.assertRegex(lines[kind], f"^{name} variance: " + (
-                        f".*, from {count} withheld fixes" if count else f"{whole[2].split()[2]} m2/s, borrowed"))
+                        f".*, from {count} withheld fixes" if count else f"{whole.report.split()[2]} m2/s, borrowed"))
                     seconds = sum(b[0] - a[0] for a, b, mark in zip(fixes, fixes[1:], marks) if mark == kind)
                     self.assertIn(f" {seconds} {name}", lines[3])
-                    self.assertEqual((self.folder / f"elk-{name}.asc").read_text().split()[-1].split(".")[0], str(seconds))
+                    self.assertEqual(job.written[f"p-{name}.asc"].split()[-1].split(".")[0], str(seconds))
 
                 runs = [list(run) for mark, run in itertools.groupby(range(len(marks)), marks.__getitem__) if mark == 1]
                 self.assertEqual(lines[4:-3], [
@@ -555,28 +578,25 @@ class MapElk(unittest.TestCase):
                     for a, b in [(fixes[run[0]], fixes[run[-1] + 1]) for run in runs]])
 
     def test_with_travel_wild_fixes_are_still_screened_first(self):
-        for travel in [(150, 10800), (0, -1)]:
-            self.assert_stops_at([41], east_of_line_41(5000), travel=travel)
-        self.assertEqual(self.run_job(east_of_line_41(5000), distance=5000, travel=(150, 10800)).returncode, 0)
+        for options in [TRAVEL, travel(0, -1)]:
+            self.assert_stops_at([41], east_of_line_41(5000), options=options)
+        self.assertEqual(self.run_job(east_of_line_41(5000), distance=5000, options=TRAVEL).code, 0)
 
     def test_a_bad_pace_or_margin_is_explained_and_nothing_is_reported_or_written(self):
-        for travel, message in [
+        for numbers, message in [
             *[((pace, 3600), "the pace isn't from 1 to 1e9") for pace in (0, 0.5, 2e9, "nan")],
             ((200, -1), "the margin is negative"),
             *[(bad, "usage") for bad in [(200, "12h"), (200, 0.5), (200, ""), ("2km", 0), ("", 0), (200,), ()]],
         ]:
-            with self.subTest(travel):
-                code, errors, report, rasters = self.outputs(travel=travel)
-                self.assertEqual((code, report, rasters), (1, "", {}))
-                self.assertIn(message, errors)
+            with self.subTest(numbers):
+                self.assert_refuses(message, options=travel(*numbers))
         for arguments in [[], ["--travel"], ["--travel", "200"], ["--travel", "200", "0"]]:
             job = subprocess.run([PROGRAM, *arguments], capture_output=True, text=True)
             self.assertEqual((job.returncode, job.stderr.split()[1]), (1, "usage:"))
 
     def test_a_skipped_fix_is_listed_and_the_rest_are_mapped(self):
-        code, errors, report, rasters = self.outputs(failed_at(12), options=SKIP)
-        self.assertEqual((code, errors, len(rasters)), (0, "", 4))
-        self.assertEqual(report.splitlines(), [
+        job = self.assert_maps(failed_at(12), options=SKIP)
+        self.assertEqual(job.lines, [
             "skipped: line 12, time 1780380000",
             "motion variance: 2.93 m2/s, from 69 withheld fixes",
             "seconds: 864000 recorded, 788400 used, 75600 omitted (75600 in gaps, 0 off the grid, 0 blocked)",
@@ -584,14 +604,14 @@ class MapElk(unittest.TestCase):
             "home: 2.01 km2, 208.2 hours",
             "corridors: 2.63 km2, 106.0 hours",
         ])
-        self.assertIn(f"```text\n{report}```", Path("README.md").read_text())
+        self.assertIn(f"```text\n{job.report}```", Path("README.md").read_text())
         self.assertEqual((self.folder / "fixes").read_text(), failed_at(12))
-        self.assertEqual(rasters, self.outputs(without([12]))[3])
+        self.assertEqual(job.written, self.run_job(without([12])).written)
         self.assert_stops_at([12], failed_at(12))
 
     def test_skipped_fixes_are_listed_by_their_lines_in_the_file(self):
         rows = failed_at(12, 60).splitlines()
-        lines = self.run_job("\n".join(rows[:30] + [""] + rows[30:]), options=SKIP).stdout.splitlines()
+        lines = self.run_job("\n".join(rows[:30] + [""] + rows[30:]), options=SKIP).lines
         self.assertEqual(lines[:3], [
             "skipped: line 12, time 1780380000",
             "skipped: line 61, time 1780974000",
@@ -600,11 +620,11 @@ class MapElk(unittest.TestCase):
         self.assertIn("home: 2.02 km2, 208.1 hours", lines)
 
     def test_a_fix_is_skipped_in_mid_journey_with_the_options_in_either_order(self):
-        by_hand = self.outputs(without([39]), options=TRAVEL)[3]
+        by_hand = self.run_job(without([39]), options=TRAVEL).written
         for options in [SKIP + TRAVEL, TRAVEL + SKIP]:
-            code, errors, report, rasters = self.outputs(failed_at(39), options=options)
-            self.assertEqual((code, errors, len(rasters), rasters), (0, "", 6, by_hand))
-            self.assertEqual(report.splitlines(), [
+            job = self.assert_maps(failed_at(39), options=options)
+            self.assertEqual(job.written, by_hand)
+            self.assertEqual(job.lines, [
                 "skipped: line 39, time 1780736400",
                 "staying variance: 2.48 m2/s, from 63 withheld fixes",
                 "travelling variance: 3.71 m2/s, from 4 withheld fixes",
@@ -618,27 +638,27 @@ class MapElk(unittest.TestCase):
 
     def test_the_fifth_argument_sets_the_distance_for_skipping(self):
         fixes = sample_with({12: (523438, 4831665)})
-        report = self.run_job(fixes, options=SKIP).stdout
-        self.assertEqual(report.splitlines()[0], "motion variance: 10.99 m2/s, from 70 withheld fixes")
-        self.assertEqual(self.outputs(fixes, distance=1500, options=SKIP), self.outputs(failed_at(12), options=SKIP))
+        job = self.run_job(fixes, options=SKIP)
+        self.assertEqual(job.lines[0], "motion variance: 10.99 m2/s, from 70 withheld fixes")
+        self.assertEqual(self.run_job(fixes, distance=1500, options=SKIP), self.run_job(failed_at(12), options=SKIP))
 
     def test_with_no_wild_fix_skipping_changes_nothing(self):
-        for travel in [[], TRAVEL]:
-            self.assertEqual(self.outputs(options=SKIP + travel), self.outputs(options=travel))
+        for options in [[], TRAVEL]:
+            self.assertEqual(self.run_job(options=SKIP + options), self.run_job(options=options))
 
     def test_skipping_never_bridges_more_than_the_allowed_gap(self):
         # Lines 54 and 56 are 32400 seconds apart, and the sample's own gap is 75600.
-        for travel, (max_gap, in_gaps) in itertools.product([[], TRAVEL], [(32400, 75600), (32399, 108000)]):
-            job = self.run_job(failed_at(55), max_gap=max_gap, options=SKIP + travel)
-            self.assertIn(f"864000 recorded, {864000 - in_gaps} used, {in_gaps} omitted ({in_gaps} in gaps,", job.stdout)
+        for options, (max_gap, in_gaps) in itertools.product([SKIP, SKIP + TRAVEL], [(32400, 75600), (32399, 108000)]):
+            job = self.run_job(failed_at(55), max_gap=max_gap, options=options)
+            self.assertIn(f"864000 recorded, {864000 - in_gaps} used, {in_gaps} omitted ({in_gaps} in gaps,", job.report)
 
     def test_a_failed_fix_that_hid_among_skipped_ones_is_never_mapped(self):
         fixes = failed_at(10, 12, 14)
         self.assert_stops_at([10, 14], fixes)
-        for travel in [[], TRAVEL]:
-            self.assert_stops_at([12], fixes, options=SKIP + travel)
-        self.assertIn("line 12 is a wild fix among those that --skip-wild leaves", self.run_job(fixes, options=SKIP).stderr)
-        self.assertEqual(self.run_job(without([12], fixes), options=SKIP).returncode, 0)
+        for options in [SKIP, SKIP + TRAVEL]:
+            job = self.assert_stops_at([12], fixes, options=options)
+            self.assertIn("line 12 is a wild fix among those that --skip-wild leaves", job.errors)
+        self.assertEqual(self.run_job(without([12], fixes), options=SKIP).code, 0)
 
     def test_skipping_is_the_same_as_deleting_the_wild_lines_by_hand(self):
         rng = random.Random(1)
@@ -653,8 +673,8 @@ class MapElk(unittest.TestCase):
                 fixes.append({"line": len(rows), "time": time, "place": (x, y)})
 
             inputs = {"terrain": strip(0, 1, 0), "max_gap": 3600, "distance": rng.choice([None, None, 300, 5000])}
-            travel = rng.choice([[], TRAVEL, ["--travel", "500", "0"]])
-            options = rng.choice([SKIP + travel, travel + SKIP])
+            others = rng.choice([[], TRAVEL, travel(500, 0)])
+            options = rng.choice([SKIP + others, others + SKIP])
 
             def wild_among(some):
                 return [some[at] for at in plain_wild([fix["place"] for fix in some], inputs["distance"] or 3000)]
@@ -667,24 +687,23 @@ class MapElk(unittest.TestCase):
                     outcomes.add("stopped")
                     continue
 
-                by_hand = without([fix["line"] for fix in wild], text)
-                code, errors, report, rasters = self.outputs(by_hand, options=travel, **inputs)
-                listed = "".join(f"skipped: line {fix['line']}, time {fix['time']}\n" for fix in wild if code == 0)
-                self.assertEqual(self.outputs(text, options=options, **inputs), (code, errors, listed + report, rasters))
+                by_hand = self.run_job(without([fix["line"] for fix in wild], text), options=others, **inputs)
+                listed = "".join(f"skipped: line {fix['line']}, time {fix['time']}\n" for fix in wild if by_hand.code == 0)
+                self.assertEqual(self.run_job(text, options=options, **inputs), replace(by_hand, report=listed + by_hand.report))
                 self.assertEqual((self.folder / "fixes").read_bytes(), text.encode())
-                outcomes.add((code, bool(wild)))
+                outcomes.add((by_hand.code, bool(wild)))
         self.assertEqual(outcomes, {"stopped", (0, False), (0, True), (1, False), (1, True)})
 
     def test_a_long_record_has_every_failed_fix_skipped_even_at_its_ends(self):
         fixes = as_csv(*[(10 * at, 250, 250 if at % 5 else -4830000, 5) for at in range(100_001)])
-        lines = self.run_job(fixes, strip(0), max_gap=20, options=SKIP).stdout.splitlines()
+        lines = self.run_job(fixes, strip(0), max_gap=20, options=SKIP).lines
         self.assertEqual(lines[:-5], [f"skipped: line {at + 2}, time {10 * at}" for at in range(0, 100_001, 5)])
         self.assertIn("999980 recorded, 999980 used, 0 omitted", lines[-4])
 
     def test_with_skipping_bad_input_is_still_refused_with_no_report(self):
         sparse = as_csv((0, 521300, 4831400, 10), (3600, 0, 0, 10), (7200, 521400, 4831500, 10),
                         (20000, 521300, 4831500, 10), (40000, 521400, 4831400, 10))
-        for travel, (change, message) in itertools.product([None, (150, 10800)], [
+        for options, (change, message) in itertools.product([SKIP, SKIP + TRAVEL], [
             ({"fixes": sample_with({12: ("2e9", 4831665)})}, "the position of fix 10 isn't"),
             ({"fixes": failed_at(12).replace("1780380000", "1780369200")}, "fix 10 isn't later than the one before it"),
             ({"fixes": sparse, "max_gap": 7200}, "no fix has a neighbour on each side within the allowed gap"),
@@ -692,10 +711,8 @@ class MapElk(unittest.TestCase):
             ({"fixes": failed_at(12), "max_gap": -1}, "the allowed gap is negative"),
             ({"distance": 0}, "isn't from 1 to 1e10 metres"),
         ]):
-            with self.subTest(message, travel=travel):
-                code, errors, report, rasters = self.outputs(**change, travel=travel, options=SKIP)
-                self.assertEqual((code, report, rasters), (1, "", {}))
-                self.assertIn(message, errors)
+            with self.subTest(message, options=options):
+                self.assert_refuses(message, **change, options=options)
 
     def test_failed_fixes_that_skipping_leaves_are_named_as_leaps(self):
         fixes = failed_at(10, 12, 13, 15, 16)
@@ -706,17 +723,15 @@ class MapElk(unittest.TestCase):
         fixes = failed_at(10, 11, 12)
         for options in [[], SKIP, TRAVEL, SKIP + TRAVEL]:
             self.assert_stops_at_leaps([(9, 10), (12, 13)], fixes, options=options)
-        code, errors, report, rasters = self.outputs(fixes, distance=5000000)
-        self.assertEqual((code, errors, len(rasters)), (0, "", 4))
-        self.assertIn("motion variance: 31239761.65 m2/s", report)
+        job = self.assert_maps(fixes, distance=5000000)
+        self.assertIn("motion variance: 31239761.65 m2/s", job.report)
 
     def test_exactly_the_distance_or_50_km_an_hour_is_not_a_leap(self):
         def ending_at(x, time):
             return as_csv((0, 521000, 4834000, 10), (3600, 521000, 4834000, 10), (time, x, 4834000, 10))
 
         for x, time in [(526000, 3960), (524000, 3610)]:
-            code, errors, _, rasters = self.outputs(ending_at(x, time))
-            self.assertEqual((code, errors, len(rasters)), (0, "", 4))
+            self.assert_maps(ending_at(x, time))
         for x, time in [(526000, 3959), (524001, 3610)]:
             self.assert_stops_at_leaps([(3, 4)], ending_at(x, time))
 
@@ -746,12 +761,11 @@ class MapElk(unittest.TestCase):
             outcomes.add((bool(wild), bool(leaps)))
             with self.subTest(text, **inputs):
                 if wild:
-                    self.assert_stops_at(wild, text, **inputs)
-                    self.assertNotIn("leap", self.run_job(text, **inputs).stderr)
+                    self.assertNotIn("leap", self.assert_stops_at(wild, text, **inputs).errors)
                 elif leaps:
                     self.assert_stops_at_leaps(leaps, text, **inputs)
                 else:
-                    self.assertEqual(self.outputs(text, **inputs)[:2], (0, ""))
+                    self.assert_maps(text, **inputs)
         self.assertEqual(len(outcomes), 4)
 
     def test_a_long_record_has_every_leap_named(self):
@@ -760,12 +774,11 @@ class MapElk(unittest.TestCase):
 
     def test_fixes_on_no_data_are_mapped_with_a_warning(self):
         terrain = clipped_terrain()
-        code, errors, report, rasters = self.outputs(terrain=terrain)
-        self.assertEqual((code, errors, len(rasters)), (0, warning(21, 74, 45), 4))
-        self.assertRegex(report, r"55029 blocked\)\ncore: 0\.21 km2")
-        self.assertEqual(self.outputs(terrain=terrain, options=TRAVEL)[:2], (0, warning(21, 74, 45)))
-        self.assertEqual(self.outputs(sample_with({43: (526300, 4832874)}), terrain)[:2], (0, warning(22, 74, 43)))
-        self.assertEqual(self.outputs(failed_at(12), terrain, options=SKIP)[:2], (0, warning(21, 73, 45)))
+        job = self.assert_maps(terrain=terrain, errors=warning(21, 74, 45))
+        self.assertRegex(job.report, r"55029 blocked\)\ncore: 0\.21 km2")
+        self.assert_maps(terrain=terrain, options=TRAVEL, errors=warning(21, 74, 45))
+        self.assert_maps(sample_with({43: (526300, 4832874)}), terrain, errors=warning(22, 74, 43))
+        self.assert_maps(failed_at(12), terrain, options=SKIP, errors=warning(21, 73, 45))
 
     def test_the_warning_counts_just_the_mapped_fixes_that_are_on_impassable_cells(self):
         rng = random.Random(1)
@@ -794,13 +807,13 @@ class MapElk(unittest.TestCase):
             # A cell has its western and northern edges.
             blocked = [line for x, y, line in fixes for (row, column), value in cells.items() if value != 0
                        and 0 <= x - (west + column * size) < size and 0 <= south + (rows - row) * size - y < size]
-            code, errors, _, _ = self.outputs("\n".join(lines), terrain, distance=distance, options=options)
-            outcomes.add((code, bool(blocked)))
+            job = self.run_job("\n".join(lines), terrain, distance=distance, options=options)
+            outcomes.add((job.code, bool(blocked)))
             with self.subTest(lines, terrain=terrain, options=options):
                 if len(fixes) < 3 or plain_wild([fix[:2] for fix in fixes], distance or 3000):
-                    self.assertEqual((code, "warning" in errors), (1, False))
+                    self.assertEqual((job.code, "warning" in job.errors), (1, False))
                 else:
-                    self.assertEqual((code, errors), (0, warning(len(blocked), len(fixes), blocked[0]) if blocked else ""))
+                    self.assertEqual((job.code, job.errors), (0, warning(len(blocked), len(fixes), blocked[0]) if blocked else ""))
         self.assertEqual(len(outcomes), 4)
 
     def test_an_input_with_a_rasters_name_is_not_written_over(self):
@@ -816,21 +829,19 @@ class MapElk(unittest.TestCase):
             self.assert_will_not_write("p-corridors.asc", "fixes", "terrain")
 
     def test_an_input_may_have_the_name_of_a_raster_that_this_run_does_not_write(self):
-        usual = self.run_job().stdout
+        usual = self.run_job().report
         self.keep_only({"fixes": FIXES, "p-staying.asc": TERRAIN})
-        self.assert_will_not_write("p-staying.asc", "fixes", "p-staying.asc", TRAVEL)
-        job = self.run_in_folder("fixes", "p-staying.asc")
-        self.assertEqual((job.returncode, job.stdout, self.files()["p-staying.asc"]), (0, usual, TERRAIN.encode()))
+        self.assert_will_not_write("p-staying.asc", "fixes", "p-staying.asc", options=TRAVEL)
+        job = self.run_job(terrain=InFolder("p-staying.asc"))
+        self.assertEqual((job.code, job.report, self.files()["p-staying.asc"]), (0, usual, TERRAIN.encode()))
 
     def test_nothing_that_the_job_writes_can_change_an_input(self):
         inputs = {"fixes": FIXES, "terrain": TERRAIN}
         for options, name in itertools.product([[], SKIP, TRAVEL, SKIP + TRAVEL], inputs):
             # The rasters are whichever ones a run leaves, so one that's added later is tried too.
             self.keep_only(inputs)
-            self.run_in_folder(*inputs, options)
+            rasters = self.assert_maps(options=options).written.keys()
             written = self.files()
-            rasters = written.keys() - inputs.keys()
-            self.assertGreaterEqual(len(rasters), 4)
 
             source = self.folder / name
             for raster, link, is_given_as_raster in itertools.product(rasters, [os.symlink, os.link], [False, True]):
@@ -838,22 +849,18 @@ class MapElk(unittest.TestCase):
                     self.keep_only(inputs)
                     link(source, self.folder / raster)
                     given = [raster if each == name and is_given_as_raster else each for each in inputs]
-                    self.assert_will_not_write(raster, *given, options, f"../{self.folder.name}/p")
+                    self.assert_will_not_write(raster, *given, options=options, prefix=f"../{self.folder.name}/p")
 
             # A mere copy of an input is written over, as an earlier run's raster is.
             self.keep_only(inputs | {raster: inputs[name] for raster in rasters})
-            self.assertEqual((self.run_in_folder(*inputs, options).returncode, self.files()), (0, written))
+            self.assertEqual((self.run_job(options=options).code, self.files()), (0, written))
 
             with self.subTest("the report", options=options, input=name), open(source, "a") as report:
-                job = self.run_in_folder(*inputs, options, report=report)
-                self.assertEqual((job.returncode, self.files()), (1, written))
-                self.assertIn("standard output", job.stderr)
+                self.assert_will_not_write("standard output", *inputs, options=options, report=report)
 
     def test_an_option_that_is_given_twice_is_a_usage_error(self):
         for options in [SKIP * 2, TRAVEL * 2, SKIP + TRAVEL + SKIP, TRAVEL + SKIP + TRAVEL]:
-            code, errors, report, rasters = self.outputs(options=options)
-            self.assertEqual((code, report, rasters), (1, "", {}))
-            self.assertIn("usage: map_elk [--skip-wild] [--travel", errors)
+            self.assert_refuses("usage: map_elk [--skip-wild] [--travel", options=options)
 
     def test_bad_input_is_explained_and_nothing_is_written(self):
         header = "time,x,y,accuracy\n"
@@ -865,7 +872,6 @@ class MapElk(unittest.TestCase):
             ({"fixes": ""}, "the first line has to be"),
             ({"terrain": TERRAIN[:-2]}, "cell 3599 is missing"),
             ({"terrain": TERRAIN + "0"}, "there's more after the last cell"),
-            ({"terrain": TERRAIN.replace("cellsize 100", "cellsize 0")}, "cell size is out of range"),
             ({"terrain": strip(0).replace("-9999", "0")}, "0 can't stand for no data"),
             ({"terrain": strip(0).replace("NODATA_value", "byteorder")}, "expected NODATA_value"),
             ({"terrain": strip(0).replace("corner", "middle")}, "expected ncols, nrows, xllcorner"),
@@ -876,10 +882,12 @@ class MapElk(unittest.TestCase):
             *[({"distance": bad}, "usage") for bad in ("3km", "3,000", "3e", "")],
         ]:
             with self.subTest(message):
-                job = self.run_job(**change)
-                self.assertEqual(job.returncode, 1)
-                self.assertIn(message, job.stderr)
-                self.assertEqual(list(self.folder.glob("elk-*")), [])
+                self.assert_refuses(message, **change)
+
+    def test_a_bad_cell_size_is_explained_and_nothing_is_written(self):
+        job = self.run_job(terrain=TERRAIN.replace("cellsize 100", "cellsize 0"))
+        self.assertEqual((job.code, job.written), (1, {}))
+        self.assertIn("cell size is out of range", job.errors)
 
 
 unittest.main()
