@@ -153,6 +153,10 @@ class Run:
     def lines(self):
         return self.report.splitlines()
 
+    @property
+    def journeys(self):
+        return re.findall("^journey: (.*)", self.report, re.MULTILINE)
+
 
 class MapElk(unittest.TestCase):
     def setUp(self):
@@ -884,10 +888,78 @@ class MapElk(unittest.TestCase):
             with self.subTest(message):
                 self.assert_refuses(message, **change)
 
-    def test_a_bad_cell_size_is_explained_and_nothing_is_written(self):
-        job = self.run_job(terrain=TERRAIN.replace("cellsize 100", "cellsize 0"))
-        self.assertEqual((job.code, job.written), (1, {}))
-        self.assertIn("cell size is out of range", job.errors)
+    def test_a_bad_cell_size_stops_the_job_after_the_first_variance(self):
+        for options, line in [([], "motion variance: 2.89 m2/s, from 70 withheld fixes"),
+                              (TRAVEL, "staying variance: 2.48 m2/s, from 63 withheld fixes")]:
+            job = self.run_job(terrain=TERRAIN.replace("cellsize 100", "cellsize 0"), options=options)
+            self.assertEqual((job.code, job.lines, job.written), (1, [line], {}))
+            self.assertIn("cell size is out of range", job.errors)
+
+    def test_a_leap_is_said_to_be_among_the_fixes_left_only_if_some_were_skipped(self):
+        for failed, ending in [
+            ((10, 12, 13, 15, 16), "lines 9 and 12 are a leap among the fixes that --skip-wild leaves"),
+            ((10, 11, 12), "lines 9 and 10 are a leap"),
+        ]:
+            job = self.assert_refuses("leap", failed_at(*failed), options=SKIP)
+            self.assertEqual(job.errors.splitlines()[0], f"map_elk: fixes: {ending}")
+
+    def test_the_advice_on_a_wild_fix_says_which_arguments_are_not_counted(self):
+        for failed, options, uncounted in [
+            ([12], [], ""),
+            ([12], TRAVEL, ", not counting --travel and its numbers"),
+            ([10, 12, 14], SKIP, ", not counting the options"),
+            ([10, 12, 14], SKIP + TRAVEL, ", not counting the options"),
+        ]:
+            job = self.assert_stops_at([12], failed_at(*failed), options=options)
+            self.assertRegex(job.errors, f"the fifth argument changes that distance{uncounted}\n\\Z")
+
+    def test_an_earlier_runs_rasters_stay_unless_this_run_writes_them(self):
+        earlier = self.assert_maps(options=TRAVEL).written
+        self.assert_stops_at([12], failed_at(12), options=TRAVEL)
+        self.assertEqual({name: (self.folder / name).read_text() for name in earlier}, earlier)
+
+        job = self.assert_maps(failed_at(12), options=SKIP)
+        self.assertEqual(earlier.keys() - job.written.keys(), {"p-staying.asc", "p-travelling.asc"})
+        self.assertEqual({name: (self.folder / name).read_text() for name in earlier}, earlier | job.written)
+
+    def test_the_job_stops_at_the_first_raster_that_it_cannot_open(self):
+        whole, earlier = self.assert_maps(), self.assert_maps(options=TRAVEL)
+        (self.folder / "p-home.asc").unlink()
+        (self.folder / "p-home.asc").mkdir()
+        job = self.run_job()
+        self.assertEqual((job.code, job.lines), (1, whole.lines[:2] + ["core: 0.41 km2, 110.5 hours"]))
+        self.assertIn("p-home.asc", job.errors)
+        self.assertEqual(job.written, {name: whole.written[name] for name in ["p-seconds.asc", "p-core.asc"]})
+        self.assertEqual((self.folder / "p-corridors.asc").read_text(), earlier.written["p-corridors.asc"])
+
+    def test_a_record_that_is_all_off_the_grid_has_empty_rasters_and_still_has_its_journey(self):
+        job = self.assert_maps(terrain=TERRAIN.replace("xllcorner 520000", "xllcorner 1020000"), options=TRAVEL)
+        for name in ["seconds", "staying", "travelling", "core", "home", "corridors"]:
+            self.assertEqual(set(self.raster(job, name)), {0})
+        self.assertIn("seconds: 864000 recorded, 0 used, 864000 omitted (75600 in gaps, 788400 off the grid, 0 blocked)", job.lines)
+        self.assertEqual(job.journeys, ["1780704000 to 1780768800, 18.0 hours, 4.51 km"])
+
+    def test_skipping_can_open_a_gap_and_split_a_journey(self):
+        job = self.assert_maps(failed_at(38, 39), options=SKIP + TRAVEL)
+        self.assertEqual(job.lines[:2], ["skipped: line 38, time 1780725600", "skipped: line 39, time 1780736400"])
+        self.assertIn("(108000 in gaps,", job.report)
+        self.assertEqual(job.journeys, ["1780704000 to 1780714800, 3.0 hours, 0.98 km",
+                                        "1780747200 to 1780768800, 6.0 hours, 1.53 km"])
+        self.assertIn("corridors: 1.19 km2,", job.report)
+
+    def test_a_bad_fix_that_is_not_wild_can_list_small_journeys_beside_it(self):
+        job = self.assert_maps(sample_with({12: (523438, 4831665)}), options=TRAVEL, errors=warning(1, 74, 12))
+        self.assertEqual(job.journeys, ["1780358400 to 1780369200, 3.0 hours, 0.11 km",
+                                        "1780390800 to 1780401600, 3.0 hours, 0.40 km",
+                                        "1780704000 to 1780768800, 18.0 hours, 4.51 km"])
+
+    def test_the_margin_stops_at_a_gap_so_a_few_fixes_between_two_can_make_a_journey(self):
+        times = [0, 3600, 7200, 18000, 21600, 32400, 36000, 39600]
+        fixes = as_csv(*[(time, 521300 if at < 4 else 521550, 4831400, 10) for at, time in enumerate(times)])
+        job = self.assert_maps(fixes, max_gap=7200, options=travel(200, 43200))
+        self.assertRegex(job.lines[1], "^travelling variance: .*, borrowed from the whole record$")
+        self.assertIn("used: 14400 staying, 3600 travelling", job.lines)
+        self.assertEqual(job.journeys, ["18000 to 21600, 1.0 hours, 0.25 km"])
 
 
 unittest.main()
