@@ -1,25 +1,11 @@
 // A small mapping job. It reads one animal's fixes and a terrain raster, and writes rasters of its
 // time, ranges and corridors, in the ESRI ASCII format.
-#include <ctype.h>
-#include <errno.h>
-#include <inttypes.h>
-#include <math.h>
-#include <stdarg.h>
-#include <stdio.h>
-#include <stdlib.h>
-#include <string.h>
-#include <strings.h>
 #include <sys/stat.h>
 
-#include "homerange.h"
+#include "job/record.h"
+#include "job/terrain.h"
 
 enum { CORE_PERCENT = 50, HOME_PERCENT = 95, OUTER_PERCENT = 99, DEFAULT_WILD_METRES = 3000, LEAP_KM_AN_HOUR = 50 };
-
-// A file's fixes, and the line that each is on, counted from 1.
-typedef struct {
-  homerange_FixSlice fixes;
-  size_t *lines;
-} Record;
 
 // The time-spent grid of one kind of step.
 typedef struct {
@@ -27,139 +13,9 @@ typedef struct {
   homerange_Ledger ledger;
 } Layer;
 
-__attribute__((noreturn, format(printf, 1, 2))) static void quit(const char *format, ...) {
-  va_list arguments;
-  va_start(arguments, format);
-  fputs("map_elk: ", stderr);
-  vfprintf(stderr, format, arguments);
-  fputc('\n', stderr);
-  va_end(arguments);
-  exit(1);
-}
-
-static void quit_with(const homerange_Problem *problem) {
-  homerange_Text message = homerange_describe(problem);
-  quit("%.*s", (int)message.size, message.data);
-}
-
-static void *resize(void *items, size_t count, size_t item_size) {
-  size_t bytes;
-  if (__builtin_mul_overflow(count, item_size, &bytes) || !(items = realloc(items, bytes))) quit("out of memory");
-  return items;
-}
-
-static FILE *open_file(const char *path, const char *mode) {
-  FILE *file = fopen(path, mode);
-  if (!file) quit("%s: %s", path, strerror(errno));
-  return file;
-}
-
-// Skips the UTF-8 byte order mark that spreadsheets and editors put at the start, and refuses
-// UTF-16's. If a file only begins like a mark, its first byte is put back, which is enough to have
-// its header refused.
-static FILE *open_input(const char *path) {
-  FILE *file = open_file(path, "r");
-  int first = getc(file);
-  if ((first == 0xFF && getc(file) == 0xFE) || (first == 0xFE && getc(file) == 0xFF)) {
-    bool may_be_utf32 = first == 0xFF && getc(file) == 0 && getc(file) == 0;
-    quit("%s: it's UTF-16%s, and has to be saved as UTF-8", path, may_be_utf32 ? " or UTF-32" : "");
-  }
-
-  if (first != 0xEF || getc(file) != 0xBB || getc(file) != 0xBF) ungetc(first, file);
-  return file;
-}
-
-static void close_output(FILE *file, const char *name) {
-  if (ferror(file) || fclose(file) != 0) quit("%s: %s", name, strerror(errno));
-}
-
-// Reads a line as getline does, but without its end, which is a line feed, a carriage return or both.
-static ssize_t read_line(char **line, size_t *capacity, FILE *file) {
-  for (size_t length = 0;; length++) {
-    if (length == *capacity) *line = resize(*line, *capacity = 2 * *capacity + 128, 1);
-    int byte = getc_unlocked(file);
-    if (byte == EOF && length == 0) return -1;
-    if (byte == EOF || byte == '\n' || byte == '\r') {
-      if (byte == '\r' && (byte = getc(file)) != '\n') ungetc(byte, file);
-      (*line)[length] = '\0';
-      return (ssize_t)length;
-    }
-
-    (*line)[length] = (char)byte;
-  }
-}
-
-// Goes by the line's length, since a damaged file may have zero bytes in it.
-static bool is_blank_from(const char *line, ssize_t length, size_t start) {
-  return start + strspn(line + start, " \t") == (size_t)length;
-}
-
-// Whether the decimal number from `start` to `end` is whole. It goes by the digits, since a float
-// would round a small fraction away.
-static bool is_whole(const char *start, const char *end) {
-  const char *point = start + strspn(start, "+-0123456789"), *last = NULL, *at;
-  for (at = start; at < end && tolower(*at) != 'e'; at++)
-    if (*at >= '1' && *at <= '9') last = at;
-  long exponent = at < end ? strtol(at + 1, NULL, 10) : 0;
-  return !last || exponent >= (last > point ? last - point : last + 1 - point);
-}
-
-static homerange_Fix parse_fix(const char *line, ssize_t length, const char *path, size_t number) {
-  homerange_Fix fix;
-  const char *start = line;
-  while (isspace((unsigned char)*start)) start++;
-  char *end;
-  double time = strtod(start, &end);
-  bool is_decimal = end > start && end <= start + strspn(start, "+-.0123456789eE");
-  int rest;
-  if (!is_decimal || sscanf(end, " ,%lf ,%lf ,%lf%n", &fix.x, &fix.y, &fix.accuracy, &rest) != 3 ||
-      !is_blank_from(line, length, (size_t)(end - line + rest)))
-    quit("%s: line %zu isn't four numbers", path, number);
-  if (!is_whole(start, end)) quit("%s: line %zu's time isn't a whole number of seconds", path, number);
-
-  // A float holds every time that the library accepts. One that's too large to convert stays too large.
-  fix.time = fabs(time) < 0x1p63 ? (int64_t)time : INT64_MAX;
-  return fix;
-}
-
-static Record read_record(const char *path) {
-  static const char header[] = "time,x,y,accuracy";
-  FILE *file = open_input(path);
-  char *line = NULL;
-  size_t line_capacity = 0, count = 0, capacity = 0;
-  ssize_t length = read_line(&line, &line_capacity, file);
-  if (length < 0 || strncmp(line, header, strlen(header)) != 0 || !is_blank_from(line, length, strlen(header)))
-    quit("%s: the first line has to be %s", path, header);
-
-  homerange_Fix *fixes = NULL;
-  size_t *lines = NULL;
-  for (size_t number = 2; (length = read_line(&line, &line_capacity, file)) >= 0; number++) {
-    if (is_blank_from(line, length, 0)) continue;
-    if (count == capacity) {
-      capacity = 2 * capacity + 1024;
-      fixes = resize(fixes, capacity, sizeof *fixes);
-      lines = resize(lines, capacity, sizeof *lines);
-    }
-
-    lines[count] = number;
-    fixes[count++] = parse_fix(line, length, path, number);
-  }
-
-  if (ferror(file)) quit("%s: %s", path, strerror(errno));
-  free(line);
-  fclose(file);
-  return (Record){{fixes, count}, lines};
-}
-
-static void free_record(Record record) {
-  free((void *)record.fixes.data);
-  free(record.lines);
-}
-
 // Marks the wild fixes in a new array that the caller frees, and returns how many there are.
 static size_t mark_wild(homerange_FixSlice fixes, double distance, uint8_t **marks) {
-  // The spare byte is for an empty record, since realloc may give NULL for no bytes.
-  *marks = resize(NULL, fixes.size + 1, 1);
+  *marks = allocate(fixes.size, 1);
   homerange_IntOrProblem wild = homerange_mark_wild_fixes(fixes, distance, (homerange_MutableBytes){*marks, fixes.size});
   if (wild.kind == homerange_IntOrProblem_failed) quit_with(&wild.failed);
   return (size_t)wild.ok;
@@ -168,9 +24,9 @@ static size_t mark_wild(homerange_FixSlice fixes, double distance, uint8_t **mar
 // Moves the wild fixes out of a record, and returns them. Both keep their order and their lines.
 static Record take_wild(Record *record, double distance) {
   uint8_t *marks;
-  size_t room = mark_wild(record->fixes, distance, &marks) + 1, kept = 0, taken = 0;
-  homerange_Fix *fixes = (homerange_Fix *)record->fixes.data, *wild = resize(NULL, room, sizeof *wild);
-  size_t *wild_lines = resize(NULL, room, sizeof *wild_lines);
+  size_t room = mark_wild(record->fixes, distance, &marks), kept = 0, taken = 0;
+  homerange_Fix *fixes = (homerange_Fix *)record->fixes.data, *wild = allocate(room, sizeof *wild);
+  size_t *wild_lines = allocate(room, sizeof *wild_lines);
   for (size_t at = 0; at < record->fixes.size; at++) {
     if (marks[at]) {
       wild_lines[taken] = record->lines[at];
@@ -200,8 +56,8 @@ static void quit_if_wild(const char *path, Record record, double distance, bool 
 }
 
 static void quit_if_leaping(const char *path, Record record, double distance, bool has_skipped_any) {
-  size_t steps = record.fixes.size ? record.fixes.size - 1 : 0;
-  uint8_t *marks = resize(NULL, steps + 1, 1);  // The spare byte is for a record with no steps.
+  size_t steps = step_count(record.fixes);
+  uint8_t *marks = allocate(steps, 1);
   homerange_IntOrProblem leaps =
       homerange_mark_leaps(record.fixes, distance, 1000.0 * LEAP_KM_AN_HOUR, (homerange_MutableBytes){marks, steps});
   if (leaps.kind == homerange_IntOrProblem_failed) quit_with(&leaps.failed);
@@ -215,61 +71,6 @@ static void quit_if_leaping(const char *path, Record record, double distance, bo
   free(marks);
 }
 
-// A raster's keywords may be in either case.
-static bool read_keyword(FILE *file, const char *keyword) {
-  char word[16];
-  return fscanf(file, " %15[A-Za-z_]", word) == 1 && strcasecmp(word, keyword) == 0;
-}
-
-// Reads where the raster lies along the axis 'x' or 'y', which is given by either its south-west
-// corner or the centre of the cell there.
-static bool read_origin(FILE *file, char axis, double *origin, bool *is_centre) {
-  char word[16];
-  if (fscanf(file, " %15[A-Za-z_]", word) != 1 || tolower(word[0]) != axis) return false;
-  *is_centre = strcasecmp(word + 1, "llcenter") == 0;
-  return (*is_centre || strcasecmp(word + 1, "llcorner") == 0) && fscanf(file, "%lf", origin) == 1;
-}
-
-// Any value but 0 marks a cell as impassable, and that includes a value that stands for no data.
-static homerange_Grid read_terrain(const char *path) {
-  FILE *file = open_input(path);
-  homerange_Grid grid = {0};
-  double south, value;
-  size_t count;
-  bool is_x_centre, is_y_centre;
-  bool has_header = read_keyword(file, "ncols") && fscanf(file, "%" SCNd64, &grid.columns) == 1 &&
-                    read_keyword(file, "nrows") && fscanf(file, "%" SCNd64, &grid.rows) == 1 &&
-                    read_origin(file, 'x', &grid.west, &is_x_centre) &&
-                    read_origin(file, 'y', &south, &is_y_centre) &&
-                    read_keyword(file, "cellsize") && fscanf(file, "%lf", &grid.cell_size) == 1;
-  if (!has_header || grid.columns < 1 || grid.rows < 1 || __builtin_mul_overflow(grid.columns, grid.rows, &count))
-    quit("%s: expected ncols, nrows, xllcorner or xllcenter, yllcorner or yllcenter, and cellsize", path);
-  if (is_x_centre) grid.west -= grid.cell_size / 2;
-  if (is_y_centre) south -= grid.cell_size / 2;
-  grid.north = south + (double)grid.rows * grid.cell_size;
-
-  // A word here is either the one optional keyword, or a first cell such as NaN.
-  uint8_t *impassable = resize(NULL, count, 1);
-  size_t cell = 0;
-  char word[16], extra;
-  if (fscanf(file, " %15[A-Za-z_]", word) == 1) {
-    if (sscanf(word, "%lf%c", &value, &extra) == 1) impassable[cell++] = value != 0;
-    else if (strcasecmp(word, "NODATA_value") != 0 || fscanf(file, "%lf", &value) != 1)
-      quit("%s: expected NODATA_value and a number, or else the first cell", path);
-    else if (value == 0) quit("%s: 0 can't stand for no data", path);
-  }
-
-  for (; cell < count; cell++) {
-    if (fscanf(file, "%lf", &value) != 1) quit("%s: cell %zu is missing or isn't a number", path, cell);
-    impassable[cell] = value != 0;
-  }
-
-  if (fscanf(file, " %*c") != EOF || !feof(file)) quit("%s: there's more after the last cell", path);
-  fclose(file);
-  grid.impassable = (homerange_Bytes){impassable, count};
-  return grid;
-}
-
 static void print_seconds(FILE *file, const void *cells, size_t cell) {
   int64_t time = ((const int64_t *)cells)[cell], second = homerange_microseconds_per_second;
   if (time == 0) fputc('0', file);
@@ -280,7 +81,7 @@ static void print_mark(FILE *file, const void *cells, size_t cell) { fputc('0' +
 
 // The caller frees it.
 static char *raster_path(const char *prefix, const char *name) {
-  char *path = resize(NULL, strlen(prefix) + strlen(name) + sizeof "-.asc", 1);
+  char *path = allocate(strlen(prefix) + strlen(name) + sizeof "-.asc", 1);
   sprintf(path, "%s-%s.asc", prefix, name);
   return path;
 }
@@ -364,14 +165,14 @@ static void map_whole(homerange_FixSlice fixes, Record skipped, int64_t max_gap,
   print_skipped(skipped);
   print_variance("motion", motion);
 
-  homerange_MutableIntSlice spent = {resize(NULL, cells, sizeof(int64_t)), cells};
+  homerange_MutableIntSlice spent = {allocate(cells, sizeof(int64_t)), cells};
   homerange_LedgerOrProblem filled = homerange_fill_time_grid(fixes, max_gap, motion.variance, grid, spent);
   if (filled.kind == homerange_LedgerOrProblem_failed) quit_with(&filled.failed);
   print_ledger(filled.ok);
   write_raster(prefix, "seconds", grid, spent.data, print_seconds);
 
   homerange_IntSlice times = {spent.data, cells};
-  homerange_MutableBytes mask = {resize(NULL, cells, 1), cells};
+  homerange_MutableBytes mask = allocate_bytes(cells);
   write_mask(prefix, "core", grid, mask.data, homerange_fill_range_mask(times, CORE_PERCENT, mask));
   write_mask(prefix, "home", grid, mask.data, homerange_fill_range_mask(times, HOME_PERCENT, mask));
   write_mask(prefix, "corridors", grid, mask.data,
@@ -392,7 +193,7 @@ static homerange_Motion estimate_kind(homerange_FixSlice fixes, int64_t max_gap,
 static Layer map_kind(homerange_FixSlice fixes, int64_t max_gap, homerange_Bytes marks, int kind,
                       homerange_Motion motion, const homerange_Grid *grid) {
   print_variance(kind == homerange_staying ? "staying" : "travelling", motion);
-  homerange_MutableIntSlice spent = {resize(NULL, grid->impassable.size, sizeof(int64_t)), grid->impassable.size};
+  homerange_MutableIntSlice spent = {allocate(grid->impassable.size, sizeof(int64_t)), grid->impassable.size};
   homerange_LedgerOrProblem filled =
       homerange_fill_time_grid_of_kind(fixes, max_gap, marks, kind, motion.variance, grid, spent);
   if (filled.kind == homerange_LedgerOrProblem_failed) quit_with(&filled.failed);
@@ -423,8 +224,8 @@ static void print_journeys(homerange_FixSlice fixes, homerange_Bytes marks) {
 
 static void map_by_kind(homerange_FixSlice fixes, Record skipped, int64_t max_gap, double pace, int64_t margin,
                         const homerange_Grid *grid, const char *prefix) {
-  size_t cells = grid->impassable.size, steps = fixes.size ? fixes.size - 1 : 0;
-  uint8_t *kinds = resize(NULL, steps + 1, 1);  // The spare byte is for a record with no steps.
+  size_t cells = grid->impassable.size, steps = step_count(fixes);
+  uint8_t *kinds = allocate(steps, 1);
   homerange_TallyOrProblem tally = homerange_mark_steps(fixes, max_gap, pace, margin, (homerange_MutableBytes){kinds, steps});
   if (tally.kind == homerange_TallyOrProblem_failed) quit_with(&tally.failed);
 
@@ -438,14 +239,14 @@ static void map_by_kind(homerange_FixSlice fixes, Record skipped, int64_t max_ga
   printf("used: %" PRId64 " staying, %" PRId64 " travelling\n", staying.ledger.used_seconds, travelling.ledger.used_seconds);
   print_journeys(fixes, marks);
 
-  int64_t *both = resize(NULL, cells, sizeof *both);
+  int64_t *both = allocate(cells, sizeof *both);
   for (size_t cell = 0; cell < cells; cell++) both[cell] = staying.times.data[cell] + travelling.times.data[cell];
   write_raster(prefix, "seconds", grid, both, print_seconds);
   write_raster(prefix, "staying", grid, staying.times.data, print_seconds);
   write_raster(prefix, "travelling", grid, travelling.times.data, print_seconds);
   free(both);
 
-  homerange_MutableBytes mask = {resize(NULL, cells, 1), cells};
+  homerange_MutableBytes mask = allocate_bytes(cells);
   write_mask(prefix, "core", grid, mask.data, homerange_fill_range_mask(staying.times, CORE_PERCENT, mask));
   write_mask(prefix, "home", grid, mask.data, homerange_fill_range_mask(staying.times, HOME_PERCENT, mask));
   write_mask(prefix, "corridors", grid, mask.data, homerange_fill_range_mask(travelling.times, OUTER_PERCENT, mask));
