@@ -2,74 +2,18 @@
 // time, ranges and corridors, in the ESRI ASCII format.
 #include <sys/stat.h>
 
+#include "job/options.h"
 #include "job/record.h"
+#include "job/screening.h"
 #include "job/terrain.h"
 
-enum { CORE_PERCENT = 50, HOME_PERCENT = 95, OUTER_PERCENT = 99, DEFAULT_WILD_METRES = 3000, LEAP_KM_AN_HOUR = 50 };
+enum { CORE_PERCENT = 50, HOME_PERCENT = 95, OUTER_PERCENT = 99 };
 
 // The time-spent grid of one kind of step.
 typedef struct {
   homerange_IntSlice times;
   homerange_Ledger ledger;
 } Layer;
-
-// Marks the wild fixes in a new array that the caller frees, and returns how many there are.
-static size_t mark_wild(homerange_FixSlice fixes, double distance, uint8_t **marks) {
-  *marks = allocate(fixes.size, 1);
-  homerange_IntOrProblem wild = homerange_mark_wild_fixes(fixes, distance, (homerange_MutableBytes){*marks, fixes.size});
-  if (wild.kind == homerange_IntOrProblem_failed) quit_with(&wild.failed);
-  return (size_t)wild.ok;
-}
-
-// Moves the wild fixes out of a record, and returns them. Both keep their order and their lines.
-static Record take_wild(Record *record, double distance) {
-  uint8_t *marks;
-  size_t room = mark_wild(record->fixes, distance, &marks), kept = 0, taken = 0;
-  homerange_Fix *fixes = (homerange_Fix *)record->fixes.data, *wild = allocate(room, sizeof *wild);
-  size_t *wild_lines = allocate(room, sizeof *wild_lines);
-  for (size_t at = 0; at < record->fixes.size; at++) {
-    if (marks[at]) {
-      wild_lines[taken] = record->lines[at];
-      wild[taken++] = fixes[at];
-    } else {
-      record->lines[kept] = record->lines[at];
-      fixes[kept++] = fixes[at];
-    }
-  }
-
-  free(marks);
-  record->fixes.size = kept;
-  return (Record){{wild, taken}, wild_lines};
-}
-
-static void quit_if_wild(const char *path, Record record, double distance, bool has_travel, bool has_skip) {
-  uint8_t *marks;
-  size_t wild = mark_wild(record.fixes, distance, &marks);
-  const char *among = has_skip ? " among those that --skip-wild leaves" : "";
-  const char *uncounted = has_skip ? ", not counting the options" : has_travel ? ", not counting --travel and its numbers" : "";
-  for (size_t at = 0; at < record.fixes.size; at++)
-    if (marks[at]) fprintf(stderr, "map_elk: %s: line %zu is a wild fix%s\n", path, record.lines[at], among);
-  if (wild > 0)
-    quit("a fix is wild if it's further than %.15g m from the middle of the five around it; "
-         "the fifth argument changes that distance%s", distance, uncounted);
-  free(marks);
-}
-
-static void quit_if_leaping(const char *path, Record record, double distance, bool has_skipped_any) {
-  size_t steps = step_count(record.fixes);
-  uint8_t *marks = allocate(steps, 1);
-  homerange_IntOrProblem leaps =
-      homerange_mark_leaps(record.fixes, distance, 1000.0 * LEAP_KM_AN_HOUR, (homerange_MutableBytes){marks, steps});
-  if (leaps.kind == homerange_IntOrProblem_failed) quit_with(&leaps.failed);
-  const char *among = has_skipped_any ? " among the fixes that --skip-wild leaves" : "";
-  for (size_t at = 0; at < steps; at++)
-    if (marks[at])
-      fprintf(stderr, "map_elk: %s: lines %zu and %zu are a leap%s\n", path, record.lines[at], record.lines[at + 1], among);
-  if (leaps.ok > 0)
-    quit("two fixes in a row are a leap if the straight line between them is both longer than %.15g m and "
-         "faster than %d km an hour", distance, LEAP_KM_AN_HOUR);
-  free(marks);
-}
 
 static void print_seconds(FILE *file, const void *cells, size_t cell) {
   int64_t time = ((const int64_t *)cells)[cell], second = homerange_microseconds_per_second;
@@ -273,57 +217,21 @@ static void warn_of_impassable_cells(Record record, const homerange_Grid *grid) 
             record.fixes.size, first_line);
 }
 
-static bool parse_number(const char *text, double *number) {
-  char *end;
-  *number = strtod(text, &end);
-  return end != text && *end == '\0';
-}
-
-static bool parse_seconds(const char *text, int64_t *seconds) {
-  char extra;
-  return sscanf(text, "%" SCNd64 "%c", seconds, &extra) == 1;
-}
-
 int main(int count, char **arguments) {
-  static const char usage[] = "usage: map_elk [--skip-wild] [--travel METRES_AN_HOUR MARGIN_SECONDS] "
-                              "FIXES.csv TERRAIN.asc MAX_GAP_SECONDS OUTPUT_PREFIX [WILD_DISTANCE_METRES]";
-  int64_t max_gap, margin = 0;
-  double wild_distance = DEFAULT_WILD_METRES, pace = 0;
-  bool has_travel = false, has_skip = false;
-  for (; count > 1; count--, arguments++) {
-    if (strcmp(arguments[1], "--skip-wild") == 0) {
-      if (has_skip) quit("%s", usage);
-      has_skip = true;
-    } else if (strcmp(arguments[1], "--travel") == 0) {
-      if (has_travel || count < 4 || !parse_number(arguments[2], &pace) || !parse_seconds(arguments[3], &margin))
-        quit("%s", usage);
-      has_travel = true;
-      count -= 2;
-      arguments += 2;
-    } else {
-      break;
-    }
-  }
+  Options options = read_options(count, arguments);
+  Record record = read_record(options.fixes_path);
+  homerange_Grid grid = read_terrain(options.terrain_path);
+  quit_if_output(options.fixes_path, options.prefix, options.has_travel);
+  quit_if_output(options.terrain_path, options.prefix, options.has_travel);
+  Screened screened = screen(record, &options);
 
-  if (count < 5 || count > 6 || !parse_seconds(arguments[3], &max_gap) ||
-      (count == 6 && !parse_number(arguments[5], &wild_distance)))
-    quit("%s", usage);
-  Record record = read_record(arguments[1]);
-  homerange_Grid grid = read_terrain(arguments[2]);
-  const char *prefix = arguments[4];
-  quit_if_output(arguments[1], prefix, has_travel);
-  quit_if_output(arguments[2], prefix, has_travel);
-
-  // The fixes that are left are screened too, since one wild fix can hide behind others.
-  Record skipped = has_skip ? take_wild(&record, wild_distance) : (Record){0};
-  quit_if_wild(arguments[1], record, wild_distance, has_travel, has_skip);
-  quit_if_leaping(arguments[1], record, wild_distance, skipped.fixes.size > 0);
-  if (has_travel) map_by_kind(record.fixes, skipped, max_gap, pace, margin, &grid, prefix);
-  else map_whole(record.fixes, skipped, max_gap, &grid, prefix);
+  homerange_FixSlice fixes = screened.kept.fixes;
+  if (options.has_travel) map_by_kind(fixes, screened.skipped, options.max_gap, options.pace, options.margin, &grid, options.prefix);
+  else map_whole(fixes, screened.skipped, options.max_gap, &grid, options.prefix);
   close_output(stdout, "standard output");
-  warn_of_impassable_cells(record, &grid);
+  warn_of_impassable_cells(screened.kept, &grid);
 
   free((void *)grid.impassable.data);
-  free_record(skipped);
-  free_record(record);
+  free_record(screened.skipped);
+  free_record(screened.kept);
 }
