@@ -60,3 +60,11 @@ static homerange_Grid read_terrain(const char *path) {
   grid.impassable = (homerange_Bytes){impassable, count};
   return grid;
 }
+
+// A fix on a cell's edge is in the cell east or south of it, and one off the grid is on no cell.
+static bool is_on_impassable_cell(homerange_Fix fix, const homerange_Grid *grid) {
+  if (fix.x < grid->west || fix.y > grid->north) return false;
+  double column = (fix.x - grid->west) / grid->cell_size, row = (grid->north - fix.y) / grid->cell_size;
+  return column < (double)grid->columns && row < (double)grid->rows &&
+         grid->impassable.data[(int64_t)row * grid->columns + (int64_t)column];
+}
