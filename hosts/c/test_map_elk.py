@@ -9,6 +9,7 @@ import subprocess
 import sys
 import tempfile
 import unittest
+from collections import namedtuple
 from dataclasses import dataclass, replace
 from decimal import Decimal
 from fractions import Fraction
@@ -31,6 +32,18 @@ TRAVEL = travel(150, 10800)
 
 def as_csv(*fixes):
     return "time,x,y,accuracy\n" + "".join(",".join(map(str, fix)) + "\n" for fix in fixes)
+
+
+Fix = namedtuple("Fix", "time x y accuracy line")
+
+
+def with_blank_lines(rng, rows):
+    """Writes a file of fixes with blank lines scattered through it. Gives its text, and each Fix with its line."""
+    lines, fixes = ["time,x,y,accuracy"], []
+    for row in rows:
+        lines += rng.choice([[], [], [""], [" ", "\r"]]) + [",".join(map(str, row))]
+        fixes.append(Fix(*row, line=len(lines)))
+    return "\n".join(lines), fixes
 
 
 def sample_with(places):
@@ -98,21 +111,27 @@ def spelling_of(rng, digits, places=0):
     return ("-" if digits < 0 else rng.choice(["", "+"])) + text
 
 
-def plain_wild(places, distance):
-    """Gives the index of each wild place. They're in whole metres, so nothing is rounded."""
-    if len(places) < 5:
+def plain_wild(fixes, distance):
+    """Gives each wild Fix. They're in whole or quarter metres, so nothing is rounded."""
+    if len(fixes) < 5:
         return []
-    fives = [places[start:start + 5] for start in range(len(places) - 4)]
-    middles = [[statistics.median(axis) for axis in zip(*five)] for five in fives[:1] * 2 + fives + fives[-1:] * 2]
-    misses = [sum((a - b) ** 2 for a, b in zip(place, middle)) for place, middle in zip(places, middles)]
-    return [at for at, miss in enumerate(misses) if miss > distance**2]
+    fives = [fixes[start:start + 5] for start in range(len(fixes) - 4)]
+    middles = [(statistics.median(fix.x for fix in five), statistics.median(fix.y for fix in five))
+               for five in fives[:1] * 2 + fives + fives[-1:] * 2]
+    return [fix for fix, (x, y) in zip(fixes, middles) if (fix.x - x) ** 2 + (fix.y - y) ** 2 > distance**2]
+
+
+def plain_kept(fixes, distance):
+    """Gives each Fix that --skip-wild leaves."""
+    wild = plain_wild(fixes, distance)
+    return [fix for fix in fixes if fix not in wild]
 
 
 def plain_leaps(fixes, distance):
-    """Gives the index of each leap's first fix. The fixes are in whole numbers, so nothing is rounded."""
-    steps = [(b[0] - a[0], (b[1] - a[1]) ** 2 + (b[2] - a[2]) ** 2) for a, b in zip(fixes, fixes[1:])]
-    return [at for at, (seconds, squared) in enumerate(steps)
-            if squared > distance**2 and 3600**2 * squared > (50_000 * seconds) ** 2]
+    """Gives the Fix at each end of each leap. They're in whole numbers, so nothing is rounded."""
+    steps = [(a, b, (b.x - a.x) ** 2 + (b.y - a.y) ** 2) for a, b in zip(fixes, fixes[1:])]
+    return [(a, b) for a, b, squared in steps
+            if squared > distance**2 and 3600**2 * squared > (50_000 * (b.time - a.time)) ** 2]
 
 
 def plain_marks(fixes, max_gap, pace, margin):
@@ -228,6 +247,21 @@ class MapElk(unittest.TestCase):
         self.assertEqual([(int(a), int(b)) for a, b in re.findall(r"lines (\d+) and (\d+) are a leap", job.errors)], leaps)
         return job
 
+    def assert_screens(self, text, fixes, distance, options=(), **inputs):
+        """The job stops at the wild fixes, or else at the leaps, or else maps. Gives whether each sort was there."""
+        if "--skip-wild" in options:
+            fixes = plain_kept(fixes, distance or 3000)
+        wild, leaps = plain_wild(fixes, distance or 3000), plain_leaps(fixes, distance or 3000)
+        inputs |= {"distance": distance, "options": options}
+        with self.subTest(text, **inputs):
+            if wild:
+                self.assertNotIn("leap", self.assert_stops_at([fix.line for fix in wild], text, **inputs).errors)
+            elif leaps:
+                self.assert_stops_at_leaps([(a.line, b.line) for a, b in leaps], text, **inputs)
+            else:
+                self.assert_maps(text, **inputs)
+        return bool(wild), bool(leaps)
+
     def assert_will_not_write(self, output, fixes, terrain, **inputs):
         """The inputs are the names of files that are already in the folder."""
         files = self.files()
@@ -265,7 +299,7 @@ class MapElk(unittest.TestCase):
             hours = sum(seconds[cell] for cell in cells) / 3600
             self.assertIn(f"{name}: {len(cells) / 100:.2f} km2, {hours:.1f} hours", job.lines)
 
-    def test_a_long_record_has_each_kind_of_time_reported(self):
+    def test_a_long_record_has_each_sort_of_time_reported(self):
         # The elk stays on land, in a lake and off the grid, with a gap of an hour between stays.
         on_land = [(time, 250, 250, 5) for time in range(0, 36001, 10)]
         in_lake = [(time, 750, 250, 5) for time in (39600, 39610, 39620)]
@@ -476,28 +510,16 @@ class MapElk(unittest.TestCase):
         self.assert_stops_at([41, 42], fixes)
         self.assert_stops_at([42, 43], fixes.replace("\n", "\n\n", 1))
 
-    def test_a_record_is_mapped_exactly_when_it_has_no_wild_fix_and_no_leap(self):
+    def test_stray_fixes_near_the_distance_are_screened_by_the_rules(self):
         rng = random.Random(1)
         strays = [(0, 3000), (0, 3001), (1800, -2400), (-1801, 2400), (2200, 2200), (1500, 0), (-520000, -4830000)]
+        outcomes = set()
         for _ in range(300):
             places = [rng.choice(strays) if rng.random() < 0.2 else (0, 0) for _ in range(rng.randint(3, 12))]
-            rows, lines = ["time,x,y,accuracy"], []
-            for at, (x, y) in enumerate(places):
-                rows += rng.choice([[], [], [""], [" ", "\r"]])
-                rows.append(f"{600 * at},{x},{y},{rng.choice([5, 5000])}")
-                lines.append(len(rows))
-
+            text, fixes = with_blank_lines(rng, [(600 * at, x, y, rng.choice([5, 5000])) for at, (x, y) in enumerate(places)])
             distance = rng.choice([None, None, 1, 2999, 3001, 10**10])
-            fixes, wild = "\n".join(rows), plain_wild(places, distance or 3000)
-            leaps = plain_leaps([(600 * at, *place) for at, place in enumerate(places)], distance or 3000)
-            with self.subTest(fixes):
-                if wild:
-                    self.assert_stops_at([lines[at] for at in wild], fixes, terrain=strip(0, 0), distance=distance)
-                elif leaps:
-                    pairs = [(lines[at], lines[at + 1]) for at in leaps]
-                    self.assert_stops_at_leaps(pairs, fixes, terrain=strip(0, 0), distance=distance)
-                else:
-                    self.assert_maps(fixes, strip(0, 0), distance=distance)
+            outcomes.add(self.assert_screens(text, fixes, distance, terrain=strip(0, 0)))
+        self.assertEqual(len(outcomes), 4)
 
     def test_travel_gives_six_rasters_and_the_report_that_the_readme_shows(self):
         job = self.assert_maps(options=TRAVEL)
@@ -669,30 +691,26 @@ class MapElk(unittest.TestCase):
         strays = [(0, 3000), (0, 3001), (1800, -2400), (6000, 0), (-520000, -4830000)]
         outcomes = set()
         for _ in range(400):
-            rows, fixes, time = ["time,x,y,accuracy"], [], -3600
+            rows, time = [], -3600
             for _ in range(rng.randrange(13)):
                 time += rng.choice([1800, 1800, 1801, 3600])
                 x, y = rng.choice(strays) if rng.random() < 0.25 else (300 * rng.randrange(4), 0)
-                rows += rng.choice([[], [], [""], [" ", "\r"]]) + [f"{time},{x},{y},{rng.choice([5, 50])}"]
-                fixes.append({"line": len(rows), "time": time, "place": (x, y)})
+                rows.append((time, x, y, rng.choice([5, 50])))
 
+            text, fixes = with_blank_lines(rng, rows)
             inputs = {"terrain": strip(0, 1, 0), "max_gap": 3600, "distance": rng.choice([None, None, 300, 5000])}
             others = rng.choice([[], TRAVEL, travel(500, 0)])
             options = rng.choice([SKIP + others, others + SKIP])
-
-            def wild_among(some):
-                return [some[at] for at in plain_wild([fix["place"] for fix in some], inputs["distance"] or 3000)]
-
-            text, wild = "\n".join(rows), wild_among(fixes)
-            uncovered = wild_among([fix for fix in fixes if fix not in wild])
+            distance = inputs["distance"] or 3000
+            wild, uncovered = plain_wild(fixes, distance), plain_wild(plain_kept(fixes, distance), distance)
             with self.subTest(text, options=options, **inputs):
                 if uncovered:
-                    self.assert_stops_at([fix["line"] for fix in uncovered], text, options=options, **inputs)
+                    self.assert_stops_at([fix.line for fix in uncovered], text, options=options, **inputs)
                     outcomes.add("stopped")
                     continue
 
-                by_hand = self.run_job(without([fix["line"] for fix in wild], text), options=others, **inputs)
-                listed = "".join(f"skipped: line {fix['line']}, time {fix['time']}\n" for fix in wild if by_hand.code == 0)
+                by_hand = self.run_job(without([fix.line for fix in wild], text), options=others, **inputs)
+                listed = "".join(f"skipped: line {fix.line}, time {fix.time}\n" for fix in wild if by_hand.code == 0)
                 self.assertEqual(self.run_job(text, options=options, **inputs), replace(by_hand, report=listed + by_hand.report))
                 self.assertEqual((self.folder / "fixes").read_bytes(), text.encode())
                 outcomes.add((by_hand.code, bool(wild)))
@@ -739,37 +757,23 @@ class MapElk(unittest.TestCase):
         for x, time in [(526000, 3959), (524001, 3610)]:
             self.assert_stops_at_leaps([(3, 4)], ending_at(x, time))
 
-    def test_a_record_with_no_wild_fix_is_mapped_exactly_when_it_has_no_leap(self):
+    def test_runs_of_fixes_near_50_km_an_hour_are_screened_by_the_rules_with_any_options(self):
         # 3000 m take 216 seconds at 50 km an hour, and 5000 m take 360.
         rng = random.Random(1)
         places = [(0, 0), (0, 0), (1800, 2400), (0, -3001), (-3000, 4000), (-520000, -4830000)]
         outcomes = set()
         for _ in range(400):
-            rows, fixes = ["time,x,y,accuracy", "-2,0,0,5", "-1,0,0,5"], [(-2, 0, 0, 2), (-1, 0, 0, 3)]
-            for place in [(0, 0)] + rng.choices(places, k=rng.randrange(4)):
+            # The first three fixes are a second apart, so there's one to withhold at any allowed gap.
+            rows, time = [(-2, 0, 0, 5), (-1, 0, 0, 5)], -1
+            for x, y in [(0, 0)] + rng.choices(places, k=rng.randrange(4)):
                 for _ in range(rng.choice([1, 2, 3, 3, 3])):
-                    time = fixes[-1][0] + (1 if len(fixes) == 2 else rng.choice([1, 215, 216, 359, 360, 3600, 400_000]))
-                    rows += rng.choice([[], [], [""]]) + [f"{time},{place[0]},{place[1]},5"]
-                    fixes.append((time, *place, len(rows)))
+                    time += 1 if len(rows) == 2 else rng.choice([1, 215, 216, 359, 360, 3600, 400_000])
+                    rows.append((time, x, y, 5))
 
-            inputs = {"terrain": strip(0), "max_gap": rng.choice([1, 360, 10**6]),
-                      "distance": rng.choice([None, None, 2999, 5000, 10**10]),
-                      "options": rng.choice([[], SKIP]) + rng.choice([[], TRAVEL])}
-            text, distance = "\n".join(rows), inputs["distance"] or 3000
-            if SKIP[0] in inputs["options"]:
-                skipped = plain_wild([fix[1:3] for fix in fixes], distance)
-                fixes = [fix for at, fix in enumerate(fixes) if at not in skipped]
-
-            wild = [fixes[at][3] for at in plain_wild([fix[1:3] for fix in fixes], distance)]
-            leaps = [(fixes[at][3], fixes[at + 1][3]) for at in plain_leaps(fixes, distance)]
-            outcomes.add((bool(wild), bool(leaps)))
-            with self.subTest(text, **inputs):
-                if wild:
-                    self.assertNotIn("leap", self.assert_stops_at(wild, text, **inputs).errors)
-                elif leaps:
-                    self.assert_stops_at_leaps(leaps, text, **inputs)
-                else:
-                    self.assert_maps(text, **inputs)
+            text, fixes = with_blank_lines(rng, rows)
+            distance, max_gap = rng.choice([None, None, 2999, 5000, 10**10]), rng.choice([1, 360, 10**6])
+            options = rng.choice([[], SKIP]) + rng.choice([[], TRAVEL])
+            outcomes.add(self.assert_screens(text, fixes, distance, options, terrain=strip(0), max_gap=max_gap))
         self.assertEqual(len(outcomes), 4)
 
     def test_a_long_record_has_every_leap_named(self):
@@ -795,26 +799,23 @@ class MapElk(unittest.TestCase):
             terrain = f"ncols {columns}\nnrows {rows}\nxllcorner {west}\nyllcorner {south}\ncellsize {size}\n"
             terrain += "NODATA_value -9999\n" + " ".join(map(str, cells.values()))
 
-            lines, fixes = ["time,x,y,accuracy"], []
-            for at in range(rng.randrange(2, 9)):
-                x, y = (start + size * rng.randint(0, count) + rng.choice([0, 0, -0.25, 0.25, size / 2])
-                        for start, count in [(west, columns), (south, rows)])
-                lines += rng.choice([[], [], [""]]) + [f"{600 * at},{x},{y},5"]
-                fixes.append((x, y, len(lines)))
+            def near_an_edge(start, count):
+                return start + size * rng.randint(0, count) + rng.choice([0, 0, -0.25, 0.25, size / 2])
 
+            text, fixes = with_blank_lines(rng, [(600 * at, near_an_edge(west, columns), near_an_edge(south, rows), 5)
+                                                 for at in range(rng.randrange(2, 9))])
             options, distance = rng.choice([[], TRAVEL]), None
             if rng.random() < 0.5:
                 options, distance = options + SKIP, 2 * size
-                skipped = plain_wild([fix[:2] for fix in fixes], distance)
-                fixes = [fix for at, fix in enumerate(fixes) if at not in skipped]
+                fixes = plain_kept(fixes, distance)
 
             # A cell has its western and northern edges.
-            blocked = [line for x, y, line in fixes for (row, column), value in cells.items() if value != 0
-                       and 0 <= x - (west + column * size) < size and 0 <= south + (rows - row) * size - y < size]
-            job = self.run_job("\n".join(lines), terrain, distance=distance, options=options)
+            blocked = [fix.line for fix in fixes for (row, column), value in cells.items() if value != 0
+                       and 0 <= fix.x - (west + column * size) < size and 0 <= south + (rows - row) * size - fix.y < size]
+            job = self.run_job(text, terrain, distance=distance, options=options)
             outcomes.add((job.code, bool(blocked)))
-            with self.subTest(lines, terrain=terrain, options=options):
-                if len(fixes) < 3 or plain_wild([fix[:2] for fix in fixes], distance or 3000):
+            with self.subTest(text, terrain=terrain, options=options):
+                if len(fixes) < 3 or plain_wild(fixes, distance or 3000):
                     self.assertEqual((job.code, "warning" in job.errors), (1, False))
                 else:
                     self.assertEqual((job.code, job.errors), (0, warning(len(blocked), len(fixes), blocked[0]) if blocked else ""))
