@@ -184,7 +184,7 @@ class MapElk(unittest.TestCase):
         self.folder = Path(folder.name)
 
     def run_job(self, fixes=FIXES, terrain=TERRAIN, max_gap=MAX_GAP, distance=None, options=(), prefix="p",
-                report=subprocess.PIPE):
+                report=subprocess.PIPE, leaves_rasters=False):
         """Runs the job in the test's folder. Each input is a file's contents, unless it's InFolder."""
         inputs = [self.input_path("fixes", fixes), self.input_path("terrain", terrain)]
         command = [PROGRAM, *options, *inputs, str(max_gap), prefix] + ([] if distance is None else [str(distance)])
@@ -194,11 +194,17 @@ class MapElk(unittest.TestCase):
             os.utime(path, (0, 0))
         job = subprocess.run(command, cwd=self.folder, stdout=report, stderr=subprocess.PIPE, text=True)
         written = {path.name: path.read_text() for path in self.file_paths() if path.stat().st_mtime != 0}
+
+        # Writing over a file can make the system wait for the disk, which adds up in thousands of runs.
+        if not leaves_rasters:
+            for name in written:
+                (self.folder / name).unlink()
         return Run(job.returncode, job.stderr, job.stdout or "", written)
 
     def input_path(self, name, contents):
         if isinstance(contents, InFolder):
             return contents
+        (self.folder / name).unlink(missing_ok=True)
         (self.folder / name).write_bytes(contents if isinstance(contents, bytes) else contents.encode())
         return name
 
@@ -845,7 +851,7 @@ class MapElk(unittest.TestCase):
         for options, name in itertools.product([[], SKIP, TRAVEL, SKIP + TRAVEL], inputs):
             # The rasters are whichever ones a run leaves, so one that's added later is tried too.
             self.keep_only(inputs)
-            rasters = self.assert_maps(options=options).written.keys()
+            rasters = self.assert_maps(options=options, leaves_rasters=True).written.keys()
             written = self.files()
 
             source = self.folder / name
@@ -858,7 +864,7 @@ class MapElk(unittest.TestCase):
 
             # A mere copy of an input is written over, as an earlier run's raster is.
             self.keep_only(inputs | {raster: inputs[name] for raster in rasters})
-            self.assertEqual((self.run_job(options=options).code, self.files()), (0, written))
+            self.assertEqual((self.run_job(options=options, leaves_rasters=True).code, self.files()), (0, written))
 
             with self.subTest("the report", options=options, input=name), open(source, "a") as report:
                 self.assert_will_not_write("standard output", *inputs, options=options, report=report)
@@ -915,16 +921,16 @@ class MapElk(unittest.TestCase):
             self.assertRegex(job.errors, f"the fifth argument changes that distance{uncounted}\n\\Z")
 
     def test_an_earlier_runs_rasters_stay_unless_this_run_writes_them(self):
-        earlier = self.assert_maps(options=TRAVEL).written
+        earlier = self.assert_maps(options=TRAVEL, leaves_rasters=True).written
         self.assert_stops_at([12], failed_at(12), options=TRAVEL)
         self.assertEqual({name: (self.folder / name).read_text() for name in earlier}, earlier)
 
-        job = self.assert_maps(failed_at(12), options=SKIP)
+        job = self.assert_maps(failed_at(12), options=SKIP, leaves_rasters=True)
         self.assertEqual(earlier.keys() - job.written.keys(), {"p-staying.asc", "p-travelling.asc"})
         self.assertEqual({name: (self.folder / name).read_text() for name in earlier}, earlier | job.written)
 
     def test_the_job_stops_at_the_first_raster_that_it_cannot_open(self):
-        whole, earlier = self.assert_maps(), self.assert_maps(options=TRAVEL)
+        whole, earlier = self.assert_maps(), self.assert_maps(options=TRAVEL, leaves_rasters=True)
         (self.folder / "p-home.asc").unlink()
         (self.folder / "p-home.asc").mkdir()
         job = self.run_job()
