@@ -21,7 +21,7 @@ printed=$($out/example)
 [ "$printed" = "14400 seconds used, 2 core cells" ] || { echo "The example printed: $printed"; exit 1; }
 
 compile map_elk
-python3 -B hosts/c/test_map_elk.py $out/map_elk
+MAP_ELK=$out/map_elk python3 -B -m unittest discover -s hosts/c/job_tests
 
 compile test_large
 $out/test_large

@@ -1,279 +1,20 @@
-"""Runs the mapping job that's named on the command line, and checks the rasters that it writes."""
+"""Checks what the mapping job prints and writes."""
 import itertools
 import math
 import os
 import random
 import re
-import statistics
 import subprocess
-import sys
-import tempfile
 import unittest
-from collections import namedtuple
-from dataclasses import dataclass, replace
-from decimal import Decimal
-from fractions import Fraction
+from dataclasses import replace
 from pathlib import Path
 
-PROGRAM = Path(sys.argv.pop()).resolve()
-FIXES = Path("sample/elk.csv").read_text()
-TERRAIN = Path("sample/terrain.asc").read_text()
-MAX_GAP = 28800
-BYTE_ORDER_MARK = "\ufeff"
+from harness import PROGRAM, SKIP, TRAVEL, InFolder, JobTest, travel, warning
+from inputs import BYTE_ORDER_MARK, FIXES, MAX_GAP, TERRAIN, as_csv, clipped_terrain, east_of_line_41, failed_at, sample_with, spelling_of, strip, with_blank_lines, without
+from plain import plain_fixes, plain_kept, plain_marks, plain_range, plain_wild
 
 
-def travel(*numbers):
-    return ["--travel", *map(str, numbers)]
-
-
-SKIP = ["--skip-wild"]
-TRAVEL = travel(150, 10800)
-
-
-def as_csv(*fixes):
-    return "time,x,y,accuracy\n" + "".join(",".join(map(str, fix)) + "\n" for fix in fixes)
-
-
-Fix = namedtuple("Fix", "time x y accuracy line")
-
-
-def with_blank_lines(rng, rows):
-    """Writes a file of fixes with blank lines scattered through it. Gives its text, and each Fix with its line."""
-    lines, fixes = ["time,x,y,accuracy"], []
-    for row in rows:
-        lines += rng.choice([[], [], [""], [" ", "\r"]]) + [",".join(map(str, row))]
-        fixes.append(Fix(*row, line=len(lines)))
-    return "\n".join(lines), fixes
-
-
-def sample_with(places):
-    """The sample, with the fix on each given line moved to the given x and y."""
-    rows = [line.split(",") for line in FIXES.splitlines()[1:]]
-    for line, place in places.items():
-        rows[line - 2][1:3] = place
-    return as_csv(*rows)
-
-
-def failed_at(*lines):
-    return sample_with({line: (0, 0) for line in lines})
-
-
-def without(lines, fixes=FIXES):
-    return "\n".join(row for line, row in enumerate(fixes.split("\n"), 1) if line not in lines)
-
-
-def east_of_line_41(metres):
-    _, x, y, _ = FIXES.splitlines()[40].split(",")
-    return sample_with({41: (int(x) + metres, y)})
-
-
-def strip(*marks):
-    """A terrain with one row of 500 m cells, whose south-west corner is at (0, 0)."""
-    header = f"ncols {len(marks)}\nnrows 1\nxllcorner 0\nyllcorner 0\ncellsize 500\nNODATA_value -9999\n"
-    return header + " ".join(map(str, marks)) + "\n"
-
-
-def clipped_terrain():
-    """The sample's terrain, with no data in its last 17 columns."""
-    lines = TERRAIN.splitlines()
-    rows = [" ".join(line.split()[:-17] + ["-9999"] * 17) for line in lines[5:]]
-    return "\n".join(lines[:5] + ["NODATA_value -9999"] + rows) + "\n"
-
-
-def warning(count, total, line):
-    return f"map_elk: warning: fixes on impassable cells: {count} of {total}, first on line {line}\n"
-
-
-def plain_fixes(text):
-    """Reads a file of fixes, or gives the reason to refuse it unless every byte of it is understood."""
-    header, *lines = (line.rstrip(" \t") for line in re.split("\r\n|\r|\n", text))
-    if header != "time,x,y,accuracy":
-        return "the first line has to be"
-    fixes = []
-    for number, line in [(number, line) for number, line in enumerate(lines, 2) if line]:
-        row = re.fullmatch(",".join([r"[ \t]*(\d+\.?\d*|\.\d+)[ \t]*"] * 4), line)
-        if not row:
-            return f"line {number} isn't four numbers"
-        if Fraction(row[1]).denominator != 1:
-            return f"line {number}'s time isn't a whole number of seconds"
-        fixes.append((Fraction(row[1]), *row.groups()[1:]))
-    return fixes
-
-
-def spelling_of(rng, digits, places=0):
-    """Writes the number digits / 10**places exactly, with its point anywhere and an exponent to match."""
-    exponent, zeros = rng.choice([0, 0, rng.randint(-30, 30), rng.randint(-500, 500)]), rng.choice([0, 0, 1, 30])
-    value = Decimal(f"{abs(digits)}{'0' * zeros}e{-places - zeros - exponent}")
-    text = rng.choice(["", "00"]) + f"{value:f}"
-    text = re.sub(r"^0+\.", rng.choice([".", "0."]), text) if "." in text else text + rng.choice(["", "."])
-    if exponent or rng.random() < 0.2:
-        text += rng.choice("eE") + format(exponent, rng.choice(["d", "+03d"]))
-    return ("-" if digits < 0 else rng.choice(["", "+"])) + text
-
-
-def plain_wild(fixes, distance):
-    """Gives each wild Fix. They're in whole or quarter metres, so nothing is rounded."""
-    if len(fixes) < 5:
-        return []
-    fives = [fixes[start:start + 5] for start in range(len(fixes) - 4)]
-    middles = [(statistics.median(fix.x for fix in five), statistics.median(fix.y for fix in five))
-               for five in fives[:1] * 2 + fives + fives[-1:] * 2]
-    return [fix for fix, (x, y) in zip(fixes, middles) if (fix.x - x) ** 2 + (fix.y - y) ** 2 > distance**2]
-
-
-def plain_kept(fixes, distance):
-    """Gives each Fix that --skip-wild leaves."""
-    wild = plain_wild(fixes, distance)
-    return [fix for fix in fixes if fix not in wild]
-
-
-def plain_leaps(fixes, distance):
-    """Gives the Fix at each end of each leap. They're in whole numbers, so nothing is rounded."""
-    steps = [(a, b, (b.x - a.x) ** 2 + (b.y - a.y) ** 2) for a, b in zip(fixes, fixes[1:])]
-    return [(a, b) for a, b, squared in steps
-            if squared > distance**2 and 3600**2 * squared > (50_000 * (b.time - a.time)) ** 2]
-
-
-def plain_marks(fixes, max_gap, pace, margin):
-    """Marks each step of fixes that are in whole numbers, so that nothing is rounded."""
-    gaps = [b[0] - a[0] > max_gap for a, b in zip(fixes, fixes[1:])]
-    marks = []
-    for at, is_gap in enumerate(gaps):
-        first = next(fixes[k] for k in range(at + 1) if fixes[at][0] - fixes[k][0] <= margin and not any(gaps[k:at]))
-        last = [fixes[k] for k in range(at + 1, len(fixes))
-                if fixes[k][0] - fixes[at + 1][0] <= margin and not any(gaps[at + 1:k])][-1]
-        seconds, east, north = (b - a for a, b in zip(first[:3], last))
-        marks.append(2 if is_gap else int(3600**2 * (east**2 + north**2) > (pace * seconds) ** 2))
-    return marks
-
-
-def plain_range(seconds, percent):
-    """Takes the busiest cells until they hold the percentage, and then any that tie with the last."""
-    held, total = 0, sum(seconds)
-    for cutoff in sorted(seconds, reverse=True):
-        held += cutoff
-        if 100 * held >= percent * total:
-            return {cell for cell, time in enumerate(seconds) if time >= cutoff}
-
-
-class InFolder(str):
-    """The name of an input that's already in the test's folder."""
-
-
-@dataclass
-class Run:
-    """All that one run of the job printed and wrote."""
-    code: int
-    errors: str
-    report: str
-    written: dict  # The text of each file that the run made or changed, by its name.
-
-    @property
-    def lines(self):
-        return self.report.splitlines()
-
-    @property
-    def journeys(self):
-        return re.findall("^journey: (.*)", self.report, re.MULTILINE)
-
-
-class MapElk(unittest.TestCase):
-    def setUp(self):
-        folder = tempfile.TemporaryDirectory()
-        self.addCleanup(folder.cleanup)
-        self.folder = Path(folder.name)
-
-    def run_job(self, fixes=FIXES, terrain=TERRAIN, max_gap=MAX_GAP, distance=None, options=(), prefix="p",
-                report=subprocess.PIPE, leaves_rasters=False):
-        """Runs the job in the test's folder. Each input is a file's contents, unless it's InFolder."""
-        inputs = [self.input_path("fixes", fixes), self.input_path("terrain", terrain)]
-        command = [PROGRAM, *options, *inputs, str(max_gap), prefix] + ([] if distance is None else [str(distance)])
-
-        # Backdating shows which files the run writes, even if it writes what they already held.
-        for path in self.file_paths():
-            os.utime(path, (0, 0))
-        job = subprocess.run(command, cwd=self.folder, stdout=report, stderr=subprocess.PIPE, text=True)
-        written = {path.name: path.read_text() for path in self.file_paths() if path.stat().st_mtime != 0}
-
-        # Writing over a file can make the system wait for the disk, which adds up in thousands of runs.
-        if not leaves_rasters:
-            for name in written:
-                (self.folder / name).unlink()
-        return Run(job.returncode, job.stderr, job.stdout or "", written)
-
-    def input_path(self, name, contents):
-        if isinstance(contents, InFolder):
-            return contents
-        (self.folder / name).unlink(missing_ok=True)
-        (self.folder / name).write_bytes(contents if isinstance(contents, bytes) else contents.encode())
-        return name
-
-    def file_paths(self):
-        return [path for path in self.folder.iterdir() if path.is_file()]
-
-    def files(self):
-        return {path.name: path.read_bytes() for path in self.file_paths()}
-
-    def keep_only(self, files):
-        for path in self.folder.iterdir():
-            path.unlink()
-        for name, text in files.items():
-            (self.folder / name).write_text(text)
-
-    def raster(self, job, name):
-        lines = [line.split() for line in job.written[f"p-{name}.asc"].splitlines()]
-        self.assertEqual(sum(lines[:5], []), (self.folder / "terrain").read_text().split()[:10])
-        columns, rows = int(lines[0][1]), int(lines[1][1])
-        self.assertEqual([len(line) for line in lines[5:]], [columns] * rows)
-        return [Decimal(word) for line in lines[5:] for word in line]
-
-    def mask(self, job, name):
-        return {cell for cell, mark in enumerate(self.raster(job, name)) if mark}
-
-    def assert_maps(self, *inputs, errors="", **named_inputs):
-        job = self.run_job(*inputs, **named_inputs)
-        rasters = 6 if "--travel" in named_inputs.get("options", []) else 4
-        self.assertEqual((job.code, job.errors, len(job.written)), (0, errors, rasters))
-        return job
-
-    def assert_refuses(self, message, *inputs, **named_inputs):
-        job = self.run_job(*inputs, **named_inputs)
-        self.assertEqual((job.code, job.report, list(job.written)), (1, "", []))
-        self.assertIn(message, job.errors)
-        return job
-
-    def assert_stops_at(self, lines, fixes, **inputs):
-        job = self.assert_refuses("is a wild fix", fixes, **inputs)
-        self.assertEqual([int(line) for line in re.findall(r"line (\d+) is a wild fix", job.errors)], lines)
-        self.assertRegex(job.errors, f"further than {inputs.get('distance') or 3000} m .* the fifth argument changes")
-        return job
-
-    def assert_stops_at_leaps(self, leaps, fixes, **inputs):
-        job = self.assert_refuses(f"longer than {inputs.get('distance') or 3000} m and faster than 50 km an hour", fixes, **inputs)
-        self.assertEqual([(int(a), int(b)) for a, b in re.findall(r"lines (\d+) and (\d+) are a leap", job.errors)], leaps)
-        return job
-
-    def assert_screens(self, text, fixes, distance, options=(), **inputs):
-        """The job stops at the wild fixes, or else at the leaps, or else maps. Gives whether each sort was there."""
-        if "--skip-wild" in options:
-            fixes = plain_kept(fixes, distance or 3000)
-        wild, leaps = plain_wild(fixes, distance or 3000), plain_leaps(fixes, distance or 3000)
-        inputs |= {"distance": distance, "options": options}
-        with self.subTest(text, **inputs):
-            if wild:
-                self.assertNotIn("leap", self.assert_stops_at([fix.line for fix in wild], text, **inputs).errors)
-            elif leaps:
-                self.assert_stops_at_leaps([(a.line, b.line) for a, b in leaps], text, **inputs)
-            else:
-                self.assert_maps(text, **inputs)
-        return bool(wild), bool(leaps)
-
-    def assert_will_not_write(self, output, fixes, terrain, **inputs):
-        """The inputs are the names of files that are already in the folder."""
-        files = self.files()
-        self.assert_refuses(output, InFolder(fixes), InFolder(terrain), **inputs)
-        self.assertEqual(self.files(), files)
-
+class MapElk(JobTest):
     def test_the_sample_keeps_the_rules(self):
         job = self.assert_maps()
         record, used, omitted, gaps, _, _ = map(int, re.findall(r"\d+", job.lines[1]))
@@ -967,6 +708,3 @@ class MapElk(unittest.TestCase):
         self.assertRegex(job.lines[1], "^travelling variance: .*, borrowed from the whole record$")
         self.assertIn("used: 14400 staying, 3600 travelling", job.lines)
         self.assertEqual(job.journeys, ["18000 to 21600, 1.0 hours, 0.25 km"])
-
-
-unittest.main()
