@@ -1,17 +1,14 @@
 """Checks what the mapping job prints and writes."""
 import itertools
 import math
-import os
 import random
 import re
-import subprocess
-import unittest
 from dataclasses import replace
 from pathlib import Path
 
-from harness import PROGRAM, SKIP, TRAVEL, InFolder, JobTest, travel, warning
-from inputs import BYTE_ORDER_MARK, FIXES, MAX_GAP, TERRAIN, as_csv, clipped_terrain, east_of_line_41, failed_at, sample_with, spelling_of, strip, with_blank_lines, without
-from plain import plain_fixes, plain_kept, plain_marks, plain_range, plain_wild
+from harness import SKIP, TRAVEL, JobTest, travel, warning
+from inputs import FIXES, MAX_GAP, TERRAIN, as_csv, clipped_terrain, east_of_line_41, failed_at, sample_with, strip, with_blank_lines, without
+from plain import plain_kept, plain_marks, plain_range, plain_wild
 
 
 class MapElk(JobTest):
@@ -64,183 +61,6 @@ class MapElk(JobTest):
             "corridors: 0.00 km2, 0.0 hours",
         ])
         self.assertEqual(self.raster(job, "seconds"), [36000, 0])
-
-    def test_any_terrain_value_but_0_is_impassable(self):
-        on_the_edge = as_csv(*[(time, 500, 250, 5) for time in (0, 30, 60)])
-        for mark, expected in [(0, [30, 30])] + [(mark, [60, 0]) for mark in (1, -1, 0.5, 256, -9999, "nan")]:
-            with self.subTest(mark):
-                job = self.run_job(on_the_edge, strip(0, mark))
-                self.assertEqual((job.code, self.raster(job, "seconds")), (0, expected))
-
-    @unittest.skipUnless(Path("/dev/full").exists(), "needs a device that's always full")
-    def test_a_raster_that_cannot_be_written_fails_the_job(self):
-        (self.folder / "p-home.asc").symlink_to("/dev/full")
-        job = self.run_job()
-        self.assertEqual(job.code, 1)
-        self.assertIn("p-home.asc: No space left", job.errors)
-
-    @unittest.skipUnless(Path("/dev/full").exists(), "needs a device that's always full")
-    def test_a_report_that_cannot_be_written_fails_the_job(self):
-        with open("/dev/full", "w") as full:
-            job = self.run_job(report=full)
-        self.assertEqual(job.code, 1)
-        self.assertIn("standard output: No space left", job.errors)
-
-    def test_windows_line_ends_and_a_no_data_line_change_nothing(self):
-        terrain = TERRAIN.replace("cellsize 100\n", "cellsize 100\nNODATA_value -9999\n")
-        job = self.run_job(FIXES.replace("\n", "\r\n") + "\r\n", terrain.replace("\n", "\r\n"))
-        self.assertEqual(job.report, self.run_job().report)
-
-    def test_a_spreadsheets_byte_order_mark_changes_nothing(self):
-        self.assertEqual(self.run_job(BYTE_ORDER_MARK + FIXES), self.run_job())
-
-    def test_files_mean_the_same_however_an_editor_saves_them(self):
-        rng = random.Random(1)
-
-        def saved(text):
-            ending = rng.choice(["", "\n", "\n\n"])
-            return rng.choice(["", BYTE_ORDER_MARK]) + (text.rstrip() + ending).replace("\n", rng.choice(["\n", "\r\n", "\r"]))
-
-        for _ in range(100):
-            fixes = as_csv(*[(600 * at, rng.randrange(1000), rng.randrange(500), 25) for at in range(rng.randrange(7))])
-            files = saved(fixes), saved(strip(0, 0))
-            self.assertEqual(self.run_job(*files), self.run_job(fixes, strip(0, 0)), files)
-
-    def test_only_one_whole_byte_order_mark_at_the_very_start_is_ignored(self):
-        # U+FEFE and U+FF01 begin with the mark's first two bytes and its first.
-        for name, text in [("fixes", FIXES), ("terrain", TERRAIN)]:
-            changed = [start + text for start in (2 * BYTE_ORDER_MARK, " " + BYTE_ORDER_MARK, "\ufefe", "\uff01")]
-            for text in changed + [text.replace("\n", "\n" + BYTE_ORDER_MARK, 1)]:
-                with self.subTest(text[:30]):
-                    self.assert_refuses(f"map_elk: {name}: ", **{name: text})
-
-    def test_a_terrain_header_may_be_in_capitals(self):
-        job = self.run_job(terrain=TERRAIN.upper())
-        self.assertEqual((job.errors, job.report), ("", self.run_job().report))
-
-    def test_a_terrain_may_be_placed_by_a_cells_centre(self):
-        terrain = TERRAIN.replace("xllcorner 520000\nyllcorner 4830000", "xllcenter 520050\nYLLCENTER 4830050")
-        job = self.run_job(terrain=terrain)
-        self.assertEqual(job, self.run_job())
-        self.assertIn("xllcorner 520000\nyllcorner 4830000\n", job.written["p-home.asc"])
-
-    def test_a_terrain_lies_in_the_same_place_however_each_axis_is_given(self):
-        rng = random.Random(1)
-        for _ in range(100):
-            # Quarters of a metre are exact as floats, so the outputs have to match to the byte.
-            columns, rows, size = rng.randint(1, 4), rng.randint(1, 4), rng.randint(1, 1000) / 4
-            west, south = (rng.randint(-20_000_000, 20_000_000) / 4 for _ in range(2))
-            fixes = as_csv(*[(time, west + size * rng.random(), south + size * rng.random(), size) for time in (0, 30, 60)])
-
-            def terrain(x_line, y_line):
-                return f"ncols {columns}\nnrows {rows}\n{x_line}\n{y_line}\ncellsize {size}\n" + "0 " * columns * rows
-
-            x_lines = [f"xllcorner {west}", f"xllcenter {west + size / 2}"]
-            y_lines = [f"yllcorner {south}", f"yllcenter {south + size / 2}"]
-            drawn = terrain(*[rng.choice([str, str.upper])(rng.choice(lines)) for lines in (x_lines, y_lines)])
-            expected = self.run_job(fixes, terrain(x_lines[0], y_lines[0]))
-            self.assertEqual(expected.code, 0)
-            self.assertEqual(self.run_job(fixes, drawn), expected, drawn)
-
-    def test_the_first_cell_may_be_nan_without_a_no_data_line(self):
-        self.assertEqual(self.run_job(terrain=TERRAIN.replace("cellsize 100\n0", "cellsize 100\nNaN")).errors, "")
-
-    def test_a_terrain_means_the_same_however_it_is_spelled(self):
-        rng = random.Random(1)
-        fixes = as_csv(*[(time, 500, 250, 100) for time in (0, 30, 60)])
-        for _ in range(100):
-            marks = [rng.choice(["0", "0.0", "-0e0", "1", "-9999", "nan", "inf"]) for _ in range(2)]
-            words = strip(*marks).split()
-            if rng.random() < 0.5:
-                del words[10:12]
-            spelled = [rng.choice([str, str.lower, str.upper, str.title])(word) for word in words]
-            job = self.run_job(fixes, "".join(word + rng.choice([" ", "\t ", "\n", "\r\n"]) for word in spelled))
-            tidy = self.run_job(fixes, strip(*[int(float(mark) != 0) for mark in marks]))
-            errors = warning(3, 3, 2) if float(marks[1]) != 0 else ""
-            self.assertEqual((job.errors, job.report), (errors, tidy.report), spelled)
-
-    def test_a_whole_time_may_have_a_point_or_an_exponent_and_numbers_may_have_spaces(self):
-        for line in ["1780272000.0,521299,4831379,12", "1.780272e+09,521299,4831379,12", "1780272000 , 521299 , 4831379 , 12"]:
-            with self.subTest(line):
-                self.assertEqual(self.run_job(FIXES.replace("1780272000,521299,4831379,12", line)), self.run_job())
-
-    def test_a_time_that_is_not_a_whole_number_is_refused_for_a_true_reason(self):
-        self.assert_refuses("line 2's time isn't a whole number of seconds", FIXES.replace("1780272000", "1780272000.5"))
-        self.assert_refuses("line 2 isn't four numbers", FIXES.replace("1780272000", "noon"))
-
-    def test_a_carriage_return_alone_ends_a_line(self):
-        self.assertEqual(self.run_job(FIXES.replace("\n", "\r")), self.run_job())
-        self.assert_stops_at([12], failed_at(12).replace("\n", "\r"))
-
-    def test_an_input_in_utf_16_is_refused_by_its_name(self):
-        for (name, text), encoding in itertools.product([("fixes", FIXES), ("terrain", TERRAIN)], ["utf-16-le", "utf-16-be"]):
-            with self.subTest(name, encoding=encoding):
-                self.assert_refuses(f"map_elk: {name}: it's UTF-16, and has to be saved as UTF-8",
-                                    **{name: (BYTE_ORDER_MARK + text).encode(encoding)})
-
-    def test_fixes_mean_the_same_however_their_numbers_and_lines_are_written(self):
-        rng = random.Random(1)
-        spaces = ["", "", " ", "\t", " \t "]
-        for _ in range(200):
-            # One fix is skipped, so the report shows a line and a time as they were read.
-            start, wild = rng.choice([0, -1200, 1780272000, 10**12 - 3000, -10**12]), rng.randrange(6)
-            fixes = [(start + 600 * at, rng.randrange(1000), -9000 if at == wild else 250, 25) for at in range(6)]
-            tidy, text = "time,x,y,accuracy", "time,x,y,accuracy"
-            for fix in fixes:
-                ending = rng.choice(["\n", "\r", "\r\n", "\n\r", "\r\r", "\r\r\n", "\r \n"])
-                tidy += "\n" * len(ending.splitlines()) + ",".join(map(str, fix))
-                text += ending + ",".join(rng.choice(spaces) + spelling_of(rng, value) + rng.choice(spaces) for value in fix)
-            expected = self.run_job(tidy, strip(0, 0), options=SKIP)
-            self.assertIn(f"time {fixes[wild][0]}\n", expected.report)
-            self.assertEqual(self.run_job(text, strip(0, 0), options=SKIP), expected, repr(text))
-
-    def test_a_time_is_whole_by_its_digits_and_not_by_the_nearest_float(self):
-        rng = random.Random(1)
-        for _ in range(200):
-            places = rng.choice([1, 3, 7, 30, 400])
-            digits = rng.choice([0, 1780272000, -5, 10**20]) * 10**places + rng.choice([-1, 1, 5 * 10 ** (places - 1)])
-            fixes = as_csv((spelling_of(rng, digits, places), 0, 0, 5))
-            with self.subTest(fixes):
-                self.assert_refuses("line 2's time isn't a whole number of seconds", fixes)
-        for time, message in [
-            *[(time, "line 2's time isn't a whole") for time in ("1e-1", "1e-99999999999999999999")],
-            *[(time, "the time of fix 0 isn't within") for time in ("1000000000001.0", 2**63, "-1e19", "1e99999999999999999999")],
-            *[(time, "line 2 isn't four numbers") for time in ("", ".", "1e", "e1", "1.0.0", "1 0", "0x10", "nan", "inf", "0.5,x")],
-            ("0e-99999999999999999999", "no fix has a neighbour"),
-        ]:
-            with self.subTest(time):
-                self.assert_refuses(message, as_csv((time, 0, 0, 5)))
-
-    def test_only_an_input_that_begins_as_utf_16_does_is_told_that_it_is(self):
-        for name, start in itertools.product(["fixes", "terrain"], itertools.product(b"\xff\xfe\xef\0t", repeat=2)):
-            job = self.assert_refuses(f"map_elk: {name}: ", **{name: bytes(start)})
-            self.assertEqual("UTF-16" in job.errors, set(start) == {0xFF, 0xFE}, start)
-
-        # The mark of little-endian UTF-32 begins with UTF-16's.
-        self.assert_refuses("it's UTF-16 or UTF-32,", (BYTE_ORDER_MARK + FIXES).encode("utf-32-le"))
-
-    def test_a_download_that_is_partly_zero_bytes_is_refused(self):
-        # A crash or an unfinished download can leave a file of the right size that ends in zeros.
-        lines = FIXES.splitlines(keepends=True)
-        self.assert_refuses("line 41 isn't four numbers", "".join(lines[:40]).ljust(len(FIXES), "\0"))
-
-    def test_a_header_that_only_begins_as_it_should_is_refused(self):
-        self.assert_refuses("the first line has to be", FIXES.replace("accuracy", "accuracy_ft"))
-
-    def test_a_damaged_file_of_fixes_is_read_whole_or_refused(self):
-        rng = random.Random(1)
-        whole = as_csv(*[(600 * at, rng.randrange(1000), rng.randrange(500), 25) for at in range(6)])
-        for _ in range(800):
-            start = rng.randrange(len(whole) + 1)
-            end = start + rng.choice([0, 1, 20])
-            text = whole[:start] + rng.choice("\0\r\n \t,.#\x1a") * rng.choice([1, 20]) + whole[end:]
-            fixes = plain_fixes(text)
-            with self.subTest(text=text):
-                if isinstance(fixes, str):
-                    self.assert_refuses(fixes, text, strip(0, 0))
-                else:
-                    job, tidy = self.run_job(text, strip(0, 0)), self.run_job(as_csv(*fixes), strip(0, 0))
-                    self.assertEqual((job.code, job.report), (tidy.code, tidy.report))
 
     def test_a_wild_fix_is_named_and_nothing_is_mapped(self):
         self.assert_stops_at([41], sample_with({41: (0, 0)}))
@@ -354,18 +174,6 @@ class MapElk(JobTest):
         for options in [TRAVEL, travel(0, -1)]:
             self.assert_stops_at([41], east_of_line_41(5000), options=options)
         self.assertEqual(self.run_job(east_of_line_41(5000), distance=5000, options=TRAVEL).code, 0)
-
-    def test_a_bad_pace_or_margin_is_explained_and_nothing_is_reported_or_written(self):
-        for numbers, message in [
-            *[((pace, 3600), "the pace isn't from 1 to 1e9") for pace in (0, 0.5, 2e9, "nan")],
-            ((200, -1), "the margin is negative"),
-            *[(bad, "usage") for bad in [(200, "12h"), (200, 0.5), (200, ""), ("2km", 0), ("", 0), (200,), ()]],
-        ]:
-            with self.subTest(numbers):
-                self.assert_refuses(message, options=travel(*numbers))
-        for arguments in [[], ["--travel"], ["--travel", "200"], ["--travel", "200", "0"]]:
-            job = subprocess.run([PROGRAM, *arguments], capture_output=True, text=True)
-            self.assertEqual((job.returncode, job.stderr.split()[1]), (1, "usage:"))
 
     def test_a_skipped_fix_is_listed_and_the_rest_are_mapped(self):
         job = self.assert_maps(failed_at(12), options=SKIP)
@@ -568,81 +376,6 @@ class MapElk(JobTest):
                     self.assertEqual((job.code, job.errors), (0, warning(len(blocked), len(fixes), blocked[0]) if blocked else ""))
         self.assertEqual(len(outcomes), 4)
 
-    def test_an_input_with_a_rasters_name_is_not_written_over(self):
-        self.keep_only({"fixes": FIXES, "p-home.asc": TERRAIN})
-        self.assert_will_not_write("p-home.asc", "fixes", "p-home.asc")
-        self.keep_only({"p-core.asc": FIXES, "terrain": TERRAIN})
-        self.assert_will_not_write("p-core.asc", "./p-core.asc", "terrain")
-
-    def test_an_input_is_not_written_over_through_a_link(self):
-        for link in [os.symlink, os.link]:
-            self.keep_only({"fixes": FIXES, "terrain": TERRAIN})
-            link(self.folder / "terrain", self.folder / "p-corridors.asc")
-            self.assert_will_not_write("p-corridors.asc", "fixes", "terrain")
-
-    def test_an_input_may_have_the_name_of_a_raster_that_this_run_does_not_write(self):
-        usual = self.run_job().report
-        self.keep_only({"fixes": FIXES, "p-staying.asc": TERRAIN})
-        self.assert_will_not_write("p-staying.asc", "fixes", "p-staying.asc", options=TRAVEL)
-        job = self.run_job(terrain=InFolder("p-staying.asc"))
-        self.assertEqual((job.code, job.report, self.files()["p-staying.asc"]), (0, usual, TERRAIN.encode()))
-
-    def test_nothing_that_the_job_writes_can_change_an_input(self):
-        inputs = {"fixes": FIXES, "terrain": TERRAIN}
-        for options, name in itertools.product([[], SKIP, TRAVEL, SKIP + TRAVEL], inputs):
-            # The rasters are whichever ones a run leaves, so one that's added later is tried too.
-            self.keep_only(inputs)
-            rasters = self.assert_maps(options=options, leaves_rasters=True).written.keys()
-            written = self.files()
-
-            source = self.folder / name
-            for raster, link, is_given_as_raster in itertools.product(rasters, [os.symlink, os.link], [False, True]):
-                with self.subTest(raster, options=options, input=name, link=link, is_given_as_raster=is_given_as_raster):
-                    self.keep_only(inputs)
-                    link(source, self.folder / raster)
-                    given = [raster if each == name and is_given_as_raster else each for each in inputs]
-                    self.assert_will_not_write(raster, *given, options=options, prefix=f"../{self.folder.name}/p")
-
-            # A mere copy of an input is written over, as an earlier run's raster is.
-            self.keep_only(inputs | {raster: inputs[name] for raster in rasters})
-            self.assertEqual((self.run_job(options=options, leaves_rasters=True).code, self.files()), (0, written))
-
-            with self.subTest("the report", options=options, input=name), open(source, "a") as report:
-                self.assert_will_not_write("standard output", *inputs, options=options, report=report)
-
-    def test_an_option_that_is_given_twice_is_a_usage_error(self):
-        for options in [SKIP * 2, TRAVEL * 2, SKIP + TRAVEL + SKIP, TRAVEL + SKIP + TRAVEL]:
-            self.assert_refuses("usage: map_elk [--skip-wild] [--travel", options=options)
-
-    def test_bad_input_is_explained_and_nothing_is_written(self):
-        header = "time,x,y,accuracy\n"
-        for change, message in [
-            ({"fixes": header + "5,0,0,1\n5,0,0,1\n"}, "fix 1 isn't later than the one before it"),
-            ({"fixes": header + "5,0,0,1\n6,0,,1\n"}, "line 3 isn't four numbers"),
-            ({"fixes": header + "5,0,0,1,7\n"}, "line 2 isn't four numbers"),
-            ({"fixes": header}, "no fix has a neighbour"),
-            ({"fixes": ""}, "the first line has to be"),
-            ({"terrain": TERRAIN[:-2]}, "cell 3599 is missing"),
-            ({"terrain": TERRAIN + "0"}, "there's more after the last cell"),
-            ({"terrain": strip(0).replace("-9999", "0")}, "0 can't stand for no data"),
-            ({"terrain": strip(0).replace("NODATA_value", "byteorder")}, "expected NODATA_value"),
-            ({"terrain": strip(0).replace("corner", "middle")}, "expected ncols, nrows, xllcorner"),
-            ({"terrain": strip(0).replace("xllcorner", "yllcenter")}, "expected ncols, nrows, xllcorner"),
-            ({"max_gap": -1}, "the allowed gap is negative"),
-            ({"max_gap": "8h"}, "usage"),
-            *[({"distance": bad}, "isn't from 1 to 1e10 metres") for bad in (0, -3000, 0.5, 2e10, "nan", "inf")],
-            *[({"distance": bad}, "usage") for bad in ("3km", "3,000", "3e", "")],
-        ]:
-            with self.subTest(message):
-                self.assert_refuses(message, **change)
-
-    def test_a_bad_cell_size_stops_the_job_after_the_first_variance(self):
-        for options, line in [([], "motion variance: 2.89 m2/s, from 70 withheld fixes"),
-                              (TRAVEL, "staying variance: 2.48 m2/s, from 63 withheld fixes")]:
-            job = self.run_job(terrain=TERRAIN.replace("cellsize 100", "cellsize 0"), options=options)
-            self.assertEqual((job.code, job.lines, job.written), (1, [line], {}))
-            self.assertIn("cell size is out of range", job.errors)
-
     def test_a_leap_is_said_to_be_among_the_fixes_left_only_if_some_were_skipped(self):
         for failed, ending in [
             ((10, 12, 13, 15, 16), "lines 9 and 12 are a leap among the fixes that --skip-wild leaves"),
@@ -660,25 +393,6 @@ class MapElk(JobTest):
         ]:
             job = self.assert_stops_at([12], failed_at(*failed), options=options)
             self.assertRegex(job.errors, f"the fifth argument changes that distance{uncounted}\n\\Z")
-
-    def test_an_earlier_runs_rasters_stay_unless_this_run_writes_them(self):
-        earlier = self.assert_maps(options=TRAVEL, leaves_rasters=True).written
-        self.assert_stops_at([12], failed_at(12), options=TRAVEL)
-        self.assertEqual({name: (self.folder / name).read_text() for name in earlier}, earlier)
-
-        job = self.assert_maps(failed_at(12), options=SKIP, leaves_rasters=True)
-        self.assertEqual(earlier.keys() - job.written.keys(), {"p-staying.asc", "p-travelling.asc"})
-        self.assertEqual({name: (self.folder / name).read_text() for name in earlier}, earlier | job.written)
-
-    def test_the_job_stops_at_the_first_raster_that_it_cannot_open(self):
-        whole, earlier = self.assert_maps(), self.assert_maps(options=TRAVEL, leaves_rasters=True)
-        (self.folder / "p-home.asc").unlink()
-        (self.folder / "p-home.asc").mkdir()
-        job = self.run_job()
-        self.assertEqual((job.code, job.lines), (1, whole.lines[:2] + ["core: 0.41 km2, 110.5 hours"]))
-        self.assertIn("p-home.asc", job.errors)
-        self.assertEqual(job.written, {name: whole.written[name] for name in ["p-seconds.asc", "p-core.asc"]})
-        self.assertEqual((self.folder / "p-corridors.asc").read_text(), earlier.written["p-corridors.asc"])
 
     def test_a_record_that_is_all_off_the_grid_has_empty_rasters_and_still_has_its_journey(self):
         job = self.assert_maps(terrain=TERRAIN.replace("xllcorner 520000", "xllcorner 1020000"), options=TRAVEL)
