@@ -19,7 +19,7 @@ import ./src/steps { Tally }
 import ./src/sweep
 import ./src/time_spent { Ledger }
 import ./src/track { Fix }
-import ./src/units { is_motion_variance, is_pace, is_wild_distance }
+import ./src/units { is_distance, is_motion_variance, is_pace }
 import ./src/wild
 
 // Checks a record as the other functions do, so that the job can reject a download early.
@@ -35,12 +35,11 @@ export fn check_fixes(fixes: [Fix]) fails Problem {
 // row: itself and two on each side, or else the record's first or last five. A record of fewer than
 // five has no wild fix. The other functions believe every fix, so call this first.
 export fn mark_wild_fixes(fixes: [Fix], distance: F64, edit marks: [u8]) -> Int fails Problem {
-  claim succeeds
-    == (track.is_valid(fixes) and is_wild_distance(distance) and marks.size == fixes.size)
+  claim succeeds == (track.is_valid(fixes) and is_distance(distance) and marks.size == fixes.size)
   claim if fails { marks == old marks }
   claim if fails problem {
     match problem {
-      :bad_distance => not is_wild_distance(distance)
+      :bad_distance => not is_distance(distance)
       :wrong_mark_count => marks.size != fixes.size
       else => track.is_first_fault(fixes, problem)
     }
@@ -50,7 +49,7 @@ export fn mark_wild_fixes(fixes: [Fix], distance: F64, edit marks: [u8]) -> Int 
   claim if succeeds { result == marks.count(mark => mark == 1) }
 
   track.check(fixes)
-  if not is_wild_distance(distance) { fail :bad_distance }
+  if not is_distance(distance) { fail :bad_distance }
   if marks.size != fixes.size { fail :wrong_mark_count }
   wild.mark(fixes, distance, edit marks)
 }
@@ -62,13 +61,13 @@ export fn mark_leaps(fixes: [Fix], distance: F64, pace: F64, edit marks: [u8]) -
     fails Problem {
   claim succeeds
     == (track.is_valid(fixes)
-      and is_wild_distance(distance)
+      and is_distance(distance)
       and is_pace(pace)
       and marks.size == max(fixes.size - 1, 0))
   claim if fails { marks == old marks }
   claim if fails problem {
     match problem {
-      :bad_distance => not is_wild_distance(distance)
+      :bad_distance => not is_distance(distance)
       :bad_pace => not is_pace(pace)
       :wrong_step_count => marks.size != max(fixes.size - 1, 0)
       else => track.is_first_fault(fixes, problem)
@@ -84,7 +83,7 @@ export fn mark_leaps(fixes: [Fix], distance: F64, pace: F64, edit marks: [u8]) -
   claim if succeeds { result == marks.count(mark => mark == 1) }
 
   track.check(fixes)
-  if not is_wild_distance(distance) { fail :bad_distance }
+  if not is_distance(distance) { fail :bad_distance }
   if not is_pace(pace) { fail :bad_pace }
   if marks.size != steps.count(fixes) { fail :wrong_step_count }
   leaps.mark(fixes, distance, pace, edit marks)

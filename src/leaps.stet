@@ -1,18 +1,17 @@
 // Screens a record for leaps, which are steps that no animal could have made. They give away a run
 // of bad fixes that's too long for any of them to be wild.
 
-import ./speed { is_faster }
+import ./lines { is_faster, is_longer }
 import ./steps
 import ./track { Fix }
 import ./units { is_time }
-import ./wild { is_further }
 
 // The rule, for step `at`. The functions that it shares with the code have claims of their own.
 pub spec fn is_leap(fixes: [Fix], at: Int, distance: F64, pace: F64) -> Bool {
   0 <= at < fixes.size - 1
     and is_time(fixes[at].time)
     and is_time(fixes[at + 1].time)
-    and is_further(fixes[at + 1], (fixes[at].x, fixes[at].y), distance)
+    and is_longer(fixes[at].place(), fixes[at + 1].place(), distance)
     and is_faster(fixes[at], fixes[at + 1], pace)
 }
 
@@ -28,7 +27,7 @@ pub fn mark(fixes: [Fix], distance: F64, pace: F64, edit marks: [u8]) -> Int {
   var count = 0
   for at in 0..marks.size {
     (from, to) = (fixes[at], fixes[at + 1])
-    if is_further(to, (from.x, from.y), distance) and is_faster(from, to, pace) {
+    if is_longer(from.place(), to.place(), distance) and is_faster(from, to, pace) {
       marks[at] = 1
       count += 1
     } else {
@@ -48,11 +47,8 @@ pub proof fn a_step_to_a_failed_fix_is_a_leap(fixes: [Fix], at: Int) {
   claim is_leap(fixes, at, 3000.0, 50_000.0)
 
   (from, to) = (fixes[at], fixes[at + 1])
-  at_least_as_far_as_one_axis(to.x - from.x, to.y - from.y)
+  lines.at_least_as_long_as_one_axis(from.place(), to.place(), 1_300_000.0)
+  prove lines.rounded_metres(from.place(), to.place()) >= 1_290_000.0
   prove 1.0 <= F64(to.time - from.time) <= 86_400.0
-}
-
-proof fn at_least_as_far_as_one_axis(east: F64, north: F64) {
-  require east.abs() <= 3e9, 1_300_000.0 <= north.abs() <= 3e9
-  claim (east * east + north * north).sqrt() >= 1_290_000.0
+  prove 50_000.0 * F64(to.time - from.time) / 3600.0 <= 1_210_000.0
 }

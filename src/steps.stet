@@ -1,7 +1,7 @@
 // Sorts a record's steps into staying, travelling and gaps. Step `at` is from fix `at` to the next.
 
+import ./lines { is_faster }
 import ./problem { Problem }
-import ./speed { is_faster }
 import ./track { Fix, may_bridge }
 import ./units { is_pace, is_time }
 

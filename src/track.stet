@@ -19,6 +19,18 @@ pub spec fn Fix.is_valid(self) -> Bool {
   is_time(@time) and is_coordinate(@x) and is_coordinate(@y) and is_length(@accuracy)
 }
 
+// Metres east and north, as in a Fix.
+pub data Place { x: F64, y: F64 }
+
+pub spec fn Place.is_valid(self) -> Bool { is_coordinate(@x) and is_coordinate(@y) }
+
+pub fn Fix.place(self) -> Place {
+  // The rules for wild fixes, leaps and steps share this with their code.
+  claim identical(result.x, @x) and identical(result.y, @y)
+
+  Place { x: @x, y: @y }
+}
+
 pub spec fn is_valid(fixes: [Fix]) -> Bool {
   every at in 0..fixes.size {
     fixes[at].is_valid() and (at == 0 or fixes[at - 1].time < fixes[at].time)

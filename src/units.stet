@@ -13,7 +13,7 @@ const min_length = 0.001
 const max_motion_variance = 1e20
 
 // No two positions are this far apart, so it lets any record through.
-const max_wild_distance = 1e10
+const max_distance = 1e10
 
 // In metres an hour.
 const max_pace = 1e9
@@ -45,10 +45,11 @@ pub fn is_motion_variance(variance: F64) -> Bool {
   0.0 <= variance <= max_motion_variance
 }
 
-pub fn is_wild_distance(metres: F64) -> Bool {
+// The distance for a wild fix or a leap.
+pub fn is_distance(metres: F64) -> Bool {
   claim result == (1.0 <= metres <= 1e10)
 
-  1.0 <= metres <= max_wild_distance
+  1.0 <= metres <= max_distance
 }
 
 pub fn is_pace(metres_an_hour: F64) -> Bool {

@@ -1,9 +1,9 @@
 // Screens a record for wild fixes. Each fix is judged among five in a row, and is wild if it's too
 // far from their middle. That's a median, so one or two bad fixes can't drag it along with them.
 
-import ./exact { is_clearly_longer, is_longer }
-import ./track { Fix }
-import ./units { is_coordinate, is_wild_distance }
+import ./lines { is_longer }
+import ./track { Fix, Place }
+import ./units { is_coordinate, is_distance }
 
 // The rule. The functions that it shares with the code have claims of their own.
 pub spec fn is_wild(fixes: [Fix], at: Int, distance: F64) -> Bool {
@@ -16,7 +16,7 @@ pub spec fn is_wild(fixes: [Fix], at: Int, distance: F64) -> Bool {
     fixes[at - 2..at + 3]
   }
 
-  is_further(fixes[at], middle_of(five), distance)
+  is_longer(middle_of(five), fixes[at].place(), distance)
 }
 
 pub spec fn are_marked(fixes: [Fix], distance: F64, marks: [u8]) -> Bool {
@@ -29,11 +29,6 @@ spec fn is_median(five: [F64], middle: F64) -> Bool {
   five.count(value => value <= middle) >= 3 and five.count(value => value >= middle) >= 3
 }
 
-spec fn rounded_metres(fix: Fix, place: (F64, F64)) -> F64 {
-  (east, north) = (fix.x - place.0, fix.y - place.1)
-  (east * east + north * north).sqrt()
-}
-
 // Sets each fix's mark to 1 if it's wild and to 0 if it isn't, and returns how many are wild.
 pub fn mark(fixes: [Fix], distance: F64, edit marks: [u8]) -> Int {
   require marks.size == fixes.size
@@ -42,7 +37,7 @@ pub fn mark(fixes: [Fix], distance: F64, edit marks: [u8]) -> Int {
 
   var count = 0
   for at, fix in fixes {
-    if fixes.size >= 5 and is_further(fix, middle_of(five_around(fixes, at)), distance) {
+    if fixes.size >= 5 and is_longer(middle_of(five_around(fixes, at)), fix.place(), distance) {
       marks[at] = 1
       count += 1
     } else {
@@ -61,13 +56,13 @@ fn five_around(fixes: [Fix], at: Int) -> [Fix] {
   fixes[start..start + 5]
 }
 
-fn middle_of(five: [Fix]) -> (F64, F64) {
+fn middle_of(five: [Fix]) -> Place {
   require five.size == 5
   claim if every fix in five { fix.is_valid() } {
-    is_median(five.map(fix => fix.x), result.0) and is_median(five.map(fix => fix.y), result.1)
+    is_median(five.map(fix => fix.x), result.x) and is_median(five.map(fix => fix.y), result.y)
   }
 
-  (median(five.map(fix => fix.x)), median(five.map(fix => fix.y)))
+  Place { x: median(five.map(fix => fix.x)), y: median(five.map(fix => fix.y)) }
 }
 
 fn median(five: [F64]) -> F64 {
@@ -86,60 +81,39 @@ fn median(five: [F64]) -> F64 {
   sorted[2]
 }
 
-// Whether a fix is further than `distance` from a place, in a straight line.
-pub fn is_further(fix: Fix, place: (F64, F64), distance: F64) -> Bool {
-  claim if fix.is_valid()
-      and is_coordinate(place.0)
-      and is_coordinate(place.1)
-      and is_wild_distance(distance) {
-    if result {
-      rounded_metres(fix, place) >= 0.999_999_999 * distance
-    } else {
-      rounded_metres(fix, place) <= 1.000_000_001 * distance
-    }
-  }
-
-  (east, north) = (fix.x - place.0, fix.y - place.1)
-  prove if fix.is_valid() and is_coordinate(place.0) and is_coordinate(place.1) {
-    0.0 <= east * east + north * north <= 1e20
-  }
-
-  is_clearly_longer(east * east + north * north, distance)
-    else is_longer(place, (fix.x, fix.y), distance)
-}
-
 // A failed fix can't hide among good ones. It's wild if it's too far south of three of the five
 // around it, as one at (0, 0) is, wherever the other one lies.
 pub proof fn a_failed_fix_is_wild(fixes: [Fix], at: Int, distance: F64, line: F64) {
-  require track.is_valid(fixes), is_wild_distance(distance), 2 <= at < fixes.size - 2
+  require track.is_valid(fixes), is_distance(distance), 2 <= at < fixes.size - 2
   require fixes[at - 2..at + 3].count(fix => fix.y >= line) >= 3
   require is_coordinate(line), fixes[at].y - line <= -1.001 * distance
   claim is_wild(fixes, at, distance)
 
   five = fixes[at - 2..at + 3]
   middle_is_in_range(five)
-  (x, y) = middle_of(five)
-  prove y >= line
-  prove fixes[at].y - y <= -1.0005 * distance
-  at_least_as_far_as_south(fixes[at].x - x, fixes[at].y - y, distance)
-  prove is_further(fixes[at], (x, y), distance)
+  middle = middle_of(five)
+  prove middle.y >= line
+  prove fixes[at].y - middle.y <= -1.0005 * distance
+  lines.at_least_as_long_as_one_axis(middle, fixes[at].place(), 1.0005 * distance)
+  prove lines.rounded_metres(middle, fixes[at].place()) > 1.000_000_001 * distance
+  prove is_longer(middle, fixes[at].place(), distance)
 }
 
 // A real journey isn't taken for a fault, however fast it is. A fix is never wild if the animal
 // doesn't turn back along either axis, from two fixes before it to two after.
 pub proof fn steady_travel_is_not_wild(fixes: [Fix], at: Int, distance: F64) {
-  require track.is_valid(fixes), is_wild_distance(distance), 2 <= at < fixes.size - 2
+  require track.is_valid(fixes), is_distance(distance), 2 <= at < fixes.size - 2
   require is_one_way(fixes[at - 2..at + 3].map(fix => fix.x))
   require is_one_way(fixes[at - 2..at + 3].map(fix => fix.y))
   claim not is_wild(fixes, at, distance)
 
   five = fixes[at - 2..at + 3]
   middle_is_in_range(five)
-  (x, y) = middle_of(five)
-  one_way_median(five.map(fix => fix.x), x)
-  one_way_median(five.map(fix => fix.y), y)
-  prove x == fixes[at].x and y == fixes[at].y
-  prove not is_further(fixes[at], (x, y), distance)
+  middle = middle_of(five)
+  one_way_median(five.map(fix => fix.x), middle.x)
+  one_way_median(five.map(fix => fix.y), middle.y)
+  prove middle.x == fixes[at].x and middle.y == fixes[at].y
+  prove not is_longer(middle, fixes[at].place(), distance)
 }
 
 spec fn is_one_way(five: [F64]) -> Bool {
@@ -155,11 +129,5 @@ proof fn one_way_median(five: [F64], middle: F64) {
 
 proof fn middle_is_in_range(five: [Fix]) {
   require five.size == 5, every fix in five { fix.is_valid() }
-  claim is_coordinate(middle_of(five).0) and is_coordinate(middle_of(five).1)
-}
-
-proof fn at_least_as_far_as_south(east: F64, north: F64, distance: F64) {
-  require east.abs() <= 3e9, -3e9 <= north <= -1.0, 1.0 <= distance <= 1e10
-  require north <= -1.0005 * distance
-  claim (east * east + north * north).sqrt() > 1.000_000_001 * distance
+  claim middle_of(five).is_valid()
 }
