@@ -1,20 +1,12 @@
 import random
+import ./src/fixtures {
+  broken_journey, hourly, just_beyond, just_short_of, marked_leaps, marked_steps, marked_wild,
+  one_stray, random_record, strip, strip_fix, with_a_gap,
+}
 import ./src/plain
 
-// Three cells of 100 m in a row.
-const strip = Grid {
-  west: 0.0,
-  north: 100.0,
-  cell_size: 100.0,
-  columns: 3,
-  rows: 1,
-  impassable: [0; 3],
-}
-
-fn fix(time: Int, x: F64) -> Fix { Fix { time, x, y: 50.0, accuracy: 0.01 } }
-
 test "a gap is omitted, and the ground that it spans gets nothing" {
-  fixes = [fix(-60, 50.0), fix(0, 50.0), fix(61, 250.0), fix(91, 250.0)]
+  fixes = [strip_fix(-60, 50.0), strip_fix(0, 50.0), strip_fix(61, 250.0), strip_fix(91, 250.0)]
   var cells = [-1; 3]
   ledger = fill_time_grid(fixes, 60, 0.0, strip, edit cells)
   expect cells == [60_000_000, 0, 30_000_000]
@@ -56,33 +48,15 @@ test "time is spread as widely as the motion variance and the accuracies say" {
 
 test "no fix is predicted across a gap" {
   // The middle fix of these is 50 m from its prediction, so (50² / 2 - 1.5 * 0.01²) / 30 = 41.67.
-  close = [fix(0, 0.0), fix(60, 100.0), fix(120, 100.0)]
+  close = [strip_fix(0, 0.0), strip_fix(60, 100.0), strip_fix(120, 100.0)]
   far = each(9e4, -3.0)
-  fixes = [fix(-61, far)][..] + close[..] + [fix(181, far), fix(241, 0.0)]
+  fixes = [strip_fix(-61, far)][..] + close[..] + [strip_fix(181, far), strip_fix(241, 0.0)]
   motion = estimate_motion(fixes, 60)
   expect motion.withheld_fixes == 1 and motion.variance.is_near(41.67, 0.01)
   expect estimate_motion(fixes, 61).withheld_fixes == 4
   expect estimate_motion(fixes, each(0, 59)) fails :too_few_fixes
   expect estimate_motion(fixes, -1) fails :negative_gap
   expect estimate_motion(fixes.reversed(), 60) fails :out_of_order(1)
-}
-
-// Uneven fixes in and around a square of 240 m, at a real time and place. The first two intervals
-// are at most two hours, and about a quarter of the others are longer.
-fn random_record(edit rng: random.Rng, count: Int) -> List<Fix> {
-  var fixes = List<Fix>(), time = 1_780_000_000
-  for at in 0..count {
-    time += if at > 2 and rng.chance(0.25) {
-      7201 + rng.below(2) * 9000
-    } else {
-      min(rng.between(600, 8000), 7200)
-    }
-
-    (x, y) = (519_920.0 + 400.0 * rng.float(), 4_829_920.0 + 400.0 * rng.float())
-    fixes.push(Fix { time, x, y, accuracy: 10.0 + 30.0 * rng.float() })
-  }
-
-  fixes
 }
 
 test "a whole record is mapped as the plain version maps it" (seed: u32) {
@@ -129,11 +103,17 @@ test "the wildest record that's allowed has an estimate that the time grid accep
   expect fill_time_grid(fixes, 1, variance, strip, edit cells).off_grid_seconds == 2
 }
 
-test "each kind of omitted time is reported" {
-  fixes = [fix(0, 50.0), fix(1, 50.0), fix(100, 150.0), fix(103, 150.0), fix(200, 900.0)]
+test "each sort of omitted time is reported" {
+  fixes = [
+    strip_fix(0, 50.0),
+    strip_fix(1, 50.0),
+    strip_fix(100, 150.0),
+    strip_fix(103, 150.0),
+    strip_fix(200, 900.0),
+  ]
   var cells = [-1; 3]
   grid = Grid { ..strip, impassable: [0, 1, 0] }
-  expect fill_time_grid(fixes[..] + [fix(207, 900.0)], 10, 0.0, grid, edit cells) == Ledger {
+  expect fill_time_grid(fixes[..] + [strip_fix(207, 900.0)], 10, 0.0, grid, edit cells) == Ledger {
     record_seconds: 207,
     used_seconds: 1,
     omitted_seconds: 206,
@@ -162,13 +142,14 @@ test "an animal that rests in a lake is on the shore for just as long as that's 
 test "a record with nothing to bridge gives an empty grid" {
   count = each(0..=2)
   var cells = [-1; 3]
-  ledger = fill_time_grid([fix(0, 50.0), fix(9, 50.0)][..count], 8, 1.0, strip, edit cells)
+  ledger =
+    fill_time_grid([strip_fix(0, 50.0), strip_fix(9, 50.0)][..count], 8, 1.0, strip, edit cells)
   expect cells == [0; 3] and ledger.used_seconds == 0
   expect ledger.omitted_seconds == if count == 2 { 9 } else { 0 }
 }
 
 test "a call that's refused leaves the grid alone" {
-  fixes = [fix(0, 50.0), fix(9, 50.0)]
+  fixes = [strip_fix(0, 50.0), strip_fix(9, 50.0)]
   var cells = [-1; 3]
   expect fill_time_grid(fixes.reversed(), 9, 1.0, strip, edit cells) fails :out_of_order(1)
   expect fill_time_grid(fixes, -1, 1.0, strip, edit cells) fails :negative_gap
@@ -183,10 +164,6 @@ test "a call that's refused leaves the grid alone" {
   expect fill_time_grid(fixes, 9, 1.0, strip, edit cells[..2]) fails :wrong_size
   expect cells == [-1; 3]
 }
-
-// The next float in the direction away from 0, and the next one toward it.
-fn just_beyond(limit: F64) -> F64 { F64.from_bits(limit.bits() + 1) }
-fn just_short_of(limit: F64) -> F64 { F64.from_bits(limit.bits() - 1) }
 
 test "a fix is accepted at each of README.md's limits, and refused just past it" {
   sign = each(-1, 1)
@@ -204,7 +181,7 @@ test "a fix is accepted at each of README.md's limits, and refused just past it"
 test "a grid and a variance are accepted at each limit, and refused just past it" {
   metres = each(-1e9, 1e9)
   extreme = Grid { ..strip, west: metres, north: metres, cell_size: each(0.001, 1e9) }
-  fixes = [fix(0, 50.0), fix(9, 50.0)]
+  fixes = [strip_fix(0, 50.0), strip_fix(9, 50.0)]
   var cells = [0; 3]
   expect fill_time_grid(fixes, 9, each(0.0, 1e20), extreme, edit cells) succeeds
   for variance in [-1e-300, just_beyond(1e20)] {
@@ -246,40 +223,24 @@ test "records at the ends of every range are accounted for" (seed: u32) {
   for at, cell in cells { expect cell >= 0 and (impassable[at] == 0 or cell == 0) }
 }
 
-fn hourly(places: [(Int, Int)]) -> List<Fix> {
-  List.filled_by(places.size, at => {
-    Fix { time: 3600 * at, x: F64(places[at].0), y: F64(places[at].1), accuracy: 10.0 }
-  })
-}
-
-fn marks_of(fixes: [Fix], distance: F64) -> List<u8> {
-  var marks = List.filled(fixes.size, u8(9))
-  count = mark_wild_fixes(fixes, distance, edit marks)
-  expect count == marks.count(mark => mark == 1)
-  marks
-}
-
-// One fix at the given place, and then four at (0, 0).
-fn one_stray(x: Int, y: Int) -> List<Fix> { hourly([(x, y), (0, 0), (0, 0), (0, 0), (0, 0)]) }
-
 test "a fix at exactly the distance isn't wild" {
-  expect marks_of(one_stray(1800, 2400), 3000.0) == [0, 0, 0, 0, 0]
-  expect marks_of(one_stray(1800, 2400), each(2999.0, just_short_of(3000.0))) == [1, 0, 0, 0, 0]
+  expect marked_wild(one_stray(1800, 2400), 3000.0) == [0, 0, 0, 0, 0]
+  expect marked_wild(one_stray(1800, 2400), each(2999.0, just_short_of(3000.0))) == [1, 0, 0, 0, 0]
 }
 
 test "rounding doesn't decide whether a fix is wild" (scale: u32) {
   // The squares of these sides are mostly too large for a float to hold.
   k = 1 + Int(scale) * 7919 % 40_000_000
-  expect marks_of(one_stray(20 * k, -21 * k), F64(29 * k))[0] == 0
-  expect marks_of(one_stray(20 * k, -21 * k), just_short_of(F64(29 * k)))[0] == 1
-  expect marks_of(one_stray(25 * k, 1), F64(25 * k))[0] == 1
+  expect marked_wild(one_stray(20 * k, -21 * k), F64(29 * k))[0] == 0
+  expect marked_wild(one_stray(20 * k, -21 * k), just_short_of(F64(29 * k)))[0] == 1
+  expect marked_wild(one_stray(25 * k, 1), F64(25 * k))[0] == 1
 }
 
 test "a fix that's beyond the distance by the least that a float can hold is wild" {
   var fixes = hourly([(0, 0), (0, 0), (3000, 0), (0, 0), (0, 0)])
-  expect marks_of(fixes, 3000.0) == [0, 0, 0, 0, 0]
+  expect marked_wild(fixes, 3000.0) == [0, 0, 0, 0, 0]
   fixes[2].y = each(1e-200, 5e-324)
-  expect marks_of(fixes, 3000.0) == [0, 0, 1, 0, 0]
+  expect marked_wild(fixes, 3000.0) == [0, 0, 1, 0, 0]
 }
 
 // Lines that are exactly 3000 m long.
@@ -298,42 +259,42 @@ test "a nudge of any size decides a call at exactly the distance or the pace" (s
     // Only a nudge toward the other end shortens it.
     toward = sign * if is_along_x { x } else { y }
     mark = u8(if toward > 0 { 0 } else { 1 })
-    expect step_marks(line, 3000.0, 0).0 == [mark]
-    expect leap_marks(line, 3000.0, 1.0) == [mark] and leap_marks(line, 1.0, 3000.0) == [mark]
+    expect marked_steps(line, 3000.0, 0).0 == [mark]
+    expect marked_leaps(line, 3000.0, 1.0) == [mark] and marked_leaps(line, 1.0, 3000.0) == [mark]
     for (stray, rest) in [(line[0], line[1]), (line[1], line[0])] {
       fixes = List.filled_by(5, time => Fix { ..if time == 2 { stray } else { rest }, time })
-      expect marks_of(fixes, 3000.0) == [0, 0, mark, 0, 0]
+      expect marked_wild(fixes, 3000.0) == [0, 0, mark, 0, 0]
     }
   }
 }
 
 test "a record of fewer than five fixes has no wild fix" {
   count = each(0..5)
-  expect marks_of(one_stray(100_000, 0)[..count], each(1.0, 3000.0)) == List.filled(count, u8(0))
+  expect marked_wild(one_stray(100_000, 0)[..count], each(1.0, 3000.0)) == List.filled(count, u8(0))
 }
 
 test "a migration has no wild fix, unless the record is cut in mid-journey" {
   migration = hourly([0, 0, 0, 10_000, 20_000, 30_000, 30_000, 30_000].map(x => (x, 0)))
-  expect marks_of(migration, 1.0) == [0; 8]
+  expect marked_wild(migration, 1.0) == [0; 8]
   cut = hourly([0, 2000, 4000, 6000, 8000, 10_000].map(x => (x, 0)))
-  expect marks_of(cut, 3000.0) == [1, 0, 0, 0, 0, 1]
+  expect marked_wild(cut, 3000.0) == [1, 0, 0, 0, 0, 1]
 }
 
 test "the middle of five fixes needn't be one of them" {
   fixes = hourly([(0, 100), (100, 0), (500, 500), (200, 400), (400, 200)])
-  expect marks_of(fixes, 220.0) == [1, 1, 1, 0, 0]
+  expect marked_wild(fixes, 220.0) == [1, 1, 1, 0, 0]
 }
 
 test "two bad fixes in a row are found, and three are missed" {
   two = hourly([0, 0, 0, 9000, 9000, 0, 0, 0].map(y => (0, y)))
-  expect marks_of(two, 3000.0) == [0, 0, 0, 1, 1, 0, 0, 0]
+  expect marked_wild(two, 3000.0) == [0, 0, 0, 1, 1, 0, 0, 0]
   three = hourly([0, 0, 0, 9000, 9000, 9000, 0, 0, 0].map(y => (0, y)))
-  expect marks_of(three, 3000.0) == [0; 9]
+  expect marked_wild(three, 3000.0) == [0; 9]
 }
 
 test "in fast travel, a failed fix can have good ones beside it marked too" {
   fixes = hourly([100, 110, 120, 130, 0, 150, 160, 170, 180].map(km => (1000 * km, 0)))
-  expect marks_of(fixes, 9000.0)[2..7] == [1, 1, 1, 0, 0]
+  expect marked_wild(fixes, 9000.0)[2..7] == [1, 1, 1, 0, 0]
 }
 
 test "fixes are marked as the plain version marks them" (seed: u32) {
@@ -345,7 +306,7 @@ test "fixes are marked as the plain version marks them" (seed: u32) {
     List.filled_by(fixes.size, _ => (west + step * rng.below(8), south + step * rng.below(8)))
   for at, place in places { (fixes[at].x, fixes[at].y) = (F64(place.0), F64(place.1)) }
   for steps in 1..=10 {
-    expect marks_of(fixes, F64(steps * step)) == plain.wild_marks(places, steps * step)
+    expect marked_wild(fixes, F64(steps * step)) == plain.wild_marks(places, steps * step)
   }
 }
 
@@ -361,23 +322,16 @@ test "a call that's refused leaves the marks alone" {
   expect mark_wild_fixes(repeated, 3000.0, edit marks[..5]) fails :out_of_order(2)
   expect mark_wild_fixes(repeated[..3], 3000.0, edit marks[..3]) fails :out_of_order(2)
   expect marks == [9; 6]
-  expect marks_of(fixes, 1e10) == [0; 5]
-}
-
-fn leap_marks(fixes: [Fix], distance: F64, pace: F64) -> List<u8> {
-  var marks = List.filled(max(fixes.size - 1, 0), u8(9))
-  count = mark_leaps(fixes, distance, pace, edit marks)
-  expect count == marks.count(mark => mark == 1)
-  marks
+  expect marked_wild(fixes, 1e10) == [0; 5]
 }
 
 test "a leap is beyond both the distance and the pace" {
   fixes = hourly([(0, 0), (0, 0), (1800, -2400), (1800, -2400), (0, 0)])
   short = just_short_of(3000.0)
-  expect leap_marks(fixes, each(1.0, short), each(1.0, short)) == [0, 1, 0, 1]
-  expect leap_marks(fixes, 3000.0, 1.0) == [0; 4]
-  expect leap_marks(fixes, 1.0, 3000.0) == [0; 4]
-  expect leap_marks(fixes[..each(0, 1)], 1.0, 1.0) == []
+  expect marked_leaps(fixes, each(1.0, short), each(1.0, short)) == [0, 1, 0, 1]
+  expect marked_leaps(fixes, 3000.0, 1.0) == [0; 4]
+  expect marked_leaps(fixes, 1.0, 3000.0) == [0; 4]
+  expect marked_leaps(fixes[..each(0, 1)], 1.0, 1.0) == []
 }
 
 test "a call that's refused leaves the leaps' marks alone" {
@@ -394,12 +348,6 @@ test "a call that's refused leaves the leaps' marks alone" {
   expect marks == [9; 5]
 }
 
-fn step_marks(fixes: [Fix], pace: F64, margin: Int, max_gap: Int = 3600) -> (List<u8>, Tally) {
-  var marks = List.filled(max(fixes.size - 1, 0), u8(9))
-  tally = mark_steps(fixes, max_gap, pace, margin, edit marks)
-  (marks, tally)
-}
-
 fn tally_of(
   staying_seconds: Int,
   travelling_seconds: Int,
@@ -411,32 +359,23 @@ fn tally_of(
 
 test "a step is widened to the fixes within the margin, and stays at exactly the pace" {
   fixes = hourly([0, 0, 0, 1000, 2000, 3000, 3000, 3000].map(x => (x, 0)))
-  expect step_marks(fixes, 300.0, each(0, 3599))
+  expect marked_steps(fixes, 300.0, each(0, 3599))
     == ([0, 0, 1, 1, 1, 0, 0], tally_of(14_400, 10_800, 0, 1))
-  expect step_marks(fixes, 300.0, 3600) == ([0, 1, 1, 1, 1, 1, 0], tally_of(7200, 18_000, 0, 1))
-  expect step_marks(fixes, 1000.0, 0) == ([0, 0, 0, 0, 0, 0, 0], tally_of(25_200, 0, 0, 0))
-  expect step_marks(fixes, 300.0, Int.max_value()).0 == [1; 7]
+  expect marked_steps(fixes, 300.0, 3600) == ([0, 1, 1, 1, 1, 1, 0], tally_of(7200, 18_000, 0, 1))
+  expect marked_steps(fixes, 1000.0, 0) == ([0, 0, 0, 0, 0, 0, 0], tally_of(25_200, 0, 0, 0))
+  expect marked_steps(fixes, 300.0, Int.max_value()).0 == [1; 7]
 }
-
-// Six fixes that are an hour apart, but for a second more in the middle.
-fn with_a_gap(xs: [Int; 6]) -> List<Fix> {
-  var fixes = hourly(xs.map(x => (x, 0)))
-  for edit fix in fixes[3..] { fix.time += 1 }
-  fixes
-}
-
-fn broken_journey() -> List<Fix> { with_a_gap([0, 1000, 2000, 3000, 4000, 5000]) }
 
 test "a step is never widened across a gap, and a gap ends a journey" {
-  expect step_marks(with_a_gap([0, 0, 0, 9000, 9000, 9000]), 500.0, 86_400)
+  expect marked_steps(with_a_gap([0, 0, 0, 9000, 9000, 9000]), 500.0, 86_400)
     == ([0, 0, 2, 0, 0], tally_of(14_400, 0, 3601, 0))
-  expect step_marks(broken_journey(), 500.0, 86_400)
+  expect marked_steps(broken_journey(), 500.0, 86_400)
     == ([1, 1, 2, 1, 1], tally_of(0, 14_400, 3601, 2))
 }
 
 test "a record of fewer than two fixes has no steps" {
   fixes = broken_journey()[..each(0, 1)]
-  expect step_marks(fixes, 1.0, 0) == ([], tally_of(0, 0, 0, 0))
+  expect marked_steps(fixes, 1.0, 0) == ([], tally_of(0, 0, 0, 0))
   var marks = [u8(9)]
   expect mark_steps(fixes, 3600, 1.0, 0, edit marks) fails :wrong_step_count
 }
@@ -448,28 +387,28 @@ test "rounding doesn't decide whether a step is travelling" (scale: u32, minutes
   from = Fix { time: -7, x: -12_345.0, y: 678.0, accuracy: 10.0 }
   fixes = [from, Fix { ..from, time: 60 * m - 7, x, y }]
   pace = F64(29 * 60 * k)
-  expect step_marks(fixes, pace, 0, 86_400).0 == [0]
-  expect step_marks(fixes, just_short_of(pace), 0, 86_400).0 == [1]
+  expect marked_steps(fixes, pace, 0, 86_400).0 == [0]
+  expect marked_steps(fixes, just_short_of(pace), 0, 86_400).0 == [1]
 }
 
 test "the least distance that a float can hold tips a step that's at the pace" {
   tiny = each(5e-324, 1e-200, 1e-14)
   var fixes = hourly([(0, 0), (1000, 0)])
   fixes[0].y = tiny
-  expect step_marks(fixes, 1000.0, 0).0 == [1]
+  expect marked_steps(fixes, 1000.0, 0).0 == [1]
   fixes[1].y = tiny
-  expect step_marks(fixes, 1000.0, 0).0 == [0]
+  expect marked_steps(fixes, 1000.0, 0).0 == [0]
   fixes[0].x = -tiny
-  expect step_marks(fixes, 1000.0, 0).0 == [1]
+  expect marked_steps(fixes, 1000.0, 0).0 == [1]
 }
 
 test "steps are marked at the ends of every range" {
   from = Fix { time: -1_000_000_000_000, x: -1e9, y: -1e9, accuracy: 10.0 }
   to = Fix { ..from, time: 1_000_000_000_000, x: 1e9, y: 1e9 }
   (most, whole) = (Int.max_value(), 2_000_000_000_000)
-  expect step_marks([from, to], each(1.0, 5.09), most, most).1 == tally_of(0, whole, 0, 1)
-  expect step_marks([from, to], each(5.1, 1e9), most, most).1 == tally_of(whole, 0, 0, 0)
-  expect step_marks([from, to], 1.0, most, 0).1 == tally_of(0, 0, whole, 0)
+  expect marked_steps([from, to], each(1.0, 5.09), most, most).1 == tally_of(0, whole, 0, 1)
+  expect marked_steps([from, to], each(5.1, 1e9), most, most).1 == tally_of(whole, 0, 0, 0)
+  expect marked_steps([from, to], 1.0, most, 0).1 == tally_of(0, 0, whole, 0)
 }
 
 test "steps are marked as the plain version marks them" (seed: u32) {
@@ -489,7 +428,7 @@ test "steps are marked as the plain version marks them" (seed: u32) {
     for at, mark in marks { seconds[mark] += fixes[at + 1].time - fixes[at].time }
     var runs = copy marks
     runs.dedup()
-    expect step_marks(fixes, F64(pace), margin)
+    expect marked_steps(fixes, F64(pace), margin)
       == (marks, tally_of(seconds[0], seconds[1], seconds[2], runs.count(mark => mark == 1)))
   }
 }
@@ -510,7 +449,7 @@ test "a call that's refused leaves the steps' marks alone" {
 
 test "each kind has its own variance, and a changed mark is obeyed" {
   fixes = hourly([(0, 0), (0, 90), (0, 0), (1000, 300), (2000, 0)])
-  marks = step_marks(fixes, 500.0, 0).0
+  marks = marked_steps(fixes, 500.0, 0).0
   expect marks == [0, 0, 1, 1]
   staying = estimate_motion_of_kind(fixes, 3600, marks, 0)
   expect staying.variance.is_near(2.17, 0.005) and staying.withheld_fixes == 1
@@ -524,7 +463,7 @@ test "each kind has its own variance, and a changed mark is obeyed" {
 
 // Marks a record with an allowed gap of 7200, and gives each other step a kind at random.
 fn random_marks(edit rng: random.Rng, fixes: [Fix]) -> List<u8> {
-  var marks = step_marks(fixes, 1.0, 0, 7200).0
+  var marks = marked_steps(fixes, 1.0, 0, 7200).0
   for edit mark in marks {
     if mark != 2 { mark = u8(rng.below(2)) }
   }
@@ -634,7 +573,7 @@ test "when no step is travelling, staying is the whole record" (seed: u32) {
   set_time_limit(120s)
   var rng = random.new(seed), cells = [-1; 9], expected = [-1; 9]
   fixes = random_record(edit rng, rng.between(3, 8))
-  marks = step_marks(fixes, 1e9, 0, 7200).0
+  marks = marked_steps(fixes, 1e9, 0, 7200).0
   motion = estimate_motion(fixes, 7200)
   expect estimate_motion_of_kind(fixes, 7200, marks, 0) == motion
   expect fill_time_grid_of_kind(fixes, 7200, marks, 0, motion.variance, lakeside, edit cells)
@@ -687,7 +626,7 @@ test "a kind's grid is left alone if any other input is wrong" {
   expect fill_strip(edit cells, variance: F64.nan()) fails :bad_variance
   expect fill_strip(edit cells, rows: 0) fails :bad_grid
   expect fill_strip(edit cells[..2]) fails :wrong_size
-  fixes = [fix(9, 50.0), fix(0, 50.0)]
+  fixes = [strip_fix(9, 50.0), strip_fix(0, 50.0)]
   expect fill_time_grid_of_kind(fixes, 9, [0], 0, 1.0, strip, edit cells) fails :out_of_order(1)
   expect cells == [-1; 3]
 }
@@ -743,7 +682,12 @@ test "each range holds its share, needs its quietest cells, and contains the las
 }
 
 test "a walk between two long stays is a corridor between two cores" {
-  fixes = [fix(0, 50.0), fix(40_000, 50.0), fix(44_000, 450.0), fix(84_000, 450.0)]
+  fixes = [
+    strip_fix(0, 50.0),
+    strip_fix(40_000, 50.0),
+    strip_fix(44_000, 450.0),
+    strip_fix(84_000, 450.0),
+  ]
   grid = Grid { ..strip, columns: 6, impassable: [0; 6] }
   var cells = [0; 6], mask = [u8(9); 6]
   _ = fill_time_grid(fixes, 40_000, 0.0, grid, edit cells)

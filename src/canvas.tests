@@ -1,12 +1,12 @@
-// Paints 120 seconds on three columns and two rows of 100 m cells, and returns the seconds in each
-// cell, then those that were off the grid, and then those that were blocked.
+import ./fixtures { read_out }
+
+// Paints 120 seconds on three columns and two rows of 100 m cells, and reads them out.
 fn painted(impassable: [u8], x: F64, y: F64) -> List<F64> {
   grid = Grid { west: 1000.0, north: 5200.0, cell_size: 100.0, columns: 3, rows: 2, impassable }
   grid.check()
   var canvas = Canvas.new(grid)
   canvas.paint(canvas.footprint(spot_on(grid, x, y, 5.0)), 120.0)
-  cells = List.filled_by(6, cell => canvas.seconds_in(cell))
-  cells + [canvas.off_grid_seconds, canvas.blocked_seconds]
+  read_out(canvas)
 }
 
 test "cells go row by row from the north-west" {

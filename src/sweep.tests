@@ -1,4 +1,5 @@
 import random
+import ./fixtures { read_out }
 import ./plain { misplaced }
 import ./track { Fix }
 
@@ -16,12 +17,10 @@ fn bridge_of(from: (F64, F64), to: (F64, F64), accuracy: F64) -> Bridge {
   }
 }
 
-// The seconds in each cell, then those that were off the grid, and then those that were blocked.
 fn swept(grid: Grid, bridge: Bridge, variance: F64) -> List<F64> {
   var canvas = Canvas.new(grid)
   paint_bridge(edit canvas, bridge, variance)
-  cells = List.filled_by(grid.impassable.size, cell => canvas.seconds_in(cell))
-  cells + [canvas.off_grid_seconds, canvas.blocked_seconds]
+  read_out(canvas)
 }
 
 test "a bridge is spread as the plain version spreads it" (seed: u32) {

@@ -17,7 +17,7 @@ fn settled(painted: [F64; 4]) -> ([Int; 3], [Int; 3]) {
   (seconds, cells)
 }
 
-test "each kind of time is rounded by less than a second, and the grid is scaled to match" {
+test "each sort of time is rounded by less than a second, and the grid is scaled to match" {
   (seconds, cells) = settled([200_000.1, 400_000.2, 300_000.4, 99_999.3])
   expect seconds == [600_000, 300_000, 100_000]
   expect (cells[0] - 200_000_000_000).abs() <= 1 and cells[1] == 600_000_000_000 - cells[0]
