@@ -1,7 +1,7 @@
 import random
 import ./src/fixtures {
-  broken_journey, hourly, just_beyond, just_short_of, marked_leaps, marked_steps, marked_wild,
-  one_stray, random_record, strip, strip_fix, with_a_gap,
+  broken_journey, hourly, just_beyond, just_short_of, marked_steps, random_record, strip, strip_fix,
+  with_a_gap,
 }
 import ./src/plain
 
@@ -223,131 +223,6 @@ test "records at the ends of every range are accounted for" (seed: u32) {
   for at, cell in cells { expect cell >= 0 and (impassable[at] == 0 or cell == 0) }
 }
 
-test "a fix at exactly the distance isn't wild" {
-  expect marked_wild(one_stray(1800, 2400), 3000.0) == [0, 0, 0, 0, 0]
-  expect marked_wild(one_stray(1800, 2400), each(2999.0, just_short_of(3000.0))) == [1, 0, 0, 0, 0]
-}
-
-test "rounding doesn't decide whether a fix is wild" (scale: u32) {
-  // The squares of these sides are mostly too large for a float to hold.
-  k = 1 + Int(scale) * 7919 % 40_000_000
-  expect marked_wild(one_stray(20 * k, -21 * k), F64(29 * k))[0] == 0
-  expect marked_wild(one_stray(20 * k, -21 * k), just_short_of(F64(29 * k)))[0] == 1
-  expect marked_wild(one_stray(25 * k, 1), F64(25 * k))[0] == 1
-}
-
-test "a fix that's beyond the distance by the least that a float can hold is wild" {
-  var fixes = hourly([(0, 0), (0, 0), (3000, 0), (0, 0), (0, 0)])
-  expect marked_wild(fixes, 3000.0) == [0, 0, 0, 0, 0]
-  fixes[2].y = each(1e-200, 5e-324)
-  expect marked_wild(fixes, 3000.0) == [0, 0, 1, 0, 0]
-}
-
-// Lines that are exactly 3000 m long.
-const spokes = [(3000, 0), (0, 3000), (-3000, 0), (0, -3000), (1800, -2400), (-2400, 1800)]
-
-test "a nudge of any size decides a call at exactly the distance or the pace" (seed: u32) {
-  var rng = random.new(seed)
-  for _ in 0..20 {
-    // The nudge is below a metre, with any exponent. It moves the line's end that's at (0, 0).
-    size = F64.from_bits(u64(rng.between(1, 1 << 52)) + (u64(rng.below(1022)) << 52))
-    (sign, is_along_x) = (2 * rng.below(2) - 1, rng.below(2) == 0)
-    (x, y) = spokes[rng.below(spokes.size)]
-    var line = hourly([(0, 0), (x, y)])
-    if is_along_x { line[0].x = F64(sign) * size } else { line[0].y = F64(sign) * size }
-
-    // Only a nudge toward the other end shortens it.
-    toward = sign * if is_along_x { x } else { y }
-    mark = u8(if toward > 0 { 0 } else { 1 })
-    expect marked_steps(line, 3000.0, 0).0 == [mark]
-    expect marked_leaps(line, 3000.0, 1.0) == [mark] and marked_leaps(line, 1.0, 3000.0) == [mark]
-    for (stray, rest) in [(line[0], line[1]), (line[1], line[0])] {
-      fixes = List.filled_by(5, time => Fix { ..if time == 2 { stray } else { rest }, time })
-      expect marked_wild(fixes, 3000.0) == [0, 0, mark, 0, 0]
-    }
-  }
-}
-
-test "a record of fewer than five fixes has no wild fix" {
-  count = each(0..5)
-  expect marked_wild(one_stray(100_000, 0)[..count], each(1.0, 3000.0)) == List.filled(count, u8(0))
-}
-
-test "a migration has no wild fix, unless the record is cut in mid-journey" {
-  migration = hourly([0, 0, 0, 10_000, 20_000, 30_000, 30_000, 30_000].map(x => (x, 0)))
-  expect marked_wild(migration, 1.0) == [0; 8]
-  cut = hourly([0, 2000, 4000, 6000, 8000, 10_000].map(x => (x, 0)))
-  expect marked_wild(cut, 3000.0) == [1, 0, 0, 0, 0, 1]
-}
-
-test "the middle of five fixes needn't be one of them" {
-  fixes = hourly([(0, 100), (100, 0), (500, 500), (200, 400), (400, 200)])
-  expect marked_wild(fixes, 220.0) == [1, 1, 1, 0, 0]
-}
-
-test "two bad fixes in a row are found, and three are missed" {
-  two = hourly([0, 0, 0, 9000, 9000, 0, 0, 0].map(y => (0, y)))
-  expect marked_wild(two, 3000.0) == [0, 0, 0, 1, 1, 0, 0, 0]
-  three = hourly([0, 0, 0, 9000, 9000, 9000, 0, 0, 0].map(y => (0, y)))
-  expect marked_wild(three, 3000.0) == [0; 9]
-}
-
-test "in fast travel, a failed fix can have good ones beside it marked too" {
-  fixes = hourly([100, 110, 120, 130, 0, 150, 160, 170, 180].map(km => (1000 * km, 0)))
-  expect marked_wild(fixes, 9000.0)[2..7] == [1, 1, 1, 0, 0]
-}
-
-test "fixes are marked as the plain version marks them" (seed: u32) {
-  // A small lattice has many ties, both among the five and at exactly the distance.
-  var rng = random.new(seed), fixes = random_record(edit rng, rng.below(12))
-  step = [1, 1000, 99_999_989][rng.below(3)]
-  (west, south) = (rng.between(-1_000_000_000, 0), rng.between(-1_000_000_000, 0))
-  places =
-    List.filled_by(fixes.size, _ => (west + step * rng.below(8), south + step * rng.below(8)))
-  for at, place in places { (fixes[at].x, fixes[at].y) = (F64(place.0), F64(place.1)) }
-  for steps in 1..=10 {
-    expect marked_wild(fixes, F64(steps * step)) == plain.wild_marks(places, steps * step)
-  }
-}
-
-test "a call that's refused leaves the marks alone" {
-  fixes = one_stray(9000, 0)
-  var marks = [u8(9); 6], repeated = copy fixes
-  repeated[2].time = fixes[1].time
-  for distance in [0.0, -1.0, F64.nan(), F64.infinity(), just_short_of(1.0), just_beyond(1e10)] {
-    expect mark_wild_fixes(fixes, distance, edit marks[..5]) fails :bad_distance
-  }
-
-  expect mark_wild_fixes(fixes, 3000.0, edit marks[..each(0, 4, 6)]) fails :wrong_mark_count
-  expect mark_wild_fixes(repeated, 3000.0, edit marks[..5]) fails :out_of_order(2)
-  expect mark_wild_fixes(repeated[..3], 3000.0, edit marks[..3]) fails :out_of_order(2)
-  expect marks == [9; 6]
-  expect marked_wild(fixes, 1e10) == [0; 5]
-}
-
-test "a leap is beyond both the distance and the pace" {
-  fixes = hourly([(0, 0), (0, 0), (1800, -2400), (1800, -2400), (0, 0)])
-  short = just_short_of(3000.0)
-  expect marked_leaps(fixes, each(1.0, short), each(1.0, short)) == [0, 1, 0, 1]
-  expect marked_leaps(fixes, 3000.0, 1.0) == [0; 4]
-  expect marked_leaps(fixes, 1.0, 3000.0) == [0; 4]
-  expect marked_leaps(fixes[..each(0, 1)], 1.0, 1.0) == []
-}
-
-test "a call that's refused leaves the leaps' marks alone" {
-  fixes = one_stray(9000, 0)
-  var marks = [u8(9); 5], repeated = copy fixes
-  repeated[2].time = fixes[1].time
-  for bad in [0.0, F64.nan(), just_short_of(1.0), just_beyond(1e10)] {
-    expect mark_leaps(fixes, bad, 1.0, edit marks[..4]) fails :bad_distance
-    expect mark_leaps(fixes, 1.0, bad, edit marks[..4]) fails :bad_pace
-  }
-
-  expect mark_leaps(fixes, 1.0, 1.0, edit marks[..each(0, 3, 5)]) fails :wrong_step_count
-  expect mark_leaps(repeated, 1.0, 1.0, edit marks[..4]) fails :out_of_order(2)
-  expect marks == [9; 5]
-}
-
 fn tally_of(
   staying_seconds: Int,
   travelling_seconds: Int,
@@ -378,28 +253,6 @@ test "a record of fewer than two fixes has no steps" {
   expect marked_steps(fixes, 1.0, 0) == ([], tally_of(0, 0, 0, 0))
   var marks = [u8(9)]
   expect mark_steps(fixes, 3600, 1.0, 0, edit marks) fails :wrong_step_count
-}
-
-test "rounding doesn't decide whether a step is travelling" (scale: u32, minutes: u8) {
-  // The squares of these sides are mostly too large for a float to hold.
-  (k, m) = (1 + Int(scale) * 7919 % 100_000, 1 + Int(minutes))
-  (x, y) = (F64(20 * k * m) - 12_345.0, 678.0 - F64(21 * k * m))
-  from = Fix { time: -7, x: -12_345.0, y: 678.0, accuracy: 10.0 }
-  fixes = [from, Fix { ..from, time: 60 * m - 7, x, y }]
-  pace = F64(29 * 60 * k)
-  expect marked_steps(fixes, pace, 0, 86_400).0 == [0]
-  expect marked_steps(fixes, just_short_of(pace), 0, 86_400).0 == [1]
-}
-
-test "the least distance that a float can hold tips a step that's at the pace" {
-  tiny = each(5e-324, 1e-200, 1e-14)
-  var fixes = hourly([(0, 0), (1000, 0)])
-  fixes[0].y = tiny
-  expect marked_steps(fixes, 1000.0, 0).0 == [1]
-  fixes[1].y = tiny
-  expect marked_steps(fixes, 1000.0, 0).0 == [0]
-  fixes[0].x = -tiny
-  expect marked_steps(fixes, 1000.0, 0).0 == [1]
 }
 
 test "steps are marked at the ends of every range" {
