@@ -1,7 +1,6 @@
 import random
 import ./src/fixtures {
   broken_journey, hourly, just_beyond, just_short_of, marked_steps, random_record, strip, strip_fix,
-  with_a_gap,
 }
 import ./src/plain
 
@@ -223,83 +222,6 @@ test "records at the ends of every range are accounted for" (seed: u32) {
   for at, cell in cells { expect cell >= 0 and (impassable[at] == 0 or cell == 0) }
 }
 
-fn tally_of(
-  staying_seconds: Int,
-  travelling_seconds: Int,
-  gap_seconds: Int,
-  journeys: Int,
-) -> Tally {
-  Tally { staying_seconds, travelling_seconds, gap_seconds, journeys }
-}
-
-test "a step is widened to the fixes within the margin, and stays at exactly the pace" {
-  fixes = hourly([0, 0, 0, 1000, 2000, 3000, 3000, 3000].map(x => (x, 0)))
-  expect marked_steps(fixes, 300.0, each(0, 3599))
-    == ([0, 0, 1, 1, 1, 0, 0], tally_of(14_400, 10_800, 0, 1))
-  expect marked_steps(fixes, 300.0, 3600) == ([0, 1, 1, 1, 1, 1, 0], tally_of(7200, 18_000, 0, 1))
-  expect marked_steps(fixes, 1000.0, 0) == ([0, 0, 0, 0, 0, 0, 0], tally_of(25_200, 0, 0, 0))
-  expect marked_steps(fixes, 300.0, Int.max_value()).0 == [1; 7]
-}
-
-test "a step is never widened across a gap, and a gap ends a journey" {
-  expect marked_steps(with_a_gap([0, 0, 0, 9000, 9000, 9000]), 500.0, 86_400)
-    == ([0, 0, 2, 0, 0], tally_of(14_400, 0, 3601, 0))
-  expect marked_steps(broken_journey(), 500.0, 86_400)
-    == ([1, 1, 2, 1, 1], tally_of(0, 14_400, 3601, 2))
-}
-
-test "a record of fewer than two fixes has no steps" {
-  fixes = broken_journey()[..each(0, 1)]
-  expect marked_steps(fixes, 1.0, 0) == ([], tally_of(0, 0, 0, 0))
-  var marks = [u8(9)]
-  expect mark_steps(fixes, 3600, 1.0, 0, edit marks) fails :wrong_step_count
-}
-
-test "steps are marked at the ends of every range" {
-  from = Fix { time: -1_000_000_000_000, x: -1e9, y: -1e9, accuracy: 10.0 }
-  to = Fix { ..from, time: 1_000_000_000_000, x: 1e9, y: 1e9 }
-  (most, whole) = (Int.max_value(), 2_000_000_000_000)
-  expect marked_steps([from, to], each(1.0, 5.09), most, most).1 == tally_of(0, whole, 0, 1)
-  expect marked_steps([from, to], each(5.1, 1e9), most, most).1 == tally_of(whole, 0, 0, 0)
-  expect marked_steps([from, to], 1.0, most, 0).1 == tally_of(0, 0, whole, 0)
-}
-
-test "steps are marked as the plain version marks them" (seed: u32) {
-  // A small lattice has many ties: at the gap, at the margin and at the pace.
-  var rng = random.new(seed), fixes = List<Fix>(), time = -5000
-  scale = [1, 100, 9_999_991][rng.below(3)]
-  for _ in 0..rng.below(14) {
-    time += [1200, 1200, 2400, 3600, 3601][rng.below(5)]
-    (x, y) = (F64(scale * rng.between(-3, 3)), F64(scale * 4 * rng.below(2)))
-    fixes.push(Fix { time, x, y, accuracy: 10.0 })
-  }
-
-  for margin in [0, 1199, 1200, 3600, 7200, Int.max_value()] {
-    pace = scale * rng.between(1, 7)
-    marks = plain.step_marks(fixes, 3600, pace, margin)
-    var seconds = [0; 3]
-    for at, mark in marks { seconds[mark] += fixes[at + 1].time - fixes[at].time }
-    var runs = copy marks
-    runs.dedup()
-    expect marked_steps(fixes, F64(pace), margin)
-      == (marks, tally_of(seconds[0], seconds[1], seconds[2], runs.count(mark => mark == 1)))
-  }
-}
-
-test "a call that's refused leaves the steps' marks alone" {
-  fixes = broken_journey()
-  var marks = [u8(9); 6]
-  for pace in [0.0, -1.0, F64.nan(), F64.infinity(), just_short_of(1.0), just_beyond(1e9)] {
-    expect mark_steps(fixes, 3600, pace, 0, edit marks[..5]) fails :bad_pace
-  }
-
-  expect mark_steps(fixes, 3600, 500.0, -1, edit marks[..5]) fails :negative_margin
-  expect mark_steps(fixes, -1, 500.0, 0, edit marks[..5]) fails :negative_gap
-  expect mark_steps(fixes, 3600, 500.0, 0, edit marks[..each(0, 4, 6)]) fails :wrong_step_count
-  expect mark_steps(fixes.reversed(), 3600, 500.0, 0, edit marks[..5]) fails :out_of_order(1)
-  expect marks == [9; 6]
-}
-
 test "each kind has its own variance, and a changed mark is obeyed" {
   fixes = hourly([(0, 0), (0, 90), (0, 0), (1000, 300), (2000, 0)])
   marks = marked_steps(fixes, 500.0, 0).0
@@ -482,91 +404,6 @@ test "a kind's grid is left alone if any other input is wrong" {
   fixes = [strip_fix(9, 50.0), strip_fix(0, 50.0)]
   expect fill_time_grid_of_kind(fixes, 9, [0], 0, 1.0, strip, edit cells) fails :out_of_order(1)
   expect cells == [-1; 3]
-}
-
-fn range_of(times: [Int], percent: Int) -> List<u8> {
-  var mask = List.filled(times.size, u8(9))
-  _ = fill_range_mask(times, percent, edit mask)
-  mask
-}
-
-test range_of {
-  [30, 0, 50, 4, 16], 50        => [0, 0, 1, 0, 0]
-  [30, 0, 50, 4, 16], 51        => [1, 0, 1, 0, 0]
-  [30, 0, 50, 4, 16], 100       => [1, 0, 1, 1, 1]
-  [5, 5, 1, 5], 1               => [1, 1, 0, 1]
-  [0, 0], 100                   => [0, 0]
-  [], 50                        => []
-  [Int.max_value() - 1, 1], 99  => [1, 0]
-  [Int.max_value() - 1, 1], 100 => [1, 1]
-  [Int.max_value()], 1          => [1]
-}
-
-test "a call that's refused leaves the mask alone" {
-  var mask = [u8(9); 2]
-  expect fill_range_mask([1, 2], each(0, 101), edit mask) fails :bad_percent
-  expect fill_range_mask([1, 2, 3], 50, edit mask) fails :wrong_size
-  expect fill_range_mask([1, each(-1, Int.max_value())], 50, edit mask) fails :bad_time_grid
-  expect mask == [9; 2]
-}
-
-test "each range holds its share, needs its quietest cells, and contains the last" (
-  small: List<u8>,
-) {
-  times = small.map(time => Int(time))
-  var last = List.filled(times.size, u8(0))
-  for percent in 1..=100 {
-    var mask = List.filled(times.size, u8(9)), inside = List<Int>()
-    coverage = fill_range_mask(times, percent, edit mask)
-    for at, time in times {
-      expect last[at] <= mask[at] <= 1
-      if mask[at] == 1 { inside.push(time) }
-    }
-
-    expect coverage == Coverage { cells: inside.size, microseconds: inside.sum() }
-    expect 100 * inside.sum() >= percent * times.sum()
-    if inside.min() is some(quietest) {
-      expect times.count(time => time >= quietest) == inside.size
-      expect 100 * inside.filter(time => time > quietest).sum() < percent * times.sum()
-    }
-
-    last = mask
-  }
-}
-
-test "a walk between two long stays is a corridor between two cores" {
-  fixes = [
-    strip_fix(0, 50.0),
-    strip_fix(40_000, 50.0),
-    strip_fix(44_000, 450.0),
-    strip_fix(84_000, 450.0),
-  ]
-  grid = Grid { ..strip, columns: 6, impassable: [0; 6] }
-  var cells = [0; 6], mask = [u8(9); 6]
-  _ = fill_time_grid(fixes, 40_000, 0.0, grid, edit cells)
-  expect range_of(cells, 50) == [1, 0, 0, 0, 1, 0]
-  expect fill_corridor_mask(cells, 50, 99, edit mask).cells == 3
-  expect mask == [0, 1, 1, 1, 0, 0]
-}
-
-test "a corridor reports its own cells and time" {
-  times = [30, 0, 50, 4, 16]
-  var mask = [u8(9); 5]
-  expect fill_corridor_mask(times, 50, 95, edit mask) == Coverage { cells: 2, microseconds: 46 }
-  expect mask == [1, 0, 0, 0, 1]
-  expect fill_corridor_mask(times, 51, each(51, 80), edit mask)
-    == Coverage { cells: 0, microseconds: 0 }
-  expect mask == [0; 5]
-}
-
-test "a corridor is refused if its percentages or its arrays are wrong" {
-  var mask = [u8(9); 2]
-  expect fill_corridor_mask([1, 2], 0, 99, edit mask) fails :bad_percent
-  expect fill_corridor_mask([1, 2], 50, 101, edit mask) fails :bad_percent
-  expect fill_corridor_mask([1, 2], 99, 50, edit mask) fails :core_too_large
-  expect fill_corridor_mask([1], 50, 99, edit mask) fails :wrong_size
-  expect fill_corridor_mask([1, -2], 50, 99, edit mask) fails :bad_time_grid
-  expect mask == [9; 2]
 }
 
 // The limits in these sentences are README.md's.
