@@ -1,167 +1,72 @@
+// The limits on input, the calls that map one kind of step, and the refusals' sentences. Each other
+// subject is tested beside its module, in src/.
+
 import random
 import ./src/fixtures {
   broken_journey, hourly, just_beyond, just_short_of, marked_steps, random_record, strip, strip_fix,
 }
-import ./src/plain
 
-test "a gap is omitted, and the ground that it spans gets nothing" {
-  fixes = [strip_fix(-60, 50.0), strip_fix(0, 50.0), strip_fix(61, 250.0), strip_fix(91, 250.0)]
-  var cells = [-1; 3]
-  ledger = fill_time_grid(fixes, 60, 0.0, strip, edit cells)
-  expect cells == [60_000_000, 0, 30_000_000]
-  expect ledger.record_seconds == 151 and ledger.used_seconds == 90
-  expect ledger.omitted_seconds == 61 and ledger.gap_seconds == 61
-
-  // One more second of allowance bridges it.
-  expect fill_time_grid(fixes, 61, 0.0, strip, edit cells).used_seconds == 151
-  expect (cells[1] - 30_500_000).abs() < 1000
+// A lake and some land, among the fixes of `random_record`.
+const lakeside = Grid {
+  west: 520_000.0,
+  north: 4_830_240.0,
+  cell_size: 80.0,
+  columns: 3,
+  rows: 3,
+  impassable: [0, 0, 0, 0, 1, 1, 0, 1, 1],
 }
 
-test "time is spread as widely as the motion variance and the accuracies say" {
-  // Averaged over a bridge of T seconds, the variance along an axis is a sixth of T times the
-  // motion variance, plus a third of each fix's own. Counting by cells adds a twelfth of a cell's
-  // area.
-  variance = each(0.0, 0.5, 4.0)
-  expected = 3600.0 * variance / 6.0 + (15.0 * 15.0 + 30.0 * 30.0) / 3.0 + 20.0 * 20.0 / 12.0
+// Marks that are refused for `broken_journey`, and why.
+const bad_marks: List<(List<u8>, Problem)> = [
+  ([1, 1, 1, 1, 1], :wrong_gap_mark(2)),
+  ([1, 1, 0, 1, 1], :wrong_gap_mark(2)),
+  ([1, 2, 2, 1, 1], :wrong_gap_mark(1)),
+  ([3, 1, 2, 1, 1], :bad_mark(0)),
+  ([1, 2, 2, 255, 1], :wrong_gap_mark(1)),
+  ([1, 1, 255, 2, 1], :bad_mark(2)),
+  ([1, 1, 2, 1, 1, 1], :wrong_step_count),
+  ([1, 1, 2, 1], :wrong_step_count),
+]
 
-  first = Fix { time: 0, x: 320.0, y: 320.0, accuracy: 15.0 }
-  fixes = [first, Fix { ..first, time: 3600, accuracy: 30.0 }]
-  grid = Grid {
-    west: 0.0,
-    north: 640.0,
-    cell_size: 20.0,
-    columns: 32,
-    rows: 32,
-    impassable: [0; 1024],
+// Marks a record with an allowed gap of 7200, and gives each other step a kind at random.
+fn random_marks(edit rng: random.Rng, fixes: [Fix]) -> List<u8> {
+  var marks = marked_steps(fixes, 1.0, 0, 7200).0
+  for edit mark in marks {
+    if mark != 2 { mark = u8(rng.below(2)) }
   }
 
-  var cells = [0; 1024], across = 0.0, down = 0.0
-  _ = fill_time_grid(fixes, 3600, variance, grid, edit cells)
-  for at, cell in cells {
-    across += F64(cell) / 3600e6 * (20.0 * (F64(at % 32) - 15.5)).powi(2)
-    down += F64(cell) / 3600e6 * (20.0 * (F64(at / 32) - 15.5)).powi(2)
+  marks
+}
+
+// The record with each step of the other kind stretched into a gap, for an allowed gap of 7200.
+fn with_only(kind: Int, fixes: [Fix], marks: [u8]) -> List<Fix> {
+  var stretched = copy fixes
+  for at, mark in marks {
+    if mark == kind { continue }
+    for edit later in stretched[at + 1..] { later.time += 7200 }
   }
 
-  expect (across / expected).is_near(1.0, 0.001) and (down / expected).is_near(1.0, 0.001)
+  stretched
 }
 
-test "no fix is predicted across a gap" {
-  // The middle fix of these is 50 m from its prediction, so (50² / 2 - 1.5 * 0.01²) / 30 = 41.67.
-  close = [strip_fix(0, 0.0), strip_fix(60, 100.0), strip_fix(120, 100.0)]
-  far = each(9e4, -3.0)
-  fixes = [strip_fix(-61, far)][..] + close[..] + [strip_fix(181, far), strip_fix(241, 0.0)]
-  motion = estimate_motion(fixes, 60)
-  expect motion.withheld_fixes == 1 and motion.variance.is_near(41.67, 0.01)
-  expect estimate_motion(fixes, 61).withheld_fixes == 4
-  expect estimate_motion(fixes, each(0, 59)) fails :too_few_fixes
-  expect estimate_motion(fixes, -1) fails :negative_gap
-  expect estimate_motion(fixes.reversed(), 60) fails :out_of_order(1)
-}
-
-test "a whole record is mapped as the plain version maps it" (seed: u32) {
-  set_time_limit(120s)
-  var rng = random.new(seed)
-  fixes = random_record(edit rng, 5)
-  (columns, rows) = if rng.chance(0.5) { (6, 3) } else { (3, 6) }
-  impassable = List.filled_by(18, cell => u8(if cell % 8 == 0 { rng.below(3) } else { 0 }))
-  grid = Grid { west: 520_000.0, north: 4_830_240.0, cell_size: 40.0, columns, rows, impassable }
-  variance = [0.0, 0.3, 3.0, 30.0][rng.below(4)]
-
-  var expected = List.filled(20, 0.0)
-  for at in 1..fixes.size {
-    if fixes[at].time - fixes[at - 1].time > 7200 { continue }
-    for place, seconds in plain.spread(grid, fixes[at - 1], fixes[at], variance) {
-      expected[place] += seconds
-    }
-  }
-
-  var cells = [-1; 18]
-  ledger = fill_time_grid(fixes, 7200, variance, grid, edit cells)
-  actual =
-    cells.map(cell => F64(cell) / 1e6) + [F64(ledger.off_grid_seconds), F64(ledger.blocked_seconds)]
-  expect plain.misplaced(actual, expected) < 0.003 and ledger.blocked_seconds == 0
-}
-
-test "by the plain version, no variance fits a whole record better than its estimate" (seed: u32) {
-  var rng = random.new(seed)
-  fixes = random_record(edit rng, rng.between(3, 12))
-  variance = estimate_motion(fixes, 7200).variance
-  best = plain.misfit(fixes, 7200, variance)
-  for other in [0.0, 0.999 * variance, 1.001 * variance]
-      + List.filled_by(40, rung => (F64(rung - 20) / 2.0).exp()) {
-    expect best <= plain.misfit(fixes, 7200, other) + 1e-9
-  }
-}
-
-test "the wildest record that's allowed has an estimate that the time grid accepts" {
-  corner = Fix { time: 0, x: -1e9, y: -1e9, accuracy: 0.001 }
-  fixes = [corner, Fix { ..corner, time: 1, x: 1e9, y: 1e9 }, Fix { ..corner, time: 2 }]
-  variance = estimate_motion(fixes, 1).variance
-  expect (variance / 8e18).is_near(1.0, 1e-9)
-  var cells = [0; 3]
-  expect fill_time_grid(fixes, 1, variance, strip, edit cells).off_grid_seconds == 2
-}
-
-test "each sort of omitted time is reported" {
-  fixes = [
-    strip_fix(0, 50.0),
-    strip_fix(1, 50.0),
-    strip_fix(100, 150.0),
-    strip_fix(103, 150.0),
-    strip_fix(200, 900.0),
-  ]
-  var cells = [-1; 3]
-  grid = Grid { ..strip, impassable: [0, 1, 0] }
-  expect fill_time_grid(fixes[..] + [strip_fix(207, 900.0)], 10, 0.0, grid, edit cells) == Ledger {
-    record_seconds: 207,
-    used_seconds: 1,
-    omitted_seconds: 206,
-    gap_seconds: 196,
-    off_grid_seconds: 7,
-    blocked_seconds: 3,
-  }
-
-  expect cells == [1_000_000, 0, 0]
-}
-
-test "an animal that rests in a lake is on the shore for just as long as that's in reach" {
-  // At a fraction f of these four hours the variance is 900 + 648 f (1 - f), so five deviations are
-  // from 150 to 163 m. The shore is in reach while the variance is above (distance / 5)².
-  distance = each(152.0, 155.0, 159.0, 162.0)
-  expected = 14_400.0 * (1.0 - 4.0 * ((distance / 5.0).powi(2) - 900.0) / 648.0).sqrt()
-
-  first = Fix { time: 0, x: 1000.0 + distance, y: 500.0, accuracy: 30.0 }
-  grid = Grid { ..strip, north: 1000.0, cell_size: 1000.0, impassable: [0, 1, 1] }
-  var cells = [0; 3]
-  ledger = fill_time_grid([first, Fix { ..first, time: 14_400 }], 14_400, 0.17, grid, edit cells)
-  expect F64(ledger.used_seconds).is_near(expected, 15.0)
-  expect ledger.blocked_seconds == 14_400 - ledger.used_seconds
-}
-
-test "a record with nothing to bridge gives an empty grid" {
-  count = each(0..=2)
-  var cells = [-1; 3]
-  ledger =
-    fill_time_grid([strip_fix(0, 50.0), strip_fix(9, 50.0)][..count], 8, 1.0, strip, edit cells)
-  expect cells == [0; 3] and ledger.used_seconds == 0
-  expect ledger.omitted_seconds == if count == 2 { 9 } else { 0 }
-}
-
-test "a call that's refused leaves the grid alone" {
-  fixes = [strip_fix(0, 50.0), strip_fix(9, 50.0)]
-  var cells = [-1; 3]
-  expect fill_time_grid(fixes.reversed(), 9, 1.0, strip, edit cells) fails :out_of_order(1)
-  expect fill_time_grid(fixes, -1, 1.0, strip, edit cells) fails :negative_gap
-  expect fill_time_grid(
-    fixes,
-    9,
-    each(-1.0, F64.nan(), 1e21),
-    strip,
+// Fills the strip for `broken_journey`, with arguments that are good unless they're given.
+fn fill_strip(
+  edit cells: [Int],
+  max_gap: Int = 3600,
+  kind: Int = 1,
+  variance: F64 = 1.0,
+  rows: Int = 1,
+) -> Ledger {
+  grid = Grid { ..strip, rows }
+  fill_time_grid_of_kind(
+    broken_journey(),
+    max_gap,
+    [1, 1, 2, 1, 1],
+    kind,
+    variance,
+    grid,
     edit cells,
-  ) fails :bad_variance
-  expect fill_time_grid(fixes, 9, 1.0, Grid { ..strip, rows: 0 }, edit cells) fails :bad_grid
-  expect fill_time_grid(fixes, 9, 1.0, strip, edit cells[..2]) fails :wrong_size
-  expect cells == [-1; 3]
+  )
 }
 
 test "a fix is accepted at each of README.md's limits, and refused just past it" {
@@ -195,6 +100,15 @@ test "a grid and a variance are accepted at each limit, and refused just past it
   ] {
     expect fill_time_grid(fixes, 9, 1.0, grid, edit cells) fails :bad_grid
   }
+}
+
+test "the wildest record that's allowed has an estimate that the time grid accepts" {
+  corner = Fix { time: 0, x: -1e9, y: -1e9, accuracy: 0.001 }
+  fixes = [corner, Fix { ..corner, time: 1, x: 1e9, y: 1e9 }, Fix { ..corner, time: 2 }]
+  variance = estimate_motion(fixes, 1).variance
+  expect (variance / 8e18).is_near(1.0, 1e-9)
+  var cells = [0; 3]
+  expect fill_time_grid(fixes, 1, variance, strip, edit cells).off_grid_seconds == 2
 }
 
 test "records at the ends of every range are accounted for" (seed: u32) {
@@ -236,27 +150,6 @@ test "each kind has its own variance, and a changed mark is obeyed" {
   expect estimate_motion_of_kind(fixes, 3600, [0, 0, 0, 1], 1) fails :too_few_of_kind
 }
 
-// Marks a record with an allowed gap of 7200, and gives each other step a kind at random.
-fn random_marks(edit rng: random.Rng, fixes: [Fix]) -> List<u8> {
-  var marks = marked_steps(fixes, 1.0, 0, 7200).0
-  for edit mark in marks {
-    if mark != 2 { mark = u8(rng.below(2)) }
-  }
-
-  marks
-}
-
-// The record with each step of the other kind stretched into a gap, for an allowed gap of 7200.
-fn with_only(kind: Int, fixes: [Fix], marks: [u8]) -> List<Fix> {
-  var stretched = copy fixes
-  for at, mark in marks {
-    if mark == kind { continue }
-    for edit later in stretched[at + 1..] { later.time += 7200 }
-  }
-
-  stretched
-}
-
 test "a kind's estimate is that of a record with gaps in place of the other kind" (seed: u32) {
   var rng = random.new(seed)
   fixes = random_record(edit rng, rng.below(20))
@@ -270,18 +163,6 @@ test "a kind's estimate is that of a record with gaps in place of the other kind
     expect estimate_motion_of_kind(fixes, 7200, marks, kind) == expected
   }
 }
-
-// Marks that are refused for `broken_journey`, and why.
-const bad_marks: List<(List<u8>, Problem)> = [
-  ([1, 1, 1, 1, 1], :wrong_gap_mark(2)),
-  ([1, 1, 0, 1, 1], :wrong_gap_mark(2)),
-  ([1, 2, 2, 1, 1], :wrong_gap_mark(1)),
-  ([3, 1, 2, 1, 1], :bad_mark(0)),
-  ([1, 2, 2, 255, 1], :wrong_gap_mark(1)),
-  ([1, 1, 255, 2, 1], :bad_mark(2)),
-  ([1, 1, 2, 1, 1, 1], :wrong_step_count),
-  ([1, 1, 2, 1], :wrong_step_count),
-]
 
 test "a kind's estimate is refused if its marks or its kind are wrong" {
   fixes = broken_journey()
@@ -313,16 +194,6 @@ test "a kind's grid omits the other kind's time, and a changed mark is obeyed" {
   }
 }
 
-// A lake and some land, among the fixes of `random_record`.
-const lakeside = Grid {
-  west: 520_000.0,
-  north: 4_830_240.0,
-  cell_size: 80.0,
-  columns: 3,
-  rows: 3,
-  impassable: [0, 0, 0, 0, 1, 1, 0, 1, 1],
-}
-
 test "a kind's grid is that of a record with gaps in place of the other kind" (seed: u32) {
   set_time_limit(120s)
   var rng = random.new(seed), cells = [-1; 9], expected = [-1; 9]
@@ -344,20 +215,6 @@ test "a kind's grid is that of a record with gaps in place of the other kind" (s
   }
 }
 
-test "when no step is travelling, staying is the whole record" (seed: u32) {
-  set_time_limit(120s)
-  var rng = random.new(seed), cells = [-1; 9], expected = [-1; 9]
-  fixes = random_record(edit rng, rng.between(3, 8))
-  marks = marked_steps(fixes, 1e9, 0, 7200).0
-  motion = estimate_motion(fixes, 7200)
-  expect estimate_motion_of_kind(fixes, 7200, marks, 0) == motion
-  expect fill_time_grid_of_kind(fixes, 7200, marks, 0, motion.variance, lakeside, edit cells)
-    == fill_time_grid(fixes, 7200, motion.variance, lakeside, edit expected)
-  expect cells == expected
-  _ = fill_time_grid_of_kind(fixes, 7200, marks, 1, motion.variance, lakeside, edit cells)
-  expect cells == [0; 9]
-}
-
 test "a kind's grid is left alone if its marks are wrong" {
   (marks, expected) = bad_marks[each(0..bad_marks.size)]
   var cells = [-1; 3]
@@ -373,26 +230,6 @@ test "a kind's grid is left alone if its marks are wrong" {
   expect cells == [-1; 3]
 }
 
-// Fills the strip for `broken_journey`, with arguments that are good unless they're given.
-fn fill_strip(
-  edit cells: [Int],
-  max_gap: Int = 3600,
-  kind: Int = 1,
-  variance: F64 = 1.0,
-  rows: Int = 1,
-) -> Ledger {
-  grid = Grid { ..strip, rows }
-  fill_time_grid_of_kind(
-    broken_journey(),
-    max_gap,
-    [1, 1, 2, 1, 1],
-    kind,
-    variance,
-    grid,
-    edit cells,
-  )
-}
-
 test "a kind's grid is left alone if any other input is wrong" {
   var cells = [-1; 3]
   expect fill_strip(edit cells, kind: each(2, -1, 257)) fails :bad_kind
@@ -404,6 +241,20 @@ test "a kind's grid is left alone if any other input is wrong" {
   fixes = [strip_fix(9, 50.0), strip_fix(0, 50.0)]
   expect fill_time_grid_of_kind(fixes, 9, [0], 0, 1.0, strip, edit cells) fails :out_of_order(1)
   expect cells == [-1; 3]
+}
+
+test "when no step is travelling, staying is the whole record" (seed: u32) {
+  set_time_limit(120s)
+  var rng = random.new(seed), cells = [-1; 9], expected = [-1; 9]
+  fixes = random_record(edit rng, rng.between(3, 8))
+  marks = marked_steps(fixes, 1e9, 0, 7200).0
+  motion = estimate_motion(fixes, 7200)
+  expect estimate_motion_of_kind(fixes, 7200, marks, 0) == motion
+  expect fill_time_grid_of_kind(fixes, 7200, marks, 0, motion.variance, lakeside, edit cells)
+    == fill_time_grid(fixes, 7200, motion.variance, lakeside, edit expected)
+  expect cells == expected
+  _ = fill_time_grid_of_kind(fixes, 7200, marks, 1, motion.variance, lakeside, edit cells)
+  expect cells == [0; 9]
 }
 
 // The limits in these sentences are README.md's.

@@ -1,5 +1,7 @@
 import random
 import ../homerange { estimate_motion }
+import ./fixtures { random_record, strip_fix }
+import ./plain
 
 fn fix(time: Int, x: F64, y: F64, accuracy: F64 = 10.0) -> Fix { Fix { time, x, y, accuracy } }
 
@@ -75,5 +77,29 @@ test "no variance on a fine ladder fits better than the estimate" (seed: u32) {
   best = misfit(predictions, likeliest_variance(predictions))
   for rung in -300..200 {
     expect best <= misfit(predictions, (F64(rung) / 10.0).exp()) + 1e-6
+  }
+}
+
+test "no fix is predicted across a gap" {
+  // The middle fix of these is 50 m from its prediction, so (50² / 2 - 1.5 * 0.01²) / 30 = 41.67.
+  close = [strip_fix(0, 0.0), strip_fix(60, 100.0), strip_fix(120, 100.0)]
+  far = each(9e4, -3.0)
+  fixes = [strip_fix(-61, far)][..] + close[..] + [strip_fix(181, far), strip_fix(241, 0.0)]
+  motion = estimate_motion(fixes, 60)
+  expect motion.withheld_fixes == 1 and motion.variance.is_near(41.67, 0.01)
+  expect estimate_motion(fixes, 61).withheld_fixes == 4
+  expect estimate_motion(fixes, each(0, 59)) fails :too_few_fixes
+  expect estimate_motion(fixes, -1) fails :negative_gap
+  expect estimate_motion(fixes.reversed(), 60) fails :out_of_order(1)
+}
+
+test "by the plain version, no variance fits a whole record better than its estimate" (seed: u32) {
+  var rng = random.new(seed)
+  fixes = random_record(edit rng, rng.between(3, 12))
+  variance = estimate_motion(fixes, 7200).variance
+  best = plain.misfit(fixes, 7200, variance)
+  for other in [0.0, 0.999 * variance, 1.001 * variance]
+      + List.filled_by(40, rung => (F64(rung - 20) / 2.0).exp()) {
+    expect best <= plain.misfit(fixes, 7200, other) + 1e-9
   }
 }
