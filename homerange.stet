@@ -2,6 +2,8 @@
 //
 // Each one checks all of its input before it writes anything, and reports bad input as a Problem.
 // The types have no `where`, because breaking one would stop the job's process.
+// The claims are copied into the C header, so they spell out the numbers that a caller passes and
+// gets back, such as a kind's.
 
 // A panic would stop the job too, so every index and sum has to be proved.
 must only panic explicitly

@@ -1,10 +1,13 @@
 // Rules that span several calls of the library. Each function makes the real calls.
+//
+// A mask's cell is 1 inside its range and 0 outside. Those aren't marks of steps, and have no
+// names.
 
 import ./homerange
 import ./src/grid { Grid }
 import ./src/motion
 import ./src/ranges
-import ./src/steps
+import ./src/steps { staying, travelling }
 import ./src/time_spent { Ledger }
 import ./src/track { Fix }
 
@@ -116,14 +119,28 @@ pub fn each_second_counts_once(
   claim if succeeds { result }
 
   var cells = List.filled(grid.impassable.size, 0)
-  staying =
-    homerange.fill_time_grid_of_kind(fixes, max_gap, marks, 0, variances[0], grid, edit cells)
-  travelling =
-    homerange.fill_time_grid_of_kind(fixes, max_gap, marks, 1, variances[1], grid, edit cells)
-  spread(staying) == travelling.other_kind_seconds
-    and spread(travelling) == staying.other_kind_seconds
-    and staying.gap_seconds == travelling.gap_seconds
-    and spread(staying) + spread(travelling) + staying.gap_seconds == staying.record_seconds
+  stays = homerange.fill_time_grid_of_kind(
+    fixes,
+    max_gap,
+    marks,
+    staying,
+    variances[staying],
+    grid,
+    edit cells,
+  )
+  travels = homerange.fill_time_grid_of_kind(
+    fixes,
+    max_gap,
+    marks,
+    travelling,
+    variances[travelling],
+    grid,
+    edit cells,
+  )
+  spread(stays) == travels.other_kind_seconds
+    and spread(travels) == stays.other_kind_seconds
+    and stays.gap_seconds == travels.gap_seconds
+    and spread(stays) + spread(travels) + stays.gap_seconds == stays.record_seconds
 }
 
 fn spread(ledger: Ledger) -> i128 {
@@ -136,7 +153,7 @@ pub fn without_travel_the_variance_is_the_same(
   max_gap: Int,
   marks: [u8],
 ) -> ProofOnly<Bool> {
-  require not marks.has(1)
+  require not marks.has(travelling)
   claim if succeeds { result }
   claim succeeds
     == (track.is_valid(fixes)
@@ -144,9 +161,9 @@ pub fn without_travel_the_variance_is_the_same(
       and steps.are_valid(fixes, max_gap, marks)
       and motion.withheld_count(fixes, max_gap) > 0)
 
-  staying = homerange.estimate_motion_of_kind(fixes, max_gap, marks, 0)
+  stays = homerange.estimate_motion_of_kind(fixes, max_gap, marks, staying)
   whole = homerange.estimate_motion(fixes, max_gap) catch _ { return proof_only(false) }
-  proof_only(identical(staying, whole))
+  proof_only(identical(stays, whole))
 }
 
 // So are the staying grid and its ledger.
@@ -157,18 +174,19 @@ pub fn without_travel_the_grid_is_the_same(
   variance: F64,
   grid: Grid,
 ) -> Bool {
-  require not marks.has(1)
+  require not marks.has(travelling)
   claim if succeeds { result }
 
   var cells = List.filled(grid.impassable.size, 0)
   var whole_cells = List.filled(grid.impassable.size, 0)
-  staying = homerange.fill_time_grid_of_kind(fixes, max_gap, marks, 0, variance, grid, edit cells)
+  stays =
+    homerange.fill_time_grid_of_kind(fixes, max_gap, marks, staying, variance, grid, edit cells)
   whole = homerange.fill_time_grid(fixes, max_gap, variance, grid, edit whole_cells) catch _ {
     return false
   }
 
   prove steps.all_staying(fixes, max_gap) == marks
-  staying == whole and cells == whole_cells
+  stays == whole and cells == whole_cells
 }
 
 // Time alone never makes a journey. An animal that's in one place at every fix has none.
@@ -176,8 +194,8 @@ pub fn resting_is_never_travel(fixes: [Fix], max_gap: Int, pace: F64, margin: In
   require fixes.all(fix => fix.x == fixes[0].x and fix.y == fixes[0].y)
   claim if succeeds { result }
 
-  var marks = List.filled(steps.count(fixes), u8(1))
+  var marks = List.filled(steps.count(fixes), u8(travelling))
   tally = homerange.mark_steps(fixes, max_gap, pace, margin, edit marks)
-  prove every at in 0..marks.size { marks[at] != 1 }
-  not marks.has(1) and tally.journeys == 0
+  prove every at in 0..marks.size { marks[at] != travelling }
+  not marks.has(travelling) and tally.journeys == 0
 }

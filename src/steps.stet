@@ -10,6 +10,10 @@ export const staying = 0
 export const travelling = 1
 export const gap = 2
 
+// C callers rely on README.md's numbers. The other claims use the names, so only this one would
+// notice if a number moved.
+claim staying == 0 and travelling == 1 and gap == 2
+
 // What a record's steps come to. The seconds add up to its length.
 pub data Tally {
   staying_seconds: Int,
@@ -21,9 +25,15 @@ pub data Tally {
 
 pub fn count(fixes: [Fix]) -> Int { max(fixes.size - 1, 0) }
 
-// Each step has a mark, which is 0, 1 or 2.
+spec fn is_mark(mark: Int) -> Bool { mark == staying or mark == travelling or mark == gap }
+
+pub spec fn other_kind(kind: Int) -> Int {
+  if kind == staying { travelling } else { staying }
+}
+
+// Each step has a mark.
 pub spec fn are_marks(fixes: [Fix], marks: [u8]) -> Bool {
-  marks.size == max(fixes.size - 1, 0) and every mark in marks { mark <= 2 }
+  marks.size == max(fixes.size - 1, 0) and every mark in marks { is_mark(mark) }
 }
 
 // The total time of the steps that have the mark.
@@ -45,7 +55,7 @@ pub spec fn are_valid(fixes: [Fix], max_gap: Int, marks: [u8]) -> Bool {
 
 spec fn agree_before(fixes: [Fix], max_gap: Int, marks: [u8], end: Int) -> Bool {
   0 <= end <= marks.size and every at in 0..end {
-    marks[at] <= 2 and (marks[at] == 2) == is_long(fixes, max_gap, at)
+    is_mark(marks[at]) and (marks[at] == gap) == is_long(fixes, max_gap, at)
   }
 }
 
@@ -53,10 +63,11 @@ spec fn agree_before(fixes: [Fix], max_gap: Int, marks: [u8], end: Int) -> Bool 
 pub spec fn is_first_fault(fixes: [Fix], max_gap: Int, marks: [u8], problem: Problem) -> Bool {
   match problem {
     :wrong_step_count => marks.size != max(fixes.size - 1, 0)
-    :bad_mark(at) => at < marks.size and agree_before(fixes, max_gap, marks, at) and marks[at] > 2
+    :bad_mark(at) =>
+      at < marks.size and agree_before(fixes, max_gap, marks, at) and not is_mark(marks[at])
     :wrong_gap_mark(at) => at < marks.size
       and agree_before(fixes, max_gap, marks, at)
-      and (marks[at] == 2) != is_long(fixes, max_gap, at)
+      and (marks[at] == gap) != is_long(fixes, max_gap, at)
     else => false
   }
 }
@@ -77,13 +88,13 @@ pub spec fn is_right(
   at: Int,
   mark: Int,
 ) -> Bool {
-  if is_long(fixes, max_gap, at) { return mark == 2 }
+  if is_long(fixes, max_gap, at) { return mark == gap }
   any first in 0..fixes.size {
     any last in 0..fixes.size {
       is_widened(fixes, max_gap, margin, at, first, last)
         and is_time(fixes[first].time)
         and is_time(fixes[last].time)
-        and mark == if is_faster(fixes[first], fixes[last], pace) { 1 } else { 0 }
+        and mark == if is_faster(fixes[first], fixes[last], pace) { travelling } else { staying }
     }
   }
 }
@@ -106,13 +117,13 @@ spec fn is_widened(
 
 // How many travelling steps don't follow another.
 spec fn journey_count(marks: [u8], end: Int) -> Int {
-  range_list(0, end).count(at => marks.get(at) == 1 and marks.get(at - 1) != 1)
+  range_list(0, end).count(at => marks.get(at) == travelling and marks.get(at - 1) != travelling)
 }
 
 pub spec fn Tally.measures(self, fixes: [Fix], marks: [u8]) -> Bool {
-  @staying_seconds == time_marked(fixes, marks, 0)
-    and @travelling_seconds == time_marked(fixes, marks, 1)
-    and @gap_seconds == time_marked(fixes, marks, 2)
+  @staying_seconds == time_marked(fixes, marks, staying)
+    and @travelling_seconds == time_marked(fixes, marks, travelling)
+    and @gap_seconds == time_marked(fixes, marks, gap)
     and @staying_seconds >= 0
     and @travelling_seconds >= 0
     and @gap_seconds >= 0
@@ -170,7 +181,7 @@ pub fn mark(fixes: [Fix], max_gap: Int, pace: F64, margin: Int, edit marks: [u8]
 // The marks that take a record as a whole, in which every step but a gap is staying.
 pub fn all_staying(fixes: [Fix], max_gap: Int) -> List<u8> {
   proved require track.is_valid(fixes)
-  claim are_valid(fixes, max_gap, result) and not result.has(1)
+  claim are_valid(fixes, max_gap, result) and not result.has(travelling)
 
   List.filled_by(count(fixes), at => u8(if is_gap(fixes, at, max_gap) { gap } else { staying }))
 }
@@ -207,7 +218,7 @@ pub fn tally(fixes: [Fix], marks: [u8]) -> Tally {
       seconds[kind] >= 0 and seconds[kind] == time_marked(fixes, marks[..at], kind)
     }
 
-    invariant seconds[0] + seconds[1] + seconds[2]
+    invariant seconds[staying] + seconds[travelling] + seconds[gap]
       == if at == 0 { 0 } else { fixes[at].time - fixes[0].time }
 
     seconds[mark] += fixes[at + 1].time - fixes[at].time

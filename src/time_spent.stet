@@ -49,11 +49,12 @@ pub spec fn Ledger.accounts_for(self, fixes: [Fix], max_gap: Int) -> Bool {
 // Just the time of the kind's own steps was spread, and the rest is omitted as what it's marked.
 pub spec fn Ledger.follows(self, fixes: [Fix], marks: [u8], kind: Int) -> Bool {
   @used_seconds + @off_grid_seconds + @blocked_seconds == steps.time_marked(fixes, marks, kind)
-    and @other_kind_seconds == steps.time_marked(fixes, marks, 1 - kind)
-    and @gap_seconds == steps.time_marked(fixes, marks, 2)
+    and @other_kind_seconds == steps.time_marked(fixes, marks, steps.other_kind(kind))
+    and @gap_seconds == steps.time_marked(fixes, marks, steps.gap)
 }
 
-// The cells hold `seconds` between them, and none of it is on impassable ground.
+// The cells hold `seconds` between them, and none of it is on impassable ground. The million is
+// spelled out, so that the claims would notice if `microseconds_per_second` moved.
 pub spec fn holds_exactly(microseconds: [Int], seconds: Int, impassable: [u8]) -> Bool {
   microseconds.size == impassable.size
     and microseconds.sum() == seconds * 1_000_000
