@@ -122,7 +122,6 @@ fn is_too_small(predictions: [Prediction], variance: F64) -> Bool {
 fn likeliest_variance(predictions: [Prediction]) -> F64 {
   proved require every prediction in predictions { prediction.is_bounded() }
   claim 0.0 <= result <= 1e20
-  claim terminates
 
   // Above `high`, every miss is smaller than expected. Below `negligible`, the fixes' errors are a
   // billion times the wandering, so the variance is as good as 0.

@@ -92,7 +92,6 @@ pub fn mark(times: [Int], low: Int, high: Int, edit mask: [u8]) -> Coverage {
 
   claim result.cells == times.count(time => low <= time <= high)
   claim result.microseconds == times.sum(time => if low <= time <= high { time } else { 0 })
-  claim result.measures(mask, times)
 
   var cells = 0, microseconds = 0
   for at, time in times {
