@@ -49,7 +49,7 @@ None.
 ### What the job reads
 - The fixes are a CSV file with just the header `time,x,y,accuracy`. A line ends in a line feed, a carriage return or both. Any other line that's neither blank nor four numbers has the file refused, and spaces and tabs around the numbers are ignored.
 - A fix's time may have a decimal point or an exponent, but has the file refused unless it's exactly whole as it's written.
-- Any terrain value but 0 is impassable, including the one for no data. The terrain has to be an ESRI ASCII raster that's placed, along each axis, by its south-west corner or by the centre of the cell there.
+- The terrain has to be placed, along each axis, by its south-west corner or by the centre of the cell there.
 - The terrain's cells are read in order, wherever its lines break, so swapped `ncols` and `nrows` go unnoticed.
 - One UTF-8 byte order mark at the very start of either file is ignored. A file that begins with UTF-16's is refused, and the job says that it has to be saved as UTF-8.
 
