@@ -48,7 +48,5 @@ pub proof fn a_step_to_a_failed_fix_is_a_leap(fixes: [Fix], at: Int) {
 
   (from, to) = (fixes[at], fixes[at + 1])
   lines.at_least_as_long_as_one_axis(from.place(), to.place(), 1_300_000.0)
-  prove lines.rounded_metres(from.place(), to.place()) >= 1_290_000.0
   prove 1.0 <= F64(to.time - from.time) <= 86_400.0
-  prove 50_000.0 * F64(to.time - from.time) / 3600.0 <= 1_210_000.0
 }

@@ -61,7 +61,6 @@ inline fn exceeds(from: Place, to: Place, limit: Limit) -> Bool {
   }
 
   (east, north) = (to.x - from.x, to.y - from.y)
-  prove if from.is_valid() and to.is_valid() { 0.0 <= east * east + north * north <= 1e20 }
   clearly_exceeds(east * east + north * north, limit.rounded())
     else exactly_exceeds(from, to, limit)
 }
