@@ -197,5 +197,8 @@ pub fn resting_is_never_travel(fixes: [Fix], max_gap: Int, pace: F64, margin: In
   var marks = List.filled(steps.count(fixes), u8(travelling))
   tally = homerange.mark_steps(fixes, max_gap, pace, margin, edit marks)
   prove every at in 0..marks.size { marks[at] != travelling }
+
+  // A journey begins at a travelling step. Without this step, the proof needs the longer search.
+  prove tally.journeys == 0
   not marks.has(travelling) and tally.journeys == 0
 }
